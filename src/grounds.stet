@@ -1,0 +1,104 @@
+// The map that the groundskeeper draws, and where it lets a mower go.
+import ./square { Area, Direction, Square }
+
+// The directions in which a slope must not be crossed.
+pub data Forbidden {
+  north: Bool = false,
+  east: Bool = false,
+  south: Bool = false,
+  west: Bool = false,
+}
+
+pub fn Forbidden.has(self, direction: Direction) -> Bool {
+  match direction {
+    :north => @north
+    :east => @east
+    :south => @south
+    :west => @west
+  }
+}
+
+pub fn Forbidden.toggle(edit self, direction: Direction) {
+  match direction {
+    :north => @north = not @north
+    :east => @east = not @east
+    :south => @south = not @south
+    :west => @west = not @west
+  }
+}
+
+pub fn Forbidden.directions(self) -> List<Direction> {
+  Direction.all.filter(direction => @has(direction))
+}
+
+// A slope is grass too. A path can be walked on, but has nothing to cut.
+pub type Ground = grass | slope(Forbidden) | bed | path
+
+// How many squares' clippings the bag holds.
+pub type BagSize = Size where it >= 1
+
+// A square that isn't in `squares` is outside the grounds, so a map can grow in any direction.
+pub type Grounds {
+  pub readonly squares: Map<Square, Ground>,
+  pub readonly heap: Square,
+  pub readonly bag_size: BagSize,
+}
+  // The mower can always stand at the heap, and there's nothing to cut there.
+  claim @squares.get(@heap) == :path
+
+pub fn Grounds.new(take squares: Map<Square, Ground>, heap: Square, bag_size: BagSize) -> Grounds {
+  squares[heap] = :path
+  Grounds { squares, heap, bag_size }
+}
+
+pub fn Grounds.is_grass(self, square: Square) -> Bool {
+  @squares.get(square) is some(:grass | :slope(_))
+}
+
+pub fn Grounds.grass_count(self) -> Int { @squares.count((square, _) => @is_grass(square)) }
+
+// The smallest rectangle that holds everything that's drawn.
+pub fn Grounds.bounds(self) -> Area {
+  var area = Area.between(@heap, @heap)
+  for square, _ in @squares { area = area.including(square) }
+  area
+}
+
+pub type Obstacle = edge | bed | slope
+
+// Returns what stops a step from `from`. A slope counts whether the step is onto it or off it.
+pub fn Grounds.obstacle(self, from: Square, direction: Direction) -> Obstacle? {
+  ahead = @squares.get(from.next(direction)) else return :edge
+  if ahead is :bed { return :bed }
+  if ahead is :slope(forbidden) and forbidden.has(direction) { return :slope }
+  if @squares.get(from) is some(:slope(forbidden)) and forbidden.has(direction) { return :slope }
+  none
+}
+
+pub fn Grounds.allows(self, from: Square, direction: Direction) -> Bool {
+  @obstacle(from, direction) is none
+}
+
+// Covers `area` with `ground`, or erases it if that's none. The heap stays where it is.
+pub fn Grounds.paint(edit self, area: Area, ground: Ground?) {
+  for y in area.top..=area.bottom {
+    for x in area.left..=area.right {
+      square = Square { x, y }
+      if square == @heap { continue }
+      if ground is some(chosen) {
+        @squares[square] = chosen
+      } else {
+        _ = @squares.swap_remove(square)
+      }
+    }
+  }
+}
+
+// The heap's old place becomes grass.
+pub fn Grounds.move_heap(edit self, to: Square) {
+  @squares[@heap] = :grass
+  @squares[to] = :path
+  @heap = to
+}
+
+pub fn Grounds.set_bag_size(edit self, bag_size: BagSize) { @bag_size = bag_size }

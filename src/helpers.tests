@@ -1,0 +1,33 @@
+// Ways for tests to make grounds.
+import ./grounds { BagSize, Forbidden, Ground, Grounds }
+import ./square { Square }
+
+// `-` and `|` are slopes that can only be crossed along that line. An arrowhead is a slope that
+// can't be crossed against it.
+table ground_for(mark: Char) -> Ground? {
+  '.'        => :grass
+  '#'        => :bed
+  '=' or 'H' => :path
+  '-'        => :slope(Forbidden { north: true, south: true })
+  '|'        => :slope(Forbidden { east: true, west: true })
+  '>'        => :slope(Forbidden { west: true })
+  '<'        => :slope(Forbidden { east: true })
+  'v'        => :slope(Forbidden { north: true })
+  '^'        => :slope(Forbidden { south: true })
+  else       => none
+}
+
+// Makes grounds from a picture, in which H is the heap and the top left square is at 0, 0.
+pub fn drawn(rows: [Str], bag_size: BagSize = 100) -> Grounds {
+  var squares = Map<Square, Ground>(), heap: Square? = none
+  for y, row in rows {
+    for x, mark in row.char_list() {
+      if mark == 'H' { heap = at(x, y) }
+      if ground_for(mark) is some(ground) { squares[at(x, y)] = ground }
+    }
+  }
+
+  Grounds.new(squares, heap else panic("the picture has no heap"), bag_size)
+}
+
+pub fn at(x: Int, y: Int) -> Square { Square { x, y } }
