@@ -1,6 +1,7 @@
-// Ways for tests to make grounds.
+// Ways for tests to make grounds and routes.
 import ./grounds { BagSize, Forbidden, Ground, Grounds }
-import ./square { Square }
+import ./route { Route }
+import ./square { Direction, Square }
 
 // `-` and `|` are slopes that can only be crossed along that line. An arrowhead is a slope that
 // can't be crossed against it.
@@ -31,3 +32,16 @@ pub fn drawn(rows: [Str], bag_size: BagSize = 100) -> Grounds {
 }
 
 pub fn at(x: Int, y: Int) -> Square { Square { x, y } }
+
+// Reads steps such as "EES".
+pub fn steps(letters: Str) -> List<Direction> {
+  letters.char_list().map(letter => {
+    Direction.all.first_where(direction => direction.letter == letter) else panic("not a step")
+  })
+}
+
+pub fn walked(grounds: Grounds, letters: Str = "") -> Route {
+  var route = Route.new(Frozen.of(grounds))
+  route.follow(steps(letters)) catch _ { panic("a step was refused") }
+  route
+}
