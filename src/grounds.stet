@@ -1,5 +1,5 @@
 // The map that the groundskeeper draws, and where it lets a mower go.
-import ./square { Area, Direction, Square }
+import ./square { Area, Direction, Square, opposite }
 
 // The directions in which a slope must not be crossed.
 pub data Forbidden {
@@ -77,6 +77,12 @@ pub fn Grounds.obstacle(self, from: Square, direction: Direction) -> Obstacle? {
 
 pub fn Grounds.allows(self, from: Square, direction: Direction) -> Bool {
   @obstacle(from, direction) is none
+}
+
+// Says whether a mower on the square that's next to `to`, on this side, could step to `to`.
+pub fn Grounds.allows_from(self, to: Square, side: Direction) -> Bool {
+  from = to.next(side)
+  @squares.get(from) is some(ground) and ground is not :bed and @allows(from, opposite(side))
 }
 
 // Covers `area` with `ground`, or erases it if that's none. The heap stays where it is.

@@ -1,0 +1,107 @@
+// How routes are measured and compared.
+import ./route { Route }
+import ./square { Direction, Square }
+
+// Rough times for a walk-behind mower. They're only used to weigh one route against another.
+pub const step_seconds = 1
+pub const turn_seconds = 3
+pub const trip_seconds = 45
+
+pub table Measure | title: Str | superlative: Str {
+  time            | "Time"     | "shortest time"
+  turns           | "Turns"    | "fewest turns"
+  repeats         | "Repeated" | "least repeated ground"
+  trips           | "Trips"    | "fewest trips"
+}
+
+pub data Score {
+  uncut: Int,
+  ends_at_heap: Bool,
+  seconds: Int,
+  turns: Int,
+  repeats: Int,
+  trips: Int,
+}
+
+pub fn Score.of(route: Route) -> Score {
+  Score {
+    uncut: route.grounds.grass_count() - route.cut.size,
+    ends_at_heap: route.is_at_heap(),
+    seconds: route.step_count() * step_seconds
+      + route.turns * turn_seconds
+      + route.trips * trip_seconds,
+    turns: route.turns,
+    repeats: route.repeats,
+    trips: route.trips,
+  }
+}
+
+pub fn Score.by(self, measure: Measure) -> Int {
+  match measure {
+    :time => @seconds
+    :turns => @turns
+    :repeats => @repeats
+    :trips => @trips
+  }
+}
+
+// Lower is better. Doing less of the job would win on every measure, so that's compared first.
+pub fn Score.rank(self, measure: Measure) -> (Int, Bool, Int, Int) {
+  (@uncut, not @ends_at_heap, @by(measure), @seconds)
+}
+
+// Returns the position of the best score, or the earliest if there's a tie. A route that doesn't
+// fit the grounds has no score.
+pub fn find_best(scores: [Score?], measure: Measure) -> Size? {
+  claim (result is none) == every score in scores { score is none }
+  claim if result is some(position) {
+    position < scores.size and scores[position] is some(best) and every score in scores {
+      if score is some(other) {
+        best.uncut <= other.uncut
+          and if best.uncut == other.uncut and other.ends_at_heap {
+            best.ends_at_heap and best.by(measure) <= other.by(measure)
+          }
+      }
+    }
+  }
+
+  position =
+    try scores.find_min_by(score => (score is none, score?.rank(measure) else (0, false, 0, 0)))
+  if scores[position] is none { none } else { position }
+}
+
+// Such as "12:05", in minutes and seconds.
+pub fn clock_time(seconds: Int) -> Text { "{seconds / 60}:{(seconds % 60).zero_pad(2)}" }
+
+// A square is left behind if the mower has been beside it, and there's nothing to cut on its other
+// side, so that it will take a pass of its own. The square in front of the mower hasn't been passed
+// yet.
+pub fn is_left_behind(route: Route, square: Square) -> Bool {
+  if route.heading is some(heading) and square == route.at.next(heading) { return false }
+  route.is_uncut(square)
+    and (is_between(route, square.next(:north), square.next(:south))
+      or is_between(route, square.next(:west), square.next(:east)))
+}
+
+fn is_between(route: Route, a: Square, b: Square) -> Bool {
+  (route.cut.has(a) and not route.is_uncut(b)) or (route.cut.has(b) and not route.is_uncut(a))
+}
+
+// Squares that are left behind make one strip if they touch.
+pub fn strips_left_behind(route: Route) -> Size {
+  var squares = Set<Square>(), strips: Size = 0
+  for square, _ in route.grounds.squares {
+    if is_left_behind(route, square) { squares.add(square) }
+  }
+
+  while not squares.is_empty() {
+    strips += 1
+    var waiting: List<Square> = [squares.key_at(0)]
+    while waiting.pop() is some(square) {
+      if not squares.swap_remove(square) { continue }
+      for direction in Direction.all { waiting.push(square.next(direction)) }
+    }
+  }
+
+  strips
+}

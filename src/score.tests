@@ -1,0 +1,51 @@
+import ./helpers { at, drawn, walked }
+
+const plain = Score { uncut: 0, ends_at_heap: true, seconds: 100, turns: 10, repeats: 10, trips: 2 }
+
+test "a score counts steps, slow turns and trips" {
+  score = Score.of(walked(drawn(["H..", "..."]), "EESNWW"))
+  expect score == Score {
+    uncut: 2,
+    ends_at_heap: true,
+    seconds: 6 + 4 * 3 + 45,
+    turns: 4,
+    repeats: 2,
+    trips: 1,
+  }
+}
+
+test "each measure picks its own best" {
+  scores: List<Score?> = [
+    Score { ..plain, trips: 1 },
+    Score { ..plain, repeats: 9 },
+    Score { ..plain, turns: 9 },
+    Score { ..plain, seconds: 99 },
+  ]
+  expect find_best(scores, :trips) == 0 and find_best(scores, :repeats) == 1
+  expect find_best(scores, :turns) == 2 and find_best(scores, :time) == 3
+}
+
+test "a route can't win by leaving grass, or by stopping short of the heap" {
+  lazy = Score { ..plain, seconds: 1, turns: 0, repeats: 0, trips: 0 }
+  scores: List<Score?> = [Score { ..lazy, uncut: 1 }, Score { ..lazy, ends_at_heap: false }, plain]
+  expect find_best(scores, each(Measure.all)) == 2
+}
+
+test "a tie goes to the quicker route, and then to the earlier" {
+  expect find_best([none, Score { ..plain, seconds: 101 }, plain, plain], :turns) == 2
+  expect find_best([none], :time) is none and find_best([], :time) is none
+}
+
+expect clock_time(0) == "0:00" and clock_time(3725) == "62:05"
+
+test "a row that's skipped is one strip left behind" {
+  lawn = drawn(["H...", "....", "....", "....", "...."])
+  expect strips_left_behind(walked(lawn, "EEE")) == 0
+  route = walked(lawn, "EEESSWW")
+  expect strips_left_behind(route) == 1
+  expect is_left_behind(route, at(1, 1)) and not is_left_behind(route, at(1, 3))
+}
+
+test "strips against the edge and against a bed are counted separately" {
+  expect strips_left_behind(walked(drawn([" ...", "H...", " ...", " ###"]), "EEE")) == 2
+}
