@@ -45,3 +45,27 @@ pub fn walked(grounds: Grounds, letters: Str = "") -> Route {
   route.follow(steps(letters)) catch _ { panic("a step was refused") }
   route
 }
+
+// Generated grounds of up to 6 by 6. Half of the marks are plain grass, so that most of it
+// connects.
+pub data SmallLawn {
+  marks: [u8; 36],
+  columns: Side,
+  rows: Side,
+  heap: (u8, u8),
+  bag_size: SmallBag,
+}
+
+type Side = Int where 1 <= it <= 6
+type SmallBag = Int where 1 <= it <= 8
+
+pub fn SmallLawn.grounds(self) -> Grounds {
+  marks = "..>.v.#.<.^.=.-.|. ".char_list()
+  var squares = Map<Square, Ground>()
+  for i in 0..@columns * @rows {
+    mark = marks[(Int(@marks[i]) + i) % marks.size]
+    if ground_for(mark) is some(ground) { squares[at(i % @columns, i / @columns)] = ground }
+  }
+
+  Grounds.new(squares, at(Int(@heap.0) % @columns, Int(@heap.1) % @rows), @bag_size)
+}
