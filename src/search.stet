@@ -97,11 +97,10 @@ pub fn way_to_heap(route: Route) -> List<Direction>? {
   if way.count(pose => route.is_uncut(pose.at)) <= route.room() { steps_of(way) } else { none }
 }
 
-// The least room in the bag that it takes to make this step, and then get to the heap. Returns none
-// if no bag would do.
-pub fn room_for_step(route: Route, direction: Direction) -> Int? {
-  if not route.grounds.allows(route.at, direction) { return none }
-  start = Pose { at: route.at.next(direction), heading: direction }
+// The least room in the bag that it takes to step onto `square`, and then get to the heap. Returns
+// none if no bag would do.
+pub fn room_to_enter(route: Route, square: Square) -> Int? {
+  start = Pose { at: square, heading: none }
   way = try leanest_way_to_heap(route, start)
   ([start] + way).count(pose => route.is_uncut(pose.at))
 }

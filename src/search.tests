@@ -13,9 +13,8 @@ test "after a one-way slope, the way to the heap cuts as little as it can" {
 
 test "a step needs room for itself and for the way back" {
   route = walked(drawn(["H>.", "=#.", "=<."]))
-  expect room_for_step(route, :east) == 5 and room_for_step(route, :south) == 0
-  expect room_for_step(route, :north) is none
-  expect room_for_step(walked(drawn(["H>."])), :east) is none
+  expect room_to_enter(route, at(1, 0)) == 5 and room_to_enter(route, at(0, 1)) == 0
+  expect room_to_enter(walked(drawn(["H>."])), at(1, 0)) is none
 }
 
 test "a way takes as few turns as it can" {

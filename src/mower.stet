@@ -1,0 +1,84 @@
+// Drives a route from square to square, and never takes a step that it couldn't get back from.
+import ./reach { Reach }
+import ./route { Route }
+import ./search
+import ./square { Direction, Square, opposite }
+
+pub type Mower {
+  pub readonly route: Route,
+  // Enough room in the bag to get to the heap from here, and perhaps more. Knowing it saves a
+  // search at each two-way step.
+  reserve: Int,
+}
+
+// Returns none if the route has stranded the mower.
+pub fn Mower.take_over(take route: Route) -> Mower? {
+  reserve = try search.room_to_enter(route, route.at)
+  if reserve > route.room() { none } else { Mower { route, reserve } }
+}
+
+type Holdup = bag_too_full | bag_too_small
+
+fn Mower.step(edit self, direction: Direction) fails Holdup {
+  square = @route.at.next(direction)
+  clippings = if @route.is_uncut(square) { 1 } else { 0 }
+  can_step_back = @route.grounds.allows(square, opposite(direction))
+  needed = if can_step_back and (@reserve == 0 or clippings + @reserve <= @route.room()) {
+    clippings + @reserve
+  } else {
+    search.room_to_enter(@route, square) else fail Holdup.bag_too_small
+  }
+
+  if needed > @route.grounds.bag_size { fail Holdup.bag_too_small }
+  if needed > @route.room() { fail Holdup.bag_too_full }
+  @route.step(direction) catch _ { panic("a search only takes steps that the grounds allow") }
+  @reserve = needed - clippings
+}
+
+fn Mower.follow(edit self, way: [Direction]) fails Holdup {
+  for direction in way { @step(direction) }
+}
+
+pub fn Mower.go_to_heap(edit self) {
+  way = search.way_to_heap(@route) else panic("every step leaves a way back")
+  @route.follow(way) catch _ { panic("the way back fits in the bag") }
+  @reserve = 0
+}
+
+// Gets `target` cut, with as many trips to the heap as that takes. It has to be within reach.
+pub fn Mower.cut(edit self, target: Square, reach: Reach) {
+  while @route.is_uncut(target) {
+    if @route.room() == 0 { @go_to_heap() }
+    @follow(@way_to(target, reach)) catch holdup {
+      @go_to_heap()
+      if holdup is :bag_too_small { @cut_what_fits(reach) }
+    }
+  }
+}
+
+fn Mower.way_to(self, target: Square, reach: Reach) -> List<Direction> {
+  if @route.at.direction_to(target) is some(direction)
+      and @route.grounds.allows(@route.at, direction) {
+    return [direction]
+  }
+
+  search.way_to(@route, target, square => reach.has(square))
+    else panic("the target is within reach")
+}
+
+// When the way back from a one-way slope is too long for the bag, other grass has to be cut first.
+// This cuts the nearest square that one bag allows. The mower has to be at the heap.
+fn Mower.cut_what_fits(edit self, reach: Reach) {
+  target = search.nearest(
+    @route,
+    square => @route.is_uncut(square),
+    square => reach.has(square) and (not @route.is_uncut(square) or @fits_one_bag(square)),
+  ) else panic("something can be cut while grass within reach is left")
+  way = search.way_to(@route, target, square => not @route.is_uncut(square))
+    else panic("the nearest grass is next to cut ground")
+  @follow(way) catch _ { panic("the bag is empty, and the way back fits in it") }
+}
+
+fn Mower.fits_one_bag(self, square: Square) -> Bool {
+  search.room_to_enter(@route, square) is some(needed) and needed <= @route.grounds.bag_size
+}
