@@ -1,0 +1,103 @@
+import random
+import ./grounds { Grounds }
+import ./helpers { SmallLawn, at, drawn, steps, walked }
+import ./square { Direction }
+
+fn finished(route: Route, measure: Measure = :time) -> Finish {
+  suggest(route, measure) else panic("it's stranded")
+}
+
+test "a plain lawn is mown back and forth with no repeats" {
+  finish = finished(walked(drawn(["H....", "=...."])))
+  expect finish.route.steps() == steps("EEEESWWWWN")
+  expect finish.patches.size == 1 and finish.left_out.is_empty()
+}
+
+test "a finish carries on from the middle of a route, with a full bag" {
+  finish = finished(walked(drawn(["H...", "...."], bag_size: 2), "SE"))
+  expect finish.route.steps()[..4] == steps("SEWN") and finish.route.cut.size == 7
+}
+
+test "a finished route needs nothing more, and nor do grounds with no grass" {
+  expect finished(walked(drawn(["H."]), "EW")).route.steps() == steps("EW")
+  expect finished(walked(drawn(["H="]))).route.steps().is_empty()
+}
+
+test "what can't be reached is listed row by row" {
+  finish = finished(walked(drawn(["H.#.", ".v##", "#.#."])))
+  expect finish.left_out == [at(3, 0), at(1, 2), at(3, 2)] and finish.route.cut.size == 3
+}
+
+test "a stranded mower has no finish" { expect suggest(walked(drawn(["H>."]), "E"), :time) is none }
+
+test "the measure decides between fuller bags and less repeated ground" {
+  route =
+    walked(drawn(["H......", "=......", "=......", "=......", "=......", "=......"], bag_size: 10))
+  by_trips = finished(route, :trips).route
+  by_repeats = finished(route, :repeats).route
+  expect by_trips.trips == 4 and by_trips.trips < by_repeats.trips
+  expect by_repeats.repeats < by_trips.repeats
+}
+
+// The generated lawns below are small. These are large enough for one-way loops to depend on
+// others.
+test "lawns with many one-way slopes and small bags are finished" {
+  var rng = random.new(1)
+  for _ in 0..150 {
+    marks = rng.choice([".........#=-|", "....><v^#=", ".><v^><v^#="]) else panic("there are three")
+    var rows = List.filled(9, Text())
+    for edit row in rows {
+      for _ in 0..9 { row.push(marks[rng.below(marks.size)]) }
+    }
+
+    rows[4] = "H{rows[4]}"
+    grounds = drawn(rows.map(row => row[..]), bag_size: 1 + rng.below(6))
+    expect finished(walked(grounds)).left_out.size == survey(grounds).out_of_reach_count()
+  }
+}
+
+// Tries every legal walk, and returns all the grass that's cut on those that end at the heap.
+fn cut_by_any_walk(grounds: Grounds) -> Set<Square> {
+  var seen = Set<(Square, Int, List<Square>)>(), found = Set<Square>()
+  var waiting: List<(Square, Int, List<Square>)> = [(grounds.heap, 0, [])]
+  while waiting.pop() is some((from, load, cut)) {
+    if from == grounds.heap { found.extend(cut) }
+    for direction in Direction.all {
+      if not grounds.allows(from, direction) { continue }
+      to = from.next(direction)
+      next = if to == grounds.heap {
+        (to, 0, cut)
+      } else if grounds.is_grass(to) and not cut.has(to) {
+        (to, load + 1, (cut + [to]).sorted_by(square => (square.x, square.y)))
+      } else {
+        (to, load, cut)
+      }
+
+      if next.1 <= grounds.bag_size and seen.add(next) { waiting.push(next) }
+    }
+  }
+
+  found
+}
+
+test "a finish cuts just what some legal walk could" (lawn: SmallLawn) {
+  grounds = SmallLawn { ..lawn, columns: min(lawn.columns, 4), rows: min(lawn.rows, 3) }.grounds()
+  expect finished(walked(grounds)).route.cut == cut_by_any_walk(grounds)
+}
+
+test "any walk that has a way back can be finished" (
+  lawn: SmallLawn,
+  walk: List<Direction>,
+  measure: Measure,
+) {
+  var route = walked(lawn.grounds())
+  for direction in walk {
+    route.step(direction) catch _ {}
+  }
+
+  finish = suggest(route, measure)
+  expect (finish is none) == (search.way_to_heap(route) is none)
+  if finish is some(found) {
+    expect found.left_out.size == survey(route.grounds).out_of_reach_count()
+  }
+}
