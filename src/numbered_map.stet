@@ -1,0 +1,149 @@
+// The page that's handed to the helper: a route as a numbered map, with directions. It's plain
+// ASCII, so that it prints anywhere.
+import ./reach { Reach }
+import ./route { Route }
+import ./score { Score, clock_time }
+import ./square { Area, Direction, Square }
+import ./stretches { Stretch, arrow, stretches_of }
+
+const key = """
+  North is up. Start at H, the compost heap. Cut from each number along its arrows.
+  * a single square   / slope   # bed   = path   x not cut
+  """
+
+pub fn page(title: Str, route: Route, reach: Reach) -> Text {
+  stretches = stretches_of(route)
+  var sections: List<Text> = [
+    "{title}\n{summary(route)}",
+    map_lines(route, stretches).join("\n"),
+    key,
+    direction_lines(route, stretches).join("\n"),
+  ]
+
+  uncut = list_squares(route.grounds.bounds(), square => {
+    if route.is_uncut(square) { reach.reason(square)?.text else "not on this route" } else { none }
+  })
+
+  if not uncut.is_empty() { sections.push("Not cut:\n{uncut.join("\n")}") }
+  "{sections.join("\n\n")}\n"
+}
+
+fn summary(route: Route) -> Text {
+  score = Score.of(route)
+  "Time {clock_time(score.seconds)}, turns {score.turns}, repeated squares {score.repeats}, "
+    + "trips to empty the bag {score.trips}.\n"
+    + "The bag holds the clippings of {route.grounds.bag_size.with_noun("square", "squares")}."
+}
+
+// A line for each run of squares in a row that have the same remark.
+pub fn list_squares(bounds: Area, remark_for: fn(Square) -> Str?) -> List<Text> {
+  var lines = List<Text>()
+  for y in bounds.top..=bounds.bottom {
+    var x = bounds.left
+    while x <= bounds.right {
+      first = Square { x, y }
+      x += 1
+      remark = remark_for(first) else continue
+      while x <= bounds.right and remark_for(Square { x, y }) == remark { x += 1 }
+
+      from = bounds.column_of(first)
+      to = bounds.column_of(Square { x: x - 1, y })
+      columns = if from == to { "column {from}" } else { "columns {from} to {to}" }
+      lines.push("Row {bounds.row_of(first)}, {columns}: {remark}")
+    }
+  }
+
+  lines
+}
+
+fn map_lines(route: Route, stretches: [Stretch]) -> List<Text> {
+  var labels = Map<Square, Text>()
+  for index, stretch in stretches {
+    for square in route.trail[stretch.first..=stretch.last] {
+      labels[square] = arrow(stretch.direction)
+    }
+
+    labels[route.trail[stretch.first]] = "{index + 1}{arrow(stretch.direction)}"
+  }
+
+  bounds = route.grounds.bounds()
+  far_corner = Square { x: bounds.right, y: bounds.bottom }
+  margin = "{bounds.row_of(far_corner)}".size
+  width = max("{stretches.size}".size + 1, "{bounds.column_of(far_corner)}".size)
+
+  var ruler = " ".repeat(margin + 1)
+  for column in 1..=bounds.column_of(far_corner) { ruler.add("{"{column}".pad_start(width)} ") }
+
+  var lines: List<Text> = [ruler.trim_end()]
+  for y in bounds.top..=bounds.bottom {
+    var line = "{"{bounds.row_of(Square { x: bounds.left, y })}".pad_start(margin)} "
+    for x in bounds.left..=bounds.right {
+      square = Square { x, y }
+      line.add(cell(route, square, labels.get(square) else "x", width))
+    }
+
+    lines.push(line.trim_end())
+  }
+
+  lines
+}
+
+// A cell is one character wider than `width`, which leaves room to mark a slope.
+fn cell(route: Route, square: Square, label: Str, width: Size) -> Text {
+  if square == route.grounds.heap { return "{"H".pad_start(width)} " }
+  ground = route.grounds.squares.get(square) else return " ".repeat(width + 1)
+  match ground {
+    :grass => "{label.pad_start(width)} "
+    :slope(_) => "{label.pad_start(width)}/"
+    :bed => "{"#".repeat(width)} "
+    :path => "{"=".pad_start(width)} "
+  }
+}
+
+fn direction_lines(route: Route, stretches: [Stretch]) -> List<Text> {
+  steps = route.steps()
+  bounds = route.grounds.bounds()
+  width = "{stretches.size}".size
+  indent = " ".repeat(width + 2)
+  var lines = List<Text>(), done: Size = 0
+  for index, stretch in stretches {
+    if heap_visit(route, done, stretch.first) is some(visit) {
+      lines.push("{indent}Go {legs(steps[done..visit])} to the heap, and empty the bag.")
+      done = visit
+    }
+
+    approach =
+      "Go {legs(steps[done..stretch.first])} to {bounds.name_of(route.trail[stretch.first])}"
+    cutting = if stretch.direction is none {
+      "that square"
+    } else {
+      legs(steps[stretch.first..stretch.last])
+    }
+
+    lines.push("{"{index + 1}".pad_start(width)}. {approach}, and cut {cutting}.")
+    done = stretch.last
+  }
+
+  if heap_visit(route, done, steps.size) is some(visit) {
+    lines.push("{indent}Go {legs(steps[done..visit])} to the heap, and empty the bag.")
+    done = visit
+  }
+
+  if done < steps.size {
+    lines.push("{indent}Go {legs(steps[done..])} to {bounds.name_of(route.at)}.")
+  }
+
+  lines.push("{indent}That's the end of the route.")
+  lines
+}
+
+// The first time at the heap between a stretch that ends at `from`, and `to`.
+fn heap_visit(route: Route, from: Size, to: Size) -> Size? {
+  if from == 0 { return none }  // Nothing has been cut yet.
+  from + try route.trail[from..=to].find(route.grounds.heap)
+}
+
+// Such as "east 3, south 1".
+fn legs(steps: [Direction]) -> Text {
+  steps.chunks_by(direction => direction).map(leg => "{leg[0].name} {leg.size}").join(", ")
+}
