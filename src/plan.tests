@@ -1,0 +1,55 @@
+import ./helpers { drawn, steps }
+
+test "a file is read as the README describes it" {
+  plan =
+    Plan.decode(`{"bag_size": 7, "map": [" H.#", "=5a8"], "routes": ["EW"], "best_by": "turns"}`)
+  expect plan == Plan {
+    grounds: Frozen.of(drawn([" H.#", "=-|>"], bag_size: 7)),
+    kept: [Frozen.of(steps("EW"))],
+    best_by: :turns,
+  }
+}
+
+test "a plan reads back the same" (
+  squares: [Ground?; 12],
+  bag_size: BagSize,
+  walk: List<Direction>,
+  kept: List<List<Direction>>,
+  best_by: Measure,
+) {
+  var lawn = Grounds.new(Map(), Square { x: 0, y: 0 }, bag_size)
+  for i, ground in squares {
+    square = Square { x: i % 4, y: i / 4 }
+    lawn.paint(Area.between(square, square), ground)
+  }
+
+  plan = Plan {
+    grounds: Frozen.of(lawn),
+    walk: Frozen.of(walk),
+    kept: kept.map(route => Frozen.of(route)),
+    best_by,
+  }
+
+  expect Plan.decode(plan.encode()) == plan
+}
+
+test "a map that has grown north and west is saved from its new corner" {
+  var lawn = drawn(["H."])
+  lawn.paint(Area { left: -2, top: -1, right: -2, bottom: -1 }, :bed)
+  expect Plan.decode(Plan { grounds: Frozen.of(lawn) }.encode()).grounds.value
+    == drawn(["#", "  H."])
+}
+
+test "a damaged file is refused" {
+  contents = each(
+    "",
+    `{"bag_size": 0, "map": ["H"]}`,
+    `{"bag_size": 9223372036854775807, "map": ["H"]}`,
+    `{"bag_size": 1, "map": []}`,
+    `{"bag_size": 1, "map": ["HH"]}`,
+    `{"bag_size": 1, "map": ["H?"]}`,
+    `{"bag_size": 1, "map": ["H"], "walk": "up"}`,
+    `{"bag_size": 1, "map": ["H"], "from_a_later_version": 1}`,
+  )
+  expect Plan.decode(contents) fails Damaged { .. }
+}
