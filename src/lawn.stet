@@ -1,0 +1,103 @@
+// A plan, with everything that follows from it: what can be reached, where the mower is, and how
+// the kept routes score on the grounds as they are now.
+import ./grounds { Grounds }
+import ./numbered_map
+import ./plan { Plan }
+import ./reach { Reach, survey }
+import ./route { Refusal, Route }
+import ./score { Score, find_best }
+import ./search
+import ./square { Direction }
+import ./track { Track }
+
+// Why a step can't be taken. The rules alone would let the mower walk into a trap.
+pub type Stop = refused(Refusal) | no_way_back
+
+// A route that fits the grounds, and has a way back to the heap.
+pub data Walk { route: Route, score: Score, track: Track }
+
+// Redrawing the grounds can spoil a kept route. It stays in the plan, in case they're put back.
+pub type Fit = fits(Frozen<Walk>) | stops(Stop)
+
+pub type Lawn {
+  pub readonly plan: Plan,
+  pub readonly reach: Frozen<Reach>,
+  pub readonly walk: Frozen<Walk>,
+  // One for each of the plan's kept routes.
+  pub readonly kept: List<Fit>,
+}
+
+// If the plan's walk doesn't fit its grounds, it's cut back to the part that does.
+pub fn Lawn.new(take plan: Plan) -> Lawn {
+  walk = longest_walk(plan.grounds, plan.walk)
+  plan.walk = Frozen.of(walk.route.steps())
+  reach = Frozen.of(survey(plan.grounds))
+  kept = plan.kept.map(steps => fit(plan.grounds, steps))
+  Lawn { plan, reach, walk, kept }
+}
+
+// The same as `Lawn.new`, but it doesn't work out again what hasn't changed.
+pub fn Lawn.change_to(edit self, take plan: Plan) {
+  if plan.grounds != @plan.grounds {
+    self = Lawn.new(plan)
+    return
+  }
+
+  if plan.walk != @plan.walk {
+    @walk = longest_walk(plan.grounds, plan.walk)
+    plan.walk = Frozen.of(@walk.route.steps())
+  }
+
+  @kept = plan.kept.map(steps => {
+    if @plan.kept.find(steps) is some(known) { @kept[known] } else { fit(plan.grounds, steps) }
+  })
+
+  @plan = plan
+}
+
+pub fn Lawn.stop_for(self, direction: Direction) -> Stop? {
+  route = @walk.route
+  if route.refusal(direction) is some(refusal) { return :refused(refusal) }
+  needed = search.room_to_enter(route, route.at.next(direction)) else return :no_way_back
+  if needed > route.room() { :no_way_back } else { none }
+}
+
+pub fn Lawn.best(self) -> Size? {
+  scores: List<Score?> = @kept.map(kept => if kept is :fits(walk) { walk.score } else { none })
+  find_best(scores, @plan.best_by)
+}
+
+// What the numbered map's file should hold. With no route it says so, since an old map may be
+// unsafe.
+pub fn Lawn.numbered_map(self) -> Text {
+  best = @best() else return "There's no kept route that fits the grounds.\n"
+  :fits(walk) = @kept[best] else panic("only a route that fits can be the best")
+  numbered_map.page(
+    "{route_name(best)}, chosen for the {@plan.best_by.superlative}",
+    walk.route,
+    @reach,
+  )
+}
+
+pub fn route_name(position: Size) -> Text { "Route {position + 1}" }
+
+fn fit(grounds: Frozen<Grounds>, steps: [Direction]) -> Fit {
+  var route = Route.new(grounds)
+  route.follow(steps) catch refusal { return :stops(:refused(refusal)) }
+  if search.way_to_heap(route) is none { return :stops(:no_way_back) }
+  :fits(Frozen.of(Walk { score: Score.of(route), track: Track.of(route), route }))
+}
+
+// The longest start of `steps` that fits. If some steps fit, so do fewer, so this can bisect.
+fn longest_walk(grounds: Frozen<Grounds>, steps: [Direction]) -> Frozen<Walk> {
+  if fit(grounds, steps) is :fits(walk) { return walk }
+
+  var fitting = 0, too_many = steps.size
+  while too_many - fitting > 1 {
+    middle = (fitting + too_many) / 2
+    if fit(grounds, steps[..middle]) is :fits(_) { fitting = middle } else { too_many = middle }
+  }
+
+  :fits(walk) = fit(grounds, steps[..fitting]) else panic("a route with no steps always fits")
+  walk
+}
