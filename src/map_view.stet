@@ -1,0 +1,104 @@
+// Draws the grounds. A square is two characters wide, which makes it look about square, and every
+// kind has marks of its own, so the map can be read without color.
+import extra/tui { Frame, Style }
+import ./grounds { Forbidden, Grounds }
+import ./reach { Reach }
+import ./square { Area, Square }
+
+pub data Cell { marks: Text, style: Style = Style {} }
+
+const grass_style = Style { color: :numbered(70), background: :numbered(22) }
+const slope_style = Style { color: :numbered(230), background: :numbered(58) }
+const out_of_reach_style = Style { color: :numbered(217), background: :numbered(88) }
+
+pub const grass = Cell { marks: `""`, style: grass_style }
+
+pub const bed = Cell {
+  marks: "##",
+  style: Style { color: :numbered(175), background: :numbered(53) },
+}
+
+pub const path = Cell {
+  marks: "::",
+  style: Style { color: :numbered(246), background: :numbered(239) },
+}
+
+pub const heap = Cell {
+  marks: "HH",
+  style: Style { color: :numbered(16), background: :numbered(179), bold: true },
+}
+
+pub const out_of_reach = Cell { marks: "xx", style: out_of_reach_style }
+
+// A slope shows the ways that it may be crossed.
+pub fn slope(forbidden: Forbidden) -> Cell {
+  vertical = allowed_arrow(forbidden.north, forbidden.south, ["↕", "↑", "↓"])
+  horizontal = allowed_arrow(forbidden.west, forbidden.east, ["↔", "←", "→"])
+  Cell { marks: "{vertical}{horizontal}", style: slope_style }
+}
+
+fn allowed_arrow(forbids_first: Bool, forbids_second: Bool, arrows: [Str; 3]) -> Str {
+  match (forbids_first, forbids_second) {
+    (false, false) => arrows[0]
+    (false, true) => arrows[1]
+    (true, false) => arrows[2]
+    (true, true) => "·"
+  }
+}
+
+// A square as it's drawn, before any mowing.
+pub fn ground_cell(drawn: Grounds, reach: Reach, square: Square) -> Cell {
+  if square == drawn.heap { return heap }
+  is_out_of_reach = reach.reason(square) is not none
+  match drawn.squares.get(square) else return Cell { marks: "  " } {
+    :grass => if is_out_of_reach { out_of_reach } else { grass }
+    :slope(forbidden) => Cell {
+      ..slope(forbidden),
+      style: if is_out_of_reach { out_of_reach_style } else { slope_style },
+    }
+    :bed => bed
+    :path => path
+  }
+}
+
+// Draws as much of the map as fits, with `focus` in sight, and numbers its columns and rows.
+pub fn draw(edit frame: Frame, bounds: Area, focus: Square, cell_at: fn(Square) -> Cell) {
+  margin = "{bounds.row_of(Square { x: 0, y: bounds.bottom })}".size + 1
+  columns = (frame.columns - margin) / 2
+  rows = frame.rows - 1
+  shown = bounds.including(focus)
+  left = first_in_sight(shown.left, shown.right, focus.x, columns)
+  top = first_in_sight(shown.top, shown.bottom, focus.y, rows)
+  ruler = Style { dim: true }
+
+  for column in 0..columns {
+    square = Square { x: left + column, y: bounds.top }
+    number = bounds.column_of(square)
+    if bounds.has(square) and (number == 1 or number % 5 == 0) {
+      frame.put(margin + 2 * column, 0, "{number}", ruler)
+    }
+  }
+
+  for row in 0..rows {
+    square = Square { x: bounds.left, y: top + row }
+    if bounds.has(square) {
+      frame.put(0, row + 1, "{bounds.row_of(square)}".pad_start(margin - 1), ruler)
+    }
+
+    for column in 0..columns {
+      cell = cell_at(Square { x: left + column, y: top + row })
+      frame.put(margin + 2 * column, row + 1, cell.marks, cell.style)
+    }
+  }
+}
+
+// Keeps `focus` in the middle, except that it doesn't scroll past `first` or `last`.
+fn first_in_sight(first: Int, last: Int, focus: Int, room: Int) -> Int {
+  max(first, min(focus - room / 2, last + 1 - room))
+}
+
+test "the map scrolls only if it doesn't fit" {
+  expect first_in_sight(0, 9, 9, 10) == 0
+  expect first_in_sight(0, 99, 3, 10) == 0 and first_in_sight(0, 99, 50, 10) == 45
+  expect first_in_sight(0, 99, 99, 10) == 90
+}
