@@ -8,6 +8,9 @@ pub data App {
   lawn: Lawn,
   // The plans from before each change, for undo.
   history: List<Frozen<Plan>> = [],
+  // Goes up whenever the plan changes.
+  revision: Int = 0,
+  save_problem: Text? = none,
   // What came of the last key.
   notice: Text = "",
   cursor: Square,
@@ -28,11 +31,13 @@ fn App.change_to(edit self, take plan: Plan) {
   if plan == @lawn.plan { return }
   @history.push(Frozen.of(@lawn.plan))
   @lawn.change_to(plan)
+  @revision += 1
 }
 
 pub fn App.undo(edit self) {
   earlier = @history.pop() else return @tell("There's nothing to undo.")
   @lawn.change_to(earlier.into_owned())
+  @revision += 1
 }
 
 fn App.tell(edit self, notice: Str) { @notice = notice }

@@ -1,26 +1,51 @@
-// onepass
+// onepass FOLDER
 //
-// Shows a screen on the terminal until the user quits.
+// Plans a route for mowing the lawn that's kept in FOLDER. Changes are saved there as they're made.
 import cli
 import io
 import screen_io { ScreenIo }
+import system
 import terminal
 import extra/term_ui as ui
 import ./app { App }
-import ./plan { Plan }
+import ./folder { Problem }
 import ./view
 
-// Plans a route for mowing a lawn.
-data Options is cli.Cli {}
+// Draw your grounds, walk a mower over them, and compare routes.
+data Options {
+  lawn: cli.File,  // where the lawn and its numbered map are kept. It's made if it's new
+}
+
+Options is cli.Cli { lawn as "FOLDER" }
 
 // How long the program has to finish after a signal such as SIGTERM.
 const time_to_stop = 5s
+const save_interval = 500ms
+
+type State { app: App, saved_revision: Int? = none }
+
+fn State.is_saved(self) -> Bool { @saved_revision == @app.revision }
+
+fn State.save(edit self, path: Path) {
+  folder.save(path, @app.lawn)
+  @saved_revision = @app.revision
+}
+
+// After a failure she can carry on, and the save is tried again.
+fn autosave(edit state: State, path: Path) {
+  if not state.is_saved() and ui.every("save", save_interval) {
+    state.app.save_problem = none
+    state.save(path) catch e { state.app.save_problem = "Not saved: {e}" }
+  }
+}
 
 // Takes over the terminal, runs the view until it ends, and then puts the terminal back.
-fn run_on_screen(edit app: App) -> ui.Ending {
+fn run_on_screen(edit state: State, path: Path) -> ui.Ending {
+  options = ui.Options { uses_mouse: false, uses_alt: false }
   (ending, received) = terminal.full_screen(time_to_stop, screen => with ScreenIo = screen.io() {
-    ui.run(edit app, (edit draft, edit provider) => with ui.View = edit provider {
-      view.show(edit draft)
+    ui.run(edit state, options, (edit draft, edit provider) => with ui.View = edit provider {
+      view.show(edit draft.app)
+      autosave(edit draft, path)
     })
   })
 
@@ -29,14 +54,32 @@ fn run_on_screen(edit app: App) -> ui.Ending {
   ending
 }
 
-fn main() -> u8 {
-  _ = cli.read<Options>("onepass") catch e { return cli.report(e) }
-  var app = App.new(Plan.starter())
-  ending = run_on_screen(edit app) catch e {
-    return io.report(1, "onepass: can't use the terminal: {e}")
+fn run(path: Path) -> ui.Ending fails Problem {
+  _lock = folder.lock(path)
+  var state = State { app: App.new(folder.load(path)) }
+  ending = run_on_screen(edit state, path) catch e {
+    if state.app.revision > 0 { save_at_exit(edit state, path) }
+    fail Problem { message: "can't use the terminal: {e}" }
   }
 
-  // Save the user's work however it ended, but act on what they chose only after a quit.
+  save_at_exit(edit state, path)
+  ending
+}
+
+fn save_at_exit(edit state: State, path: Path) fails Problem {
+  if state.is_saved() { return }
+  state.save(path) catch e {
+    Console.print(state.app.lawn.plan.encode())
+    fail Problem { message: "can't save, so {folder.plan_file} is printed above: {e}" }
+  }
+}
+
+fn main() -> u8 {
+  options = cli.read<Options>("onepass") catch e { return cli.report(e) }
+  ending = run(options.lawn.path()) catch problem {
+    return io.report(1, "onepass: {system.unquoted_line(problem.message)}")
+  }
+
   match ending {
     :quit => 0
     :interrupted => 130  // as a shell reports Ctrl-C

@@ -17,6 +17,10 @@ pub fn show(edit app: App) {
 
   ui.label("One Pass over the Lawn", style: Style { bold: true })
   draw_view.show(edit app)
+  if app.save_problem is some(problem) {
+    ui.text(problem, style: Style { color: :red, bold: true })
+  }
+
   ui.text(if app.notice.is_empty() { " " } else { app.notice }, style: Style { color: :yellow })
   widgets.key_list(draw_view.keys + shared_keys)
 

@@ -1,0 +1,61 @@
+// Whole runs of the real main on a simulated machine, which can be killed or lose its power.
+import extra/tui
+import server/scenarios { HostProcess, becomes_true, read_file, start_command, wait, write_file }
+import ./main
+
+fn screen(program: HostProcess) -> Text {
+  var pane = tui.Pane.new(80, 24, 0)
+  _ = pane.push(program.terminal_output().bytes)
+  pane.frame(0).text()
+}
+
+fn shows(program: HostProcess, text: Str) -> Bool {
+  becomes_true(2s, () => screen(program).contains(text))
+}
+
+fn open_lawn() -> HostProcess { start_command("front", has_terminal: true) }
+
+test "a change is saved within a second, with no need to quit" with scenarios {
+  scenarios.run(main.main, autostart: false, () => {
+    first = open_lawn()
+    first.type_text(">")
+    expect shows(first, "70 squares")
+    wait(1s)
+    scenarios.power_loss()
+    expect shows(open_lawn(), "70 squares")
+  })
+}
+
+test "a second copy can't open the same lawn" with scenarios {
+  scenarios.run(main.main, autostart: false, () => {
+    first = open_lawn()
+    expect shows(first, "60 squares")
+    second = open_lawn()
+    first.type_text("+")
+    expect second.wait_for_exit(1s) == 1 and shows(second, "already open")
+    first.type_text("q")
+    expect first.wait_for_exit(1s) == 0 and shows(open_lawn(), "61 squares")
+  })
+}
+
+test "whatever fails during a save, the lawn opens again and its map matches" with scenarios {
+  scenarios.run(main.main, autostart: false, () => {
+    write_file("front/lawn.json", `{"bag_size": 2, "map": ["H.."], "routes": ["EEWW"]}`)
+    write_file("front/numbered-map.txt", "Route 1")
+
+    // The smaller bag spoils the route.
+    simulate(() => {
+      program = open_lawn()
+      program.type_text("-q")
+      _ = program.wait_for_exit(1m)
+    })
+
+    again = open_lawn()
+    expect shows(again, "Bag holds")
+    was_saved = screen(again).contains("1 square")
+    again.type_text("q")
+    expect again.wait_for_exit(1m) == 0
+    expect read_file("front/lawn.json")?.contains("EEWW") == true
+    expect read_file("front/numbered-map.txt")?.starts_with("Route 1, chosen") == not was_saved
+  })
+}
