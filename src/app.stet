@@ -1,13 +1,20 @@
 // The state of the interface, and what the groundskeeper can do to it. There are no ports here.
 import ./grounds { BagSize, Forbidden, Ground, Grounds }
-import ./lawn { Lawn }
+import ./lawn { Lawn, explain }
 import ./plan { Plan }
+import ./search
 import ./square { Area, Direction, Square }
+
+pub table Screen | title: Str | key: Char {
+  draw           | "Draw"     | '1'
+  walk           | "Walk"     | '2'
+}
 
 pub data App {
   lawn: Lawn,
-  // The plans from before each change, for undo.
-  history: List<Frozen<Plan>> = [],
+  screen: Screen = :draw,
+  // For undo: the plan from before each change, and the screen on which it was made.
+  history: List<(Frozen<Plan>, Screen)> = [],
   // Goes up whenever the plan changes.
   revision: Int = 0,
   save_problem: Text? = none,
@@ -29,13 +36,15 @@ pub fn App.new(take plan: Plan) -> App {
 // Every change to the plan goes through here or through `undo`.
 fn App.change_to(edit self, take plan: Plan) {
   if plan == @lawn.plan { return }
-  @history.push(Frozen.of(@lawn.plan))
+  @history.push((Frozen.of(@lawn.plan), @screen))
   @lawn.change_to(plan)
   @revision += 1
 }
 
+// Goes back to the screen of the change, so that nothing is undone out of sight.
 pub fn App.undo(edit self) {
-  earlier = @history.pop() else return @tell("There's nothing to undo.")
+  (earlier, screen) = @history.pop() else return @tell("There's nothing to undo.")
+  @screen = screen
   @lawn.change_to(earlier.into_owned())
   @revision += 1
 }
@@ -83,5 +92,47 @@ pub fn App.resize_bag(edit self, change: Int) {
 fn App.redraw(edit self, change: fn(edit Grounds)) {
   var plan = @lawn.plan
   plan.grounds.edit_value(change)
+  steps_before = plan.walk.size
+  @change_to(plan)
+  if @lawn.plan.walk.size < steps_before {
+    @tell("Your walk no longer fits, so it's been cut back. Press u to undo.")
+  }
+}
+
+// ## Walking
+
+fn App.walk_on(edit self, steps: [Direction]) {
+  var plan = @lawn.plan
+  plan.walk.edit_value(walk => walk.extend(steps))
   @change_to(plan)
 }
+
+pub fn App.step(edit self, direction: Direction) {
+  if @lawn.stop_for(direction) is some(stop) {
+    return @tell("The mower can't go {direction.name}: {explain(stop)}.")
+  }
+
+  @walk_on([direction])
+}
+
+// Takes a step straight ahead, and more for as long as there's uncut grass in front.
+pub fn App.mow_on(edit self) {
+  heading = @lawn.walk.route.heading else return @tell("Set off with an arrow first.")
+  if @lawn.stop_for(heading) is not none { return @step(heading) }
+
+  // The lawn cuts this back if the bag fills, or a slope is in the way.
+  route = @lawn.walk.route
+  var steps: List<Direction> = [heading], ahead = route.at.next(heading).next(heading)
+  while route.is_uncut(ahead) {
+    steps.push(heading)
+    ahead = ahead.next(heading)
+  }
+
+  @walk_on(steps)
+}
+
+pub fn App.go_to_heap(edit self) {
+  @walk_on(search.way_to_heap(@lawn.walk.route) else panic("a lawn's walk has a way back"))
+}
+
+pub fn App.start_over(edit self) { @change_to(Plan { ..@lawn.plan, walk: Frozen.of([]) }) }

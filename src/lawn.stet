@@ -13,6 +13,14 @@ import ./track { Track }
 // Why a step can't be taken. The rules alone would let the mower walk into a trap.
 pub type Stop = refused(Refusal) | no_way_back
 
+pub table explain(stop: Stop) -> Str {
+  :refused(:blocked(:edge))  => "it would leave the grounds"
+  :refused(:blocked(:bed))   => "it would run into a bed"
+  :refused(:blocked(:slope)) => "a slope forbids that direction"
+  :refused(:bag_full)        => "the bag is full"
+  :no_way_back               => "it would have no way back to the heap"
+}
+
 // A route that fits the grounds, and has a way back to the heap.
 pub data Walk { route: Route, score: Score, track: Track }
 

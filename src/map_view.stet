@@ -2,8 +2,11 @@
 // kind has marks of its own, so the map can be read without color.
 import extra/tui { Frame, Style }
 import ./grounds { Forbidden, Grounds }
+import ./lawn { Walk }
 import ./reach { Reach }
-import ./square { Area, Square }
+import ./score
+import ./square { Area, Direction, Square }
+import ./track { Marks }
 
 pub data Cell { marks: Text, style: Style = Style {} }
 
@@ -59,6 +62,68 @@ pub fn ground_cell(drawn: Grounds, reach: Reach, square: Square) -> Cell {
     :bed => bed
     :path => path
   }
+}
+
+pub const cut = Cell {
+  marks: "──",
+  style: Style { color: :numbered(22), background: :numbered(114) },
+}
+
+pub const repeated = Cell {
+  marks: "━━",
+  style: Style { color: :numbered(166), background: :numbered(114) },
+}
+
+pub const left_behind = Cell {
+  marks: "!!",
+  style: Style { color: :numbered(226), background: :numbered(22), bold: true },
+}
+
+const cut_slope_background: tui.Color = :numbered(143)
+const mower_style = Style { color: :numbered(231), background: :numbered(160), bold: true }
+
+table mower_marks(heading: Direction?) -> Str {
+  :north => "@^"
+  :east  => "@>"
+  :south => "@v"
+  :west  => "<@"
+  none   => "@ "
+}
+
+// A square after a walk, with the mower's track on it.
+pub fn walk_cell(walk: Walk, reach: Reach, square: Square) -> Cell {
+  route = walk.route
+  if square == route.at {
+    return Cell { marks: mower_marks(route.heading), style: mower_style }
+  }
+
+  var cell = ground_cell(route.grounds, reach, square)
+  if square == route.grounds.heap { return cell }
+  is_slope = route.grounds.squares.get(square) is some(:slope(_))
+  if walk.track.marks.get(square) is some(marks) {
+    is_repeated = marks.passes > 1 and route.cut.has(square)
+    cell.marks = track_marks(marks, is_repeated)
+    if route.cut.has(square) {
+      cell.style = if is_repeated { repeated.style } else { cut.style }
+    }
+
+    if is_slope { cell.style.background = cut_slope_background }
+  } else if reach.has(square) and score.is_left_behind(route, square) {
+    cell = if is_slope { Cell { ..cell, style: left_behind.style } } else { left_behind }
+  }
+
+  cell
+}
+
+// These are indexed by a square's sides, with a bit for each direction.
+const thin_lines = " ╵╶└╷│┌├╴┘─┴┐┤┬┼".char_list()
+const thick_lines = " ╹╺┗╻┃┏┣╸┛━┻┓┫┳╋".char_list()
+
+fn track_marks(marks: Marks, is_repeated: Bool) -> Text {
+  lines = if is_repeated { thick_lines } else { thin_lines }
+  joint = lines[Direction.all.sum(side => if marks.has_side(side) { 1 << Int(side) } else { 0 })]
+  onward = if not marks.has_side(:east) { ' ' } else if is_repeated { '━' } else { '─' }
+  "{joint}{onward}"
 }
 
 // Draws as much of the map as fits, with `focus` in sight, and numbers its columns and rows.

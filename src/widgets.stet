@@ -2,6 +2,7 @@
 import extra/term_ui as ui
 import extra/tui { Key, Run, Style }
 import ./map_view { Cell }
+import ./score { Score, clock_time }
 import ./square { Area, Direction, Square }
 
 table arrow_key(direction: Direction) -> Key {
@@ -33,6 +34,13 @@ pub fn fact(name: Str, value: Str) {
     ui.label(name, width: :fill)
     ui.label(value, style: Style { bold: true })
   })
+}
+
+pub fn score_facts(score: Score) {
+  fact("Time", clock_time(score.seconds))
+  fact("Turns", "{score.turns}")
+  fact("Repeated squares", "{score.repeats}")
+  fact("Trips to empty", "{score.trips}")
 }
 
 pub fn blank_line() { ui.label("") }
