@@ -1,9 +1,11 @@
 // The state of the interface, and what the groundskeeper can do to it. There are no ports here.
 import ./grounds { BagSize, Forbidden, Ground, Grounds }
+import ./numbered_map
 import ./lawn { Lawn, explain }
 import ./plan { Plan }
 import ./search
 import ./square { Area, Direction, Square }
+import ./suggestion { Suggestion }
 
 pub table Screen | title: Str | key: Char {
   draw           | "Draw"     | '1'
@@ -26,6 +28,10 @@ pub data App {
   // What the next slope will forbid. Up and down a bank is the usual danger.
   slope: Forbidden = Forbidden { north: true, south: true },
   is_choosing_slope: Bool = false,
+  // It carries on from the walk, so any other change to the plan drops it.
+  suggestion: Frozen<Suggestion>? = none,
+  // The lines of the list of squares that are out of reach, while that's open.
+  listing: Frozen<List<Text>>? = none,
 }
 
 pub fn App.new(take plan: Plan) -> App {
@@ -33,20 +39,24 @@ pub fn App.new(take plan: Plan) -> App {
   App { lawn: Lawn.new(plan), cursor }
 }
 
-// Every change to the plan goes through here or through `undo`.
+// Every change to the plan goes through here.
+fn App.set_plan(edit self, take plan: Plan) {
+  @lawn.change_to(plan)
+  @suggestion = none
+  @revision += 1
+}
+
 fn App.change_to(edit self, take plan: Plan) {
   if plan == @lawn.plan { return }
   @history.push((Frozen.of(@lawn.plan), @screen))
-  @lawn.change_to(plan)
-  @revision += 1
+  @set_plan(plan)
 }
 
 // Goes back to the screen of the change, so that nothing is undone out of sight.
 pub fn App.undo(edit self) {
   (earlier, screen) = @history.pop() else return @tell("There's nothing to undo.")
   @screen = screen
-  @lawn.change_to(earlier.into_owned())
-  @revision += 1
+  @set_plan(earlier.into_owned())
 }
 
 fn App.tell(edit self, notice: Str) { @notice = notice }
@@ -136,3 +146,37 @@ pub fn App.go_to_heap(edit self) {
 }
 
 pub fn App.start_over(edit self) { @change_to(Plan { ..@lawn.plan, walk: Frozen.of([]) }) }
+
+// ## Finishing
+
+pub fn App.suggest(edit self) {
+  suggestion = Suggestion.to_finish(@lawn.walk.route, @lawn.plan.best_by)
+  if not suggestion.left_out.is_empty() { @list_out_of_reach() }
+  if suggestion.steps.size == @lawn.plan.walk.size {
+    return @tell("This route is already finished.")
+  }
+
+  @suggestion = Frozen.of(suggestion)
+  @cursor = @lawn.walk.route.at
+}
+
+pub fn App.take_suggestion(edit self) {
+  suggestion = @suggestion else return
+  @walk_on(suggestion.steps[@lawn.plan.walk.size..])
+}
+
+pub fn App.take_next_stretch(edit self) {
+  suggestion = @suggestion else return
+  @walk_on(suggestion.next_stretch(@lawn.plan.walk.size))
+  @cursor = @lawn.walk.route.at
+  if @lawn.plan.walk.size < suggestion.steps.size { @suggestion = suggestion }
+}
+
+pub fn App.list_out_of_reach(edit self) {
+  lines = numbered_map.list_squares(
+    @lawn.plan.grounds.bounds(),
+    square => @lawn.reach.reason(square)?.text,
+  )
+  if lines.is_empty() { return @tell("All of the grass can be reached.") }
+  @listing = Frozen.of(lines)
+}

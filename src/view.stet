@@ -3,6 +3,7 @@ import extra/term_ui as ui
 import extra/tui { Run, Style }
 import ./app { App, Screen }
 import ./draw_view
+import ./finish_view
 import ./walk_view
 import ./widgets
 
@@ -19,7 +20,11 @@ pub fn show(edit app: App) {
   title_bar(app.screen)
   match app.screen {
     :draw => draw_view.show(edit app)
-    :walk => walk_view.show(edit app)
+    :walk => if (copy app.suggestion) is some(suggestion) {
+      finish_view.show(edit app, suggestion)
+    } else {
+      walk_view.show(edit app)
+    }
   }
 
   if app.save_problem is some(problem) {
@@ -35,6 +40,22 @@ pub fn show(edit app: App) {
 
   if ui.is_pressed(:char('u')) { app.undo() }
   if ui.is_pressed(:char('q')) { ui.quit() }
+  if ui.is_pressed(:char('l')) { app.list_out_of_reach() }
+  if (copy app.listing) is some(lines) { listing_dialog(edit app, lines) }
+}
+
+fn listing_dialog(edit app: App, lines: [Text]) {
+  ui.dialog("listing", "Grass that can't be reached", width: :fixed(70), () => {
+    ui.scroll_list(
+      "squares",
+      lines.size,
+      height: :fixed(min(lines.size, 12)),
+      i => ui.label(lines[i]),
+    )
+    widgets.blank_line()
+    widgets.key_list([("arrows", "scroll"), ("enter", "close")])
+    if ui.is_pressed(:enter) or ui.is_pressed(:escape) { app.listing = none }
+  })
 }
 
 fn title_bar(current: Screen) {
@@ -57,6 +78,6 @@ fn title_bar(current: Screen) {
 fn keys(app: App) -> List<(Str, Str)> {
   match app.screen {
     :draw => draw_view.keys
-    :walk => walk_view.keys
+    :walk => if app.suggestion is none { walk_view.keys } else { finish_view.keys }
   }
 }

@@ -10,7 +10,9 @@ pub const keys: List<(Str, Str)> = [
   ("arrows", "step"),
   ("space", "mow on"),
   ("h", "to the heap"),
+  ("f", "suggest a finish"),
   ("n", "new route"),
+  ("l", "list out of reach"),
 ]
 
 pub fn show(edit app: App) {
@@ -25,6 +27,7 @@ pub fn show(edit app: App) {
   if pressed_arrow() is some(direction) { app.step(direction) }
   if ui.is_pressed(:char(' ')) { app.mow_on() }
   if ui.is_pressed(:char('h')) { app.go_to_heap() }
+  if ui.is_pressed(:char('f')) { app.suggest() }
   if ui.is_pressed(:char('n')) { app.start_over() }
 }
 

@@ -1,0 +1,55 @@
+// A suggested finish, made ready to be shown and followed.
+import ./finish
+import ./route { Route }
+import ./score { Measure, Score }
+import ./square { Direction, Square }
+import ./stretches { stretches_of }
+
+// Patches are counted from 0, in the order that they're mown.
+pub data Planned { patch: Size, direction: Direction? }
+
+pub data Suggestion {
+  // These steps and this score are for the whole route, including what was already walked.
+  steps: List<Direction>,
+  score: Score,
+  patch_count: Size,
+  planned: Map<Square, Planned>,
+  // How many steps have been taken when each straight stretch ends.
+  stretch_ends: List<Size>,
+  left_out: List<Square>,
+}
+
+// The route needs a way back to the heap.
+pub fn Suggestion.to_finish(route: Route, measure: Measure) -> Suggestion {
+  found = finish.suggest(route, measure) else panic("the mower is stranded")
+  var planned = Map<Square, Planned>()
+  for position, patch in found.patches {
+    for lane in patch.lanes {
+      for square in lane.squares() {
+        planned[square] = Planned { patch: position, direction: none }
+      }
+    }
+  }
+
+  stretches = stretches_of(found.route)
+  for stretch in stretches {
+    for square in found.route.trail[stretch.first..=stretch.last] {
+      if edit planned.get(square) is some(entry) { entry.direction = stretch.direction }
+    }
+  }
+
+  Suggestion {
+    steps: found.route.steps(),
+    score: Score.of(found.route),
+    patch_count: found.patches.size,
+    planned,
+    stretch_ends: stretches.map(stretch => stretch.last),
+    left_out: found.left_out,
+  }
+}
+
+// The steps that come after the first `done`, up to the end of the next stretch.
+pub fn Suggestion.next_stretch(self, done: Size) -> [Direction] {
+  end = @stretch_ends.first_where(step_count => step_count > done) else @steps.size
+  @steps[done..end]
+}
