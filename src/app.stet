@@ -1,8 +1,10 @@
 // The state of the interface, and what the groundskeeper can do to it. There are no ports here.
+import ./folder { map_file }
 import ./grounds { BagSize, Forbidden, Ground, Grounds }
 import ./numbered_map
-import ./lawn { Lawn, explain }
+import ./lawn { Lawn, explain, route_name }
 import ./plan { Plan }
+import ./score { Measure }
 import ./search
 import ./square { Area, Direction, Square }
 import ./suggestion { Suggestion }
@@ -10,6 +12,7 @@ import ./suggestion { Suggestion }
 pub table Screen | title: Str | key: Char {
   draw           | "Draw"     | '1'
   walk           | "Walk"     | '2'
+  compare        | "Compare"  | '3'
 }
 
 pub data App {
@@ -32,6 +35,8 @@ pub data App {
   suggestion: Frozen<Suggestion>? = none,
   // The lines of the list of squares that are out of reach, while that's open.
   listing: Frozen<List<Text>>? = none,
+  // A position among the kept routes.
+  selected: Size = 0,
 }
 
 pub fn App.new(take plan: Plan) -> App {
@@ -179,4 +184,45 @@ pub fn App.list_out_of_reach(edit self) {
   )
   if lines.is_empty() { return @tell("All of the grass can be reached.") }
   @listing = Frozen.of(lines)
+}
+
+// ## Comparing
+
+pub fn App.keep(edit self) {
+  var plan = @lawn.plan
+  if plan.walk.is_empty() { return @tell("There's no route to keep yet.") }
+  if plan.kept.find(plan.walk) is some(position) {
+    return @tell("That's already kept as {route_name(position)}.")
+  }
+
+  @selected = plan.kept.size
+  plan.kept.push(plan.walk)
+  @change_to(plan)
+  @tell("Kept as {route_name(@selected)}. {@verdict()}")
+}
+
+fn App.verdict(self) -> Text {
+  best = @lawn.best() else return ""
+  "{route_name(best)} is best, and is the one in {map_file}."
+}
+
+pub fn App.change_measure(edit self, by: Int) {
+  best_by = Measure.all[(Int(@lawn.plan.best_by) + by).floor_mod(Measure.all.size)]
+  @change_to(Plan { ..@lawn.plan, best_by })
+  @tell(@verdict())
+}
+
+// If the route doesn't fit any more, this opens the part that does.
+pub fn App.open_selected(edit self) {
+  walk = @lawn.plan.kept.get(@selected) else return
+  @change_to(Plan { ..@lawn.plan, walk })
+  @screen = :walk
+}
+
+pub fn App.delete_selected(edit self) {
+  var plan = @lawn.plan
+  if @selected >= plan.kept.size { return }
+  _ = plan.kept.remove(@selected)
+  @change_to(plan)
+  @tell("Deleted. Press u to bring it back.")
 }

@@ -2,6 +2,7 @@
 import extra/term_ui as ui
 import extra/tui { Run, Style }
 import ./app { App, Screen }
+import ./compare_view
 import ./draw_view
 import ./finish_view
 import ./walk_view
@@ -25,6 +26,7 @@ pub fn show(edit app: App) {
     } else {
       walk_view.show(edit app)
     }
+    :compare => compare_view.show(edit app)
   }
 
   if app.save_problem is some(problem) {
@@ -79,5 +81,6 @@ fn keys(app: App) -> List<(Str, Str)> {
   match app.screen {
     :draw => draw_view.keys
     :walk => if app.suggestion is none { walk_view.keys } else { finish_view.keys }
+    :compare => compare_view.keys
   }
 }

@@ -11,6 +11,7 @@ pub const keys: List<(Str, Str)> = [
   ("space", "mow on"),
   ("h", "to the heap"),
   ("f", "suggest a finish"),
+  ("k", "keep route"),
   ("n", "new route"),
   ("l", "list out of reach"),
 ]
@@ -28,6 +29,7 @@ pub fn show(edit app: App) {
   if ui.is_pressed(:char(' ')) { app.mow_on() }
   if ui.is_pressed(:char('h')) { app.go_to_heap() }
   if ui.is_pressed(:char('f')) { app.suggest() }
+  if ui.is_pressed(:char('k')) { app.keep() }
   if ui.is_pressed(:char('n')) { app.start_over() }
 }
 

@@ -1,0 +1,51 @@
+import ./helpers { drawn, steps }
+import ./keyboard { app_on, press }
+
+// Route 1 goes round by the path. Route 2 goes through the heap, which makes one more trip.
+fn with_two_routes() -> App {
+  var app = app_on(drawn([".H.", "==="]))
+  _ = press(edit app, "2←↓→→↑←k" + "n←→→←k")
+  app
+}
+
+fn line_with(screen: Str, text: Str) -> Text {
+  line = screen.lines().first_where(line => line.contains(text)) else panic("no line has {text}")
+  line.words().list().join(" ")
+}
+
+test "kept routes are compared, and the measure decides which is best" {
+  var app = app_on(drawn(["H..", "..."]))
+  _ = press(edit app, "2→↓↑→↓←←↑k" + "n→←→→↓←←↑k" + "n→→k")
+  screen = press(edit app, "3")
+  expect line_with(screen, "Route 1") == "Route 1 1:14 7 2 1 0 best"
+  expect line_with(screen, "Route 2") == "Route 2 1:59 7 1 2 0"
+  expect line_with(screen, "Route 3") == "> Route 3 0:02 0 0 0 3 partial"
+
+  expect press(edit app, "→→").contains("Route 2 is best")
+  expect app.lawn.numbered_map().starts_with("Route 2, chosen for the least repeated ground")
+  expect press(edit app, "←←←").contains("[Trips]") and app.lawn.best() == 0
+}
+
+test "an empty route isn't kept, and nor is the same one twice" {
+  var app = app_on(drawn(["H."]))
+  expect press(edit app, "2k").contains("no route to keep")
+  expect press(edit app, "→kk").contains("already kept as Route 1") and app.lawn.kept.size == 1
+}
+
+test "a kept route can be opened, deleted and brought back" {
+  var app = with_two_routes()
+  expect press(edit app, "3↑\r").contains("[2 Walk]")
+    and app.lawn.plan.walk.value == steps("WSEENW")
+  _ = press(edit app, "3d")
+  expect app.lawn.plan.kept.map(kept => kept.value) == [steps("WEEW")]
+  expect press(edit app, "dd\r").contains("No route is kept")
+  _ = press(edit app, "uu")
+  expect app.lawn.kept.size == 2
+}
+
+test "a route that a new slope spoils is kept, but can't be the best" {
+  var app = with_two_routes()
+  expect app.lawn.best() == 0
+  expect press(edit app, "1→s\r3").contains("doesn't fit now: a slope forbids that direction")
+  expect app.lawn.best() == 1
+}

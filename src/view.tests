@@ -1,0 +1,26 @@
+import ./helpers { SmallLawn }
+import ./keyboard { app_on, press }
+import ./lawn { Lawn }
+
+const every_key = "↑↓←→↑↓←→123 \r\x1bgbspxh+-<>ufknld".char_list()
+
+test "no keys break the program, and undo takes them all back" (
+  lawn: SmallLawn,
+  choices: List<u8>,
+) {
+  var app = app_on(lawn.grounds()), keys = "2"
+  original = app.lawn
+  for choice in choices { keys.push_char(every_key[choice % every_key.size]) }
+
+  _ = press(edit app, keys)
+  expect app.lawn == Lawn.new(app.lawn.plan)
+  while not app.history.is_empty() { app.undo() }
+  expect app.lawn == original
+}
+
+test "every screen can be drawn at any size" (lawn: SmallLawn, columns: u8, rows: u8) {
+  var app = app_on(lawn.grounds())
+  for keys in ["", "s", "\x1b2", "f", "\r\rk3"] {
+    _ = press(edit app, keys, (Int(columns) / 2, Int(rows) / 4))
+  }
+}
