@@ -20,12 +20,26 @@ pub fn page(title: Str, route: Route, reach: Reach) -> Text {
     direction_lines(route, stretches).join("\n"),
   ]
 
-  uncut = list_squares(route.grounds.bounds(), square => {
-    if route.is_uncut(square) { reach.reason(square)?.text else "not on this route" } else { none }
-  })
+  bounds = route.grounds.bounds()
+  slopes = list_squares(bounds, square => slope_warning(route, square))
+  if not slopes.is_empty() { sections.push("Slopes:\n{slopes.join("\n")}") }
+
+  uncut = list_squares(bounds, square => why_uncut(route, reach, square))
 
   if not uncut.is_empty() { sections.push("Not cut:\n{uncut.join("\n")}") }
   "{sections.join("\n\n")}\n"
+}
+
+// The directions keep to the slopes' rules, but a helper who strays from them needs to know.
+fn slope_warning(route: Route, square: Square) -> Text? {
+  some(:slope(forbidden)) = route.grounds.squares.get(square) else return none
+  names = forbidden.directions().map(direction => direction.name)
+  if names.is_empty() { none } else { "never go {names.join(" or ")}" }
+}
+
+fn why_uncut(route: Route, reach: Reach, square: Square) -> Text? {
+  if not route.is_uncut(square) { return none }
+  reach.reason(square)?.text else "not on this route"
 }
 
 fn summary(route: Route) -> Text {
@@ -36,7 +50,7 @@ fn summary(route: Route) -> Text {
 }
 
 // A line for each run of squares in a row that have the same remark.
-pub fn list_squares(bounds: Area, remark_for: fn(Square) -> Str?) -> List<Text> {
+pub fn list_squares(bounds: Area, remark_for: fn(Square) -> Text?) -> List<Text> {
   var lines = List<Text>()
   for y in bounds.top..=bounds.bottom {
     var x = bounds.left

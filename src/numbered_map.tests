@@ -26,6 +26,9 @@ test "a page has the map, the directions and what isn't cut" {
        Go north 1, west 1, north 1 to the heap, and empty the bag.
        That's the end of the route.
 
+    Slopes:
+    Row 2, columns 3 to 4: never go east
+
     Not cut:
     Row 1, columns 6 to 7: no way in
 
@@ -41,7 +44,7 @@ test "a route that stops short says so" {
 // Does what the directions say, as a helper would who had nothing but the page.
 fn obey(text: Str) -> List<Direction> {
   var steps = List<Direction>()
-  words = text.words().list()
+  words = text.cut_text("Slopes:").0.words().list()
   for i in 1..words.size {
     direction = Direction.from_name(words[i - 1]) else continue
     steps.grow_by(words[i].trim_chars(ascii_set(",.")).to_int() else panic("no count"), direction)
