@@ -37,10 +37,10 @@ pub type Lawn {
 
 // If the plan's walk doesn't fit its grounds, it's cut back to the part that does.
 pub fn Lawn.new(take plan: Plan) -> Lawn {
-  walk = longest_walk(plan.grounds, plan.walk)
-  plan.walk = Frozen.of(walk.route.steps())
   reach = Frozen.of(survey(plan.grounds))
-  kept = plan.kept.map(steps => fit(plan.grounds, steps))
+  walk = longest_walk(plan.grounds, reach, plan.walk)
+  plan.walk = Frozen.of(walk.route.steps())
+  kept = plan.kept.map(steps => fit(plan.grounds, reach, steps))
   Lawn { plan, reach, walk, kept }
 }
 
@@ -52,12 +52,16 @@ pub fn Lawn.change_to(edit self, take plan: Plan) {
   }
 
   if plan.walk != @plan.walk {
-    @walk = longest_walk(plan.grounds, plan.walk)
+    @walk = longest_walk(plan.grounds, @reach, plan.walk)
     plan.walk = Frozen.of(@walk.route.steps())
   }
 
   @kept = plan.kept.map(steps => {
-    if @plan.kept.find(steps) is some(known) { @kept[known] } else { fit(plan.grounds, steps) }
+    if @plan.kept.find(steps) is some(known) {
+      @kept[known]
+    } else {
+      fit(plan.grounds, @reach, steps)
+    }
   })
 
   @plan = plan
@@ -89,23 +93,28 @@ pub fn Lawn.numbered_map(self) -> Text {
 
 pub fn route_name(position: Size) -> Text { "Route {position + 1}" }
 
-fn fit(grounds: Frozen<Grounds>, steps: [Direction]) -> Fit {
+fn fit(grounds: Frozen<Grounds>, reach: Reach, steps: [Direction]) -> Fit {
   var route = Route.new(grounds)
   route.follow(steps) catch refusal { return :stops(:refused(refusal)) }
   if search.way_to_heap(route) is none { return :stops(:no_way_back) }
-  :fits(Frozen.of(Walk { score: Score.of(route), track: Track.of(route), route }))
+  :fits(Frozen.of(Walk { score: Score.of(route), track: Track.of(route, reach), route }))
 }
 
 // The longest start of `steps` that fits. If some steps fit, so do fewer, so this can bisect.
-fn longest_walk(grounds: Frozen<Grounds>, steps: [Direction]) -> Frozen<Walk> {
-  if fit(grounds, steps) is :fits(walk) { return walk }
+fn longest_walk(grounds: Frozen<Grounds>, reach: Reach, steps: [Direction]) -> Frozen<Walk> {
+  if fit(grounds, reach, steps) is :fits(walk) { return walk }
 
   var fitting = 0, too_many = steps.size
   while too_many - fitting > 1 {
     middle = (fitting + too_many) / 2
-    if fit(grounds, steps[..middle]) is :fits(_) { fitting = middle } else { too_many = middle }
+    if fit(grounds, reach, steps[..middle]) is :fits(_) {
+      fitting = middle
+    } else {
+      too_many = middle
+    }
   }
 
-  :fits(walk) = fit(grounds, steps[..fitting]) else panic("a route with no steps always fits")
+  :fits(walk) =
+    fit(grounds, reach, steps[..fitting]) else panic("a route with no steps always fits")
   walk
 }

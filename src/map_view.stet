@@ -108,7 +108,7 @@ pub fn walk_cell(walk: Walk, reach: Reach, square: Square) -> Cell {
     }
 
     if is_slope { cell.style.background = cut_slope_background }
-  } else if reach.has(square) and score.is_left_behind(route, square) {
+  } else if score.is_left_behind(route, reach, square) {
     cell = if is_slope { Cell { ..cell, style: left_behind.style } } else { left_behind }
   }
 

@@ -1,4 +1,5 @@
 // How routes are measured and compared.
+import ./reach { Reach }
 import ./route { Route }
 import ./square { Direction, Square }
 
@@ -76,9 +77,10 @@ pub fn clock_time(seconds: Int) -> Text { "{seconds / 60}:{(seconds % 60).zero_p
 // A square is left behind if the mower has been beside it, and there's nothing to cut on its other
 // side, so that it will take a pass of its own. The square in front of the mower hasn't been passed
 // yet.
-pub fn is_left_behind(route: Route, square: Square) -> Bool {
+pub fn is_left_behind(route: Route, reach: Reach, square: Square) -> Bool {
   if route.heading is some(heading) and square == route.at.next(heading) { return false }
   route.is_uncut(square)
+    and reach.has(square)
     and (is_between(route, square.next(:north), square.next(:south))
       or is_between(route, square.next(:west), square.next(:east)))
 }
@@ -88,10 +90,10 @@ fn is_between(route: Route, a: Square, b: Square) -> Bool {
 }
 
 // Squares that are left behind make one strip if they touch.
-pub fn strips_left_behind(route: Route) -> Size {
+pub fn strips_left_behind(route: Route, reach: Reach) -> Size {
   var squares = Set<Square>(), strips: Size = 0
   for square, _ in route.grounds.squares {
-    if is_left_behind(route, square) { squares.add(square) }
+    if is_left_behind(route, reach, square) { squares.add(square) }
   }
 
   while not squares.is_empty() {

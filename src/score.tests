@@ -1,4 +1,5 @@
 import ./helpers { at, drawn, walked }
+import ./reach { survey }
 
 const plain = Score { uncut: 0, ends_at_heap: true, seconds: 100, turns: 10, repeats: 10, trips: 2 }
 
@@ -38,14 +39,21 @@ test "a tie goes to the quicker route, and then to the earlier" {
 
 expect clock_time(0) == "0:00" and clock_time(3725) == "62:05"
 
+fn strips(route: Route) -> Size { strips_left_behind(route, survey(route.grounds)) }
+
 test "a row that's skipped is one strip left behind" {
   lawn = drawn(["H...", "....", "....", "....", "...."])
-  expect strips_left_behind(walked(lawn, "EEE")) == 0
+  expect strips(walked(lawn, "EEE")) == 0
   route = walked(lawn, "EEESSWW")
-  expect strips_left_behind(route) == 1
-  expect is_left_behind(route, at(1, 1)) and not is_left_behind(route, at(1, 3))
+  expect strips(route) == 1
+  expect is_left_behind(route, survey(lawn), at(1, 1))
+    and not is_left_behind(route, survey(lawn), at(1, 3))
 }
 
 test "strips against the edge and against a bed are counted separately" {
-  expect strips_left_behind(walked(drawn([" ...", "H...", " ...", " ###"]), "EEE")) == 2
+  expect strips(walked(drawn([" ...", "H...", " ...", " ###"]), "EEE")) == 2
+}
+
+test "grass that's out of reach isn't left behind" {
+  expect strips(walked(drawn(["H.", " -"]), "EW")) == 0
 }

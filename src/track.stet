@@ -1,4 +1,5 @@
 // The marks that a route leaves on the ground.
+import ./reach { Reach }
 import ./route { Route }
 import ./score
 import ./square { Direction, Square, opposite }
@@ -10,7 +11,7 @@ pub fn Marks.has_side(self, side: Direction) -> Bool { @sides[Int(side)] }
 
 pub data Track { marks: Map<Square, Marks>, strips_left_behind: Size }
 
-pub fn Track.of(route: Route) -> Track {
+pub fn Track.of(route: Route, reach: Reach) -> Track {
   var marks = Map<Square, Marks>()
   for i, direction in route.steps() {
     marks.get_or_insert(route.trail[i], Marks {}).sides[Int(direction)] = true
@@ -19,5 +20,5 @@ pub fn Track.of(route: Route) -> Track {
     entered.passes += 1
   }
 
-  Track { marks, strips_left_behind: score.strips_left_behind(route) }
+  Track { marks, strips_left_behind: score.strips_left_behind(route, reach) }
 }
