@@ -1,8 +1,8 @@
 // The state of the interface, and what the groundskeeper can do to it. There are no ports here.
 import ./folder { map_file }
 import ./grounds { BagSize, Forbidden, Ground, Grounds }
-import ./numbered_map
 import ./lawn { Lawn, explain, route_name }
+import ./numbered_map
 import ./plan { Plan }
 import ./score { Measure }
 import ./search
@@ -108,10 +108,13 @@ fn App.redraw(edit self, change: fn(edit Grounds)) {
   var plan = @lawn.plan
   plan.grounds.edit_value(change)
   steps_before = plan.walk.size
+  fitting_before = @lawn.kept.count(kept => kept is :fits(_))
   @change_to(plan)
-  if @lawn.plan.walk.size < steps_before {
-    @tell("Your walk no longer fits, so it's been cut back. Press u to undo.")
+  if @lawn.kept.count(kept => kept is :fits(_)) < fitting_before {
+    @tell("A kept route no longer fits. ")
   }
+
+  if @lawn.plan.walk.size < steps_before { @notice.add("Your walk was cut back to what fits.") }
 }
 
 // ## Walking

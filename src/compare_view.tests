@@ -46,6 +46,7 @@ test "a kept route can be opened, deleted and brought back" {
 test "a route that a new slope spoils is kept, but can't be the best" {
   var app = with_two_routes()
   expect app.lawn.best() == 0
-  expect press(edit app, "1→s\r3").contains("doesn't fit now: a slope forbids that direction")
+  expect press(edit app, "1→s\r").contains("A kept route no longer fits.")
+  expect press(edit app, "3").contains("doesn't fit now: a slope forbids that direction")
   expect app.lawn.best() == 1
 }
