@@ -13,3 +13,17 @@
 4. Wherever I've walked to, a suggested finish cuts every uncut square that can be reached, and lists exactly the others.
 5. The numbered map shows the best route that I've kept, and it's right for the grounds as they're drawn now.
 6. What I've drawn and kept is still there next week.
+
+## Other rules
+- There's one heap, and it can't be painted over. Moving it leaves grass behind.
+- A route is its steps from the heap, so moving the heap moves every route with it.
+- A step is refused if the mower couldn't get back to the heap afterward, so there's always a finish to suggest.
+- A turn is a quarter turn, so an about-turn counts as two. Setting off is free.
+- Repeated ground is each step onto grass that's already cut. Paths don't count.
+- A trip is each arrival at the heap with something in the bag, including the last.
+- A square is left behind if it can be reached, has cut grass on one side and nothing to cut on the opposite side, and isn't right in front of the mower. Such squares that touch are one strip.
+- An unfinished route can be kept. The best route leaves the least grass, then ends at the heap, then wins on the chosen measure, then on time. A tie goes to the earlier route.
+- Kept routes are numbered by their position, so deleting one renumbers those after it. The same route isn't kept twice.
+- Redrawing cuts the current walk back to the part that still fits. A kept route that no longer fits stays in the list, and can't be the best. If none fits, the numbered map says so in place of the old route.
+- Undo goes back to when the program was started.
+- Only one copy of the program can have a lawn open. A damaged lawn.json is reported and left alone. If the lawn can't be saved at exit, it's printed.
