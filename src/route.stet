@@ -30,6 +30,17 @@ pub type Route {
     @cut.has(square) == (@trail.has(square) and rules.has_grass(@grounds, square))
   }
 
+  // What routes are compared by is what happened on the trail.
+  claim @turns == rules.turns(@trail)
+  claim @repeats == rules.repeats(@grounds, @trail)
+  claim @trips == rules.trips(@grounds, @trail)
+  claim @cut.size == rules.uncut(@grounds, []) - rules.uncut(@grounds, @trail)
+  claim if @heading is some(heading) {
+    @trail.size > 1 and rules.is_step(@trail[@trail.size - 2], heading, @at)
+  } else {
+    @trail.size == 1
+  }
+
   // The harm that must never happen: a bag that spills, and a mower on a bed or across a slope.
   claim @load <= @grounds.bag_size and @load <= @cut.size
   claim every square in @trail {
@@ -39,6 +50,10 @@ pub type Route {
     not rules.forbids(@grounds, @trail[i - 1], @trail[i - 1], @trail[i])
       and not rules.forbids(@grounds, @trail[i], @trail[i - 1], @trail[i])
   }
+
+  // The counts can't flatter a route: every pass over grass is counted, and so is every bagful.
+  claim @cut.size + @repeats == @trail.count(square => rules.has_grass(@grounds, square))
+  claim @cut.size <= @trips * @grounds.bag_size + @load
 
 pub fn Route.new(take grounds: Frozen<Grounds>) -> Route {
   heap = grounds.heap

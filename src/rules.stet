@@ -3,7 +3,7 @@
 //
 // A trail is every square that the mower has stood on, in order.
 import ./grounds { Grounds }
-import ./square { Square }
+import ./square { Direction, Square }
 
 pub spec fn has_grass(grounds: Grounds, square: Square) -> Bool {
   grounds.squares.get(square) is some(:grass | :slope(_))
@@ -16,6 +16,15 @@ pub spec fn can_stand_on(grounds: Grounds, square: Square) -> Bool {
 pub spec fn are_side_by_side(a: Square, b: Square) -> Bool {
   (a.x == b.x and (a.y == b.y + 1 or b.y == a.y + 1))
     or (a.y == b.y and (a.x == b.x + 1 or b.x == a.x + 1))
+}
+
+pub spec fn is_step(from: Square, direction: Direction, to: Square) -> Bool {
+  match direction {
+    :north => to.x == from.x and to.y == from.y - 1
+    :east => to.x == from.x + 1 and to.y == from.y
+    :south => to.x == from.x and to.y == from.y + 1
+    :west => to.x == from.x - 1 and to.y == from.y
+  }
 }
 
 // Says whether `square` is a slope that forbids the direction from `from` to `to`.
@@ -52,4 +61,38 @@ pub spec fn is_legal(grounds: Grounds, trail: [Square]) -> Bool {
   is_legal(grounds, trail[..trail.size - 1])
     and is_safe_step(grounds, trail[trail.size - 2], trail[trail.size - 1])
     and clippings(grounds, trail) <= grounds.bag_size
+}
+
+// ## What routes are compared by
+
+// The quarter turns at `b`, on the way from `a` to `c`.
+pub spec fn turns_at(a: Square, b: Square, c: Square) -> Int {
+  if c == a { 2 } else if c.x - b.x == b.x - a.x and c.y - b.y == b.y - a.y { 0 } else { 1 }
+}
+
+// Setting off is free, so it takes three squares to make a turn.
+pub spec fn turns(trail: [Square]) -> Int {
+  size = trail.size
+  if size < 3 { return 0 }
+  turns(trail[..size - 1]) + turns_at(trail[size - 3], trail[size - 2], trail[size - 1])
+}
+
+// Steps onto grass that the mower has been on before.
+pub spec fn repeats(grounds: Grounds, trail: [Square]) -> Int {
+  square = trail.last() else return 0
+  before = trail[..trail.size - 1]
+  repeats(grounds, before) + if has_grass(grounds, square) and before.has(square) { 1 } else { 0 }
+}
+
+// Arrivals at the heap with something in the bag.
+pub spec fn trips(grounds: Grounds, trail: [Square]) -> Int {
+  square = trail.last() else return 0
+  before = trail[..trail.size - 1]
+  trips(grounds, before)
+    + if square == grounds.heap and clippings(grounds, before) > 0 { 1 } else { 0 }
+}
+
+// How many squares of grass the trail misses, whether or not they can be reached.
+pub spec fn uncut(grounds: Grounds, trail: [Square]) -> Int {
+  grounds.squares.keys().count(square => has_grass(grounds, square) and not trail.has(square))
 }

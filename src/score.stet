@@ -1,6 +1,8 @@
 // How routes are measured and compared.
+import ./grounds { Grounds }
 import ./reach { Reach }
 import ./route { Route }
+import ./rules
 import ./square { Direction, Square }
 
 // Rough times for a walk-behind mower. They're only used to weigh one route against another.
@@ -24,7 +26,19 @@ pub data Score {
   trips: Int,
 }
 
+// Says whether `score` is what `trail` deserves. The weights are the ones in the README.
+pub spec fn is_score_of(score: Score, grounds: Grounds, trail: [Square]) -> Bool {
+  score.uncut == rules.uncut(grounds, trail)
+    and score.ends_at_heap == (trail.last() == grounds.heap)
+    and score.turns == rules.turns(trail)
+    and score.repeats == rules.repeats(grounds, trail)
+    and score.trips == rules.trips(grounds, trail)
+    and score.seconds == trail.size - 1 + 3 * score.turns + 45 * score.trips
+}
+
 pub fn Score.of(route: Route) -> Score {
+  claim is_score_of(result, route.grounds, route.trail)
+
   Score {
     uncut: route.grounds.grass_count() - route.cut.size,
     ends_at_heap: route.is_at_heap(),
