@@ -1,6 +1,7 @@
 // A walk with the mower, from the heap. Every route, whether it's walked by hand, suggested or read
 // from a file, is made by `Route.step`, so the claims here cover them all.
 import ./grounds { Grounds, Obstacle }
+import ./lemmas
 import ./rules
 import ./square { Direction, Square, quarter_turns }
 
@@ -36,7 +37,7 @@ pub type Route {
   claim @trips == rules.trips(@grounds, @trail)
   claim @cut.size == rules.uncut(@grounds, []) - rules.uncut(@grounds, @trail)
   claim if @heading is some(heading) {
-    @trail.size > 1 and rules.is_step(@trail[@trail.size - 2], heading, @at)
+    @trail.size > 1 and rules.neighbor(@trail[@trail.size - 2], heading) == @at
   } else {
     @trail.size == 1
   }
@@ -79,8 +80,8 @@ pub fn Route.refusal(self, direction: Direction) -> Refusal? {
 // The blade is always turning, so a step onto uncut grass cuts it.
 pub fn Route.step(edit self, direction: Direction) fails Refusal {
   // A step is refused only if the rules forbid it, and then nothing changes.
-  claim succeeds == rules.is_legal(@grounds, old @trail + [(old @at).next(direction)])
-  claim if succeeds { @trail == old @trail + [(old @at).next(direction)] }
+  claim succeeds == rules.is_legal(@grounds, old @trail + [rules.neighbor(old @at, direction)])
+  claim if succeeds { @trail == old @trail + [rules.neighbor(old @at, direction)] }
   claim if fails { identical(self, old self) }
   claim identical(@grounds, old @grounds)
 
@@ -102,10 +103,37 @@ pub fn Route.step(edit self, direction: Direction) fails Refusal {
 
 // Takes the steps in order, as far as the first that's refused.
 pub fn Route.follow(edit self, steps: [Direction]) fails Refusal {
-  for direction in steps { @step(direction) }
+  claim succeeds == rules.is_legal(@grounds, rules.continued(old @trail, steps))
+  claim if succeeds { @trail == rules.continued(old @trail, steps) }
+  claim identical(@grounds, old @grounds)
+
+  for done, direction in steps {
+    invariant @trail == rules.continued(old @trail, steps[..done])
+    invariant identical(@grounds, old @grounds)
+
+    proof lemmas.fewer_steps(old @trail, steps, done + 1)
+    proof lemmas.start_is_legal(
+      @grounds,
+      rules.continued(old @trail, steps[..done + 1]),
+      rules.continued(old @trail, steps),
+    )
+    @step(direction)
+  }
 }
 
 pub fn Route.steps(self) -> List<Direction> {
+  // They retrace this route, and no other steps do.
+  claim rules.trail_of(@grounds, result) == @trail by {
+    lemmas.step_by_step(@grounds.heap, result, @trail)
+  }
+
+  claim every steps: List<Direction> {
+    if rules.trail_of(@grounds, steps) == @trail { steps == result }
+  } by {
+    lemmas.step_by_step(@grounds.heap, steps, @trail)
+  }
+
+  proof lemmas.start_is_legal(@grounds, @trail[..1], @trail)
   List.filled_by(@step_count(), i => {
     @trail[i].direction_to(@trail[i + 1]) else panic("a trail has no gaps")
   })

@@ -18,12 +18,13 @@ pub spec fn are_side_by_side(a: Square, b: Square) -> Bool {
     or (a.y == b.y and (a.x == b.x + 1 or b.x == a.x + 1))
 }
 
-pub spec fn is_step(from: Square, direction: Direction, to: Square) -> Bool {
+// This wraps only so that every square has neighbors. A step that wraps isn't a safe one.
+pub spec fn neighbor(square: Square, direction: Direction) -> Square {
   match direction {
-    :north => to.x == from.x and to.y == from.y - 1
-    :east => to.x == from.x + 1 and to.y == from.y
-    :south => to.x == from.x and to.y == from.y + 1
-    :west => to.x == from.x - 1 and to.y == from.y
+    :north => Square { ..square, y: square.y -% 1 }
+    :east => Square { ..square, x: square.x +% 1 }
+    :south => Square { ..square, y: square.y +% 1 }
+    :west => Square { ..square, x: square.x -% 1 }
   }
 }
 
@@ -61,6 +62,24 @@ pub spec fn is_legal(grounds: Grounds, trail: [Square]) -> Bool {
   is_legal(grounds, trail[..trail.size - 1])
     and is_safe_step(grounds, trail[trail.size - 2], trail[trail.size - 1])
     and clippings(grounds, trail) <= grounds.bag_size
+}
+
+// ## Routes as steps
+
+// What `trail` would be after `steps`, if nothing stopped them.
+pub spec fn continued(trail: [Square], steps: [Direction]) -> [Square] {
+  claim if trail.size > 0 { result.size == trail.size + steps.size }
+  claim trail.is_prefix_of(result)
+
+  direction = steps.last() else return trail
+  before = continued(trail, steps[..steps.size - 1])
+  from = before.last() else return trail
+  before + [neighbor(from, direction)]
+}
+
+// The trail of a route that's saved or printed as `steps`.
+pub spec fn trail_of(grounds: Grounds, steps: [Direction]) -> [Square] {
+  continued([grounds.heap], steps)
 }
 
 // ## What routes are compared by

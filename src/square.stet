@@ -1,4 +1,5 @@
 // Places on the map, and the four ways to go from one to the next.
+import ./rules
 
 pub table Direction | dx: Int | dy: Int | letter: Char {
   north             | 0       | -1      | 'N'
@@ -29,6 +30,8 @@ pub fn Square.next(self, direction: Direction) -> Square {
 
 // Returns none unless the two squares share a side.
 pub fn Square.direction_to(self, other: Square) -> Direction? {
+  claim if result is some(direction) { rules.neighbor(self, direction) == other }
+
   Direction.all.first_where(direction => @next(direction) == other)
 }
 

@@ -1,0 +1,27 @@
+// Facts about the rules that several proofs use.
+import ./grounds { Grounds }
+import ./rules { continued, is_legal, neighbor }
+import ./square { Direction, Square }
+
+pub proof fn fewer_steps(trail: [Square], steps: [Direction], count: Int) {
+  require 0 <= count <= steps.size
+  claim continued(trail, steps[..count]).is_prefix_of(continued(trail, steps))
+}
+
+pub proof fn start_is_legal(grounds: Grounds, start: [Square], trail: [Square]) {
+  claim if start.size > 0 and start.is_prefix_of(trail) and is_legal(grounds, trail) {
+    is_legal(grounds, start)
+  }
+}
+
+// A trail comes from some steps just if each square follows from the one before.
+pub proof fn step_by_step(start: Square, steps: [Direction], trail: [Square]) {
+  claim (continued([start], steps) == trail)
+    == (trail.size == steps.size + 1
+      and trail[0] == start
+      and every i in 0..steps.size { trail[i + 1] == neighbor(trail[i], steps[i]) })
+
+  if steps.size > 0 and trail.size > 0 {
+    step_by_step(start, steps[..steps.size - 1], trail[..trail.size - 1])
+  }
+}
