@@ -7,6 +7,7 @@ import ./rules
 import ./score { Measure, Score }
 import ./search
 import ./square { Square, opposite }
+import ./way_back { has_way_back }
 
 pub data Finish {
   // The whole route, from its first step.
@@ -17,8 +18,10 @@ pub data Finish {
   left_out: List<Square>,
 }
 
-// Returns none only if the route has stranded the mower.
 pub fn suggest(route: Route, measure: Measure) -> Finish? {
+  // There's a finish unless the route has stranded the mower.
+  claim (result is not none) == rules.can_get_back(route.grounds, route.trail)
+
   // A finish carries on from the route, and ends at the heap.
   claim if result is some(finish) {
     finish.route.grounds == route.grounds
@@ -44,8 +47,10 @@ pub fn suggest(route: Route, measure: Measure) -> Finish? {
     }
   }
 
+  if not has_way_back(route) { return none }
+
   reach = survey(route.grounds)
-  best = try best_attempt(route, reach, measure)
+  best = best_attempt(route, reach, measure)
 
   // The planning above isn't proved. Only its steps are used, and what they achieve is checked.
   var finished = copy route
@@ -79,8 +84,8 @@ type Habit =
 data Attempt { route: Route, patches: List<Patch> }
 
 // No grain or habit suits every lawn, so this tries them all.
-fn best_attempt(route: Route, reach: Reach, measure: Measure) -> Attempt? {
-  mower = try Mower.take_over(route)
+fn best_attempt(route: Route, reach: Reach, measure: Measure) -> Attempt {
+  mower = Mower.take_over(route) else panic("the plan missed the way back")
   grass = Set.of(uncut_squares(route).filter(square => reach.has(square)))
   var attempts = List<Attempt>()
   for grain in Grain.all {

@@ -1,6 +1,6 @@
 import random
 import ./grounds { Grounds }
-import ./helpers { SmallLawn, at, drawn, steps, walked }
+import ./helpers { SmallLawn, any_direction, at, drawn, hilly, steps, walked }
 import ./square { Direction }
 
 fn finished(route: Route, measure: Measure = :time) -> Finish {
@@ -39,21 +39,27 @@ test "the measure decides between fuller bags and less repeated ground" {
   expect by_repeats.repeats < by_trips.repeats
 }
 
-// The generated lawns below are small. These are large enough for one-way loops to depend on
-// others.
 test "lawns with many one-way slopes and small bags are finished" {
   var rng = random.new(1)
   for _ in 0..150 {
-    marks = rng.choice([".........#=-|", "....><v^#=", ".><v^><v^#="]) else panic("there are three")
-    var rows = List.filled(9, Text())
-    for edit row in rows {
-      for _ in 0..9 { row.push(marks[rng.below(marks.size)]) }
-    }
-
-    rows[4] = "H{rows[4]}"
-    grounds = drawn(rows.map(row => row[..]), bag_size: 1 + rng.below(6))
+    grounds = hilly(edit rng)
     expect finished(walked(grounds)).left_out.size == survey(grounds).out_of_reach_count()
   }
+}
+
+test "such lawns are finished from part of the way through a long walk" (
+  seed: u64,
+  measure: Measure,
+) {
+  var rng = random.new(seed)
+  var route = walked(hilly(edit rng))
+  for _ in 0..rng.below(200) {
+    var further = route
+    further.step(any_direction(edit rng)) catch _ { continue }
+    if has_way_back(further) { route = further }
+  }
+
+  expect finished(route, measure).left_out.size == survey(route.grounds).out_of_reach_count()
 }
 
 // Tries every legal walk, and returns all the grass that's cut on those that end at the heap.

@@ -1,4 +1,5 @@
 // Ways for tests to make grounds and routes.
+import random
 import ./grounds { BagSize, Forbidden, Ground, Grounds }
 import ./route { Route }
 import ./square { Direction, Square }
@@ -69,3 +70,18 @@ pub fn SmallLawn.grounds(self) -> Grounds {
 
   Grounds.new(squares, at(Int(@heap.0) % @columns, Int(@heap.1) % @rows), @bag_size)
 }
+
+// Grounds of about 9 by 9 with a small bag, which are large enough for one-way loops to depend on
+// others.
+pub fn hilly(edit rng: random.Rng) -> Grounds {
+  marks = rng.choice([".........#=-|", "....><v^#=", ".><v^><v^#="]) else panic("there are three")
+  var rows = List.filled(9, Text())
+  for edit row in rows {
+    for _ in 0..9 { row.push(marks[rng.below(marks.size)]) }
+  }
+
+  rows[4] = "H{rows[4]}"
+  drawn(rows.map(row => row[..]), bag_size: 1 + rng.below(6))
+}
+
+pub fn any_direction(edit rng: random.Rng) -> Direction { Direction.all[rng.below(4)] }

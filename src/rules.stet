@@ -64,6 +64,18 @@ pub spec fn is_legal(grounds: Grounds, trail: [Square]) -> Bool {
     and clippings(grounds, trail) <= grounds.bag_size
 }
 
+// A trail of any length, for `any` and `every` to range over.
+pub spec data Trail { squares: List<Square> }
+
+// Says whether some legal trail carries on from this one, and ends at the heap.
+pub spec fn can_get_back(grounds: Grounds, trail: [Square]) -> Bool {
+  any whole: Trail {
+    trail.is_prefix_of(whole.squares)
+      and is_legal(grounds, whole.squares)
+      and whole.squares.last() == grounds.heap
+  }
+}
+
 // ## Routes as steps
 
 // What `trail` would be after `steps`, if nothing stopped them.
