@@ -4,11 +4,12 @@ import ./grounds { Grounds }
 import ./numbered_map
 import ./plan { Plan }
 import ./reach { Reach, survey }
-import ./route { Refusal, Route }
+import ./route { Refusal, Route, is_true_of }
+import ./rules
 import ./score { Score, find_best }
-import ./search
 import ./square { Direction }
 import ./track { Track }
+import ./way_back { has_way_back }
 
 // Why a step can't be taken. The rules alone would let the mower walk into a trap.
 pub type Stop = refused(Refusal) | no_way_back
@@ -68,10 +69,19 @@ pub fn Lawn.change_to(edit self, take plan: Plan) {
 }
 
 pub fn Lawn.stop_for(self, direction: Direction) -> Stop? {
-  route = @walk.route
-  if route.refusal(direction) is some(refusal) { return :refused(refusal) }
-  needed = search.room_to_enter(route, route.at.next(direction)) else return :no_way_back
-  if needed > route.room() { :no_way_back } else { none }
+  // A step is stopped just if it would break a rule or strand the mower, and the reason is true.
+  spec route = @walk.route
+  spec further = route.trail + [rules.neighbor(route.at, direction)]
+  claim (result is none) == rules.fits(route.grounds, further)
+  claim (result == :no_way_back)
+    == (rules.is_legal(route.grounds, further) and not rules.can_get_back(route.grounds, further))
+  claim if result is some(:refused(refusal)) {
+    is_true_of(refusal, route.grounds, route.trail, direction)
+  }
+
+  var trial = copy @walk.route
+  trial.step(direction) catch refusal { return :refused(refusal) }
+  if has_way_back(trial) { none } else { :no_way_back }
 }
 
 pub fn Lawn.best(self) -> Size? {
@@ -96,7 +106,7 @@ pub fn route_name(position: Size) -> Text { "Route {position + 1}" }
 fn fit(grounds: Frozen<Grounds>, reach: Reach, steps: [Direction]) -> Fit {
   var route = Route.new(grounds)
   route.follow(steps) catch refusal { return :stops(:refused(refusal)) }
-  if search.way_to_heap(route) is none { return :stops(:no_way_back) }
+  if not has_way_back(route) { return :stops(:no_way_back) }
   :fits(Frozen.of(Walk { score: Score.of(route), track: Track.of(route, reach), route }))
 }
 

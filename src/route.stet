@@ -7,6 +7,24 @@ import ./square { Direction, Square, quarter_turns }
 
 pub type Refusal = blocked(Obstacle) | bag_full
 
+// Says whether `refusal` is a true reason not to go on from `trail` in this direction.
+pub spec fn is_true_of(
+  refusal: Refusal,
+  grounds: Grounds,
+  trail: [Square],
+  direction: Direction,
+) -> Bool {
+  from = trail.last() else return false
+  to = rules.neighbor(from, direction)
+  match refusal {
+    :blocked(:edge) => not grounds.squares.has(to)
+    :blocked(:bed) => grounds.squares.get(to) == :bed
+    :blocked(:slope) =>
+      rules.forbids(grounds, from, from, to) or rules.forbids(grounds, to, from, to)
+    :bag_full => rules.clippings(grounds, trail + [to]) > grounds.bag_size
+  }
+}
+
 pub type Route {
   pub readonly grounds: Frozen<Grounds>,
   pub readonly trail: List<Square>,
@@ -72,7 +90,7 @@ pub fn Route.room(self) -> Int { @grounds.bag_size - @load }
 
 pub fn Route.step_count(self) -> Size { @trail.size - 1 }
 
-pub fn Route.refusal(self, direction: Direction) -> Refusal? {
+fn Route.refusal(self, direction: Direction) -> Refusal? {
   if @grounds.obstacle(@at, direction) is some(obstacle) { return :blocked(obstacle) }
   if @is_uncut(@at.next(direction)) and @room() == 0 { :bag_full } else { none }
 }

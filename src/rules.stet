@@ -76,6 +76,11 @@ pub spec fn can_get_back(grounds: Grounds, trail: [Square]) -> Bool {
   }
 }
 
+// A trail fits the grounds if it keeps the rules, and hasn't stranded the mower.
+pub spec fn fits(grounds: Grounds, trail: [Square]) -> Bool {
+  is_legal(grounds, trail) and can_get_back(grounds, trail)
+}
+
 // ## Routes as steps
 
 // What `trail` would be after `steps`, if nothing stopped them.
