@@ -65,10 +65,31 @@ pub fn Score.rank(self, measure: Measure) -> (Int, Bool, Int, Int) {
   (@uncut, not @ends_at_heap, @by(measure), @seconds)
 }
 
+// The order of routes, as NOTES.md gives it. It doesn't call `rank` or `by`, which it judges.
+pub spec fn beats(a: Score, b: Score, measure: Measure) -> Bool {
+  if a.uncut != b.uncut { return a.uncut < b.uncut }
+  if a.ends_at_heap != b.ends_at_heap { return a.ends_at_heap }
+  if measure is :turns and a.turns != b.turns { return a.turns < b.turns }
+  if measure is :repeats and a.repeats != b.repeats { return a.repeats < b.repeats }
+  if measure is :trips and a.trips != b.trips { return a.trips < b.trips }
+  a.seconds < b.seconds
+}
+
 // Returns the position of the best score, or the earliest if there's a tie. A route that doesn't
 // fit the grounds has no score.
 pub fn find_best(scores: [Score?], measure: Measure) -> Size? {
   claim (result is none) == every score in scores { score is none }
+
+  // It beats every score before it, and no score beats it.
+  claim if result is some(position) {
+    position < scores.size and scores[position] is some(best) and every i, score in scores {
+      if score is some(other) {
+        not beats(other, best, measure) and (i >= position or beats(best, other, measure))
+      }
+    }
+  }
+
+  // No route wins by doing less of the job.
   claim if result is some(position) {
     position < scores.size and scores[position] is some(best) and every score in scores {
       if score is some(other) {

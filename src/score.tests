@@ -37,6 +37,13 @@ test "a tie goes to the quicker route, and then to the earlier" {
   expect find_best([none], :time) is none and find_best([], :time) is none
 }
 
+test "routes that stop short of the heap are compared in the same way" {
+  short = Score { ..plain, ends_at_heap: false }
+  fewer_turns = Score { ..short, turns: 9, seconds: 200 }
+  expect find_best([short, fewer_turns, fewer_turns], :turns) == 1
+  expect find_best([fewer_turns, short, short], :trips) == 1
+}
+
 expect clock_time(0) == "0:00" and clock_time(3725) == "62:05"
 
 fn strips(route: Route) -> Size { strips_left_behind(route, survey(route.grounds)) }
