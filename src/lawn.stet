@@ -1,12 +1,13 @@
 // A plan, with everything that follows from it: what can be reached, where the mower is, and how
 // the kept routes score on the grounds as they are now.
 import ./grounds { Grounds }
+import ./lemmas
 import ./numbered_map
 import ./plan { Plan }
 import ./reach { Reach, survey }
 import ./route { Refusal, Route, is_true_of }
 import ./rules
-import ./score { Score, find_best }
+import ./score { Score, find_best, is_score_of }
 import ./square { Direction }
 import ./track { Track }
 import ./way_back { has_way_back }
@@ -35,9 +36,47 @@ pub type Lawn {
   // One for each of the plan's kept routes.
   pub readonly kept: List<Fit>,
 }
+  // Nothing is left over from an earlier plan.
+  claim @reach.value == survey(@plan.grounds)
+  claim is_walk_of(@walk, @plan.grounds, @plan.walk)
+  claim @kept.size == @plan.kept.size
+    and every i, kept in @kept { is_fit_of(kept, @plan.grounds, @plan.kept[i]) }
+
+// Says whether `steps` fit these very grounds, and `walk` is where they go and how they score.
+spec fn is_walk_of(walk: Walk, grounds: Frozen<Grounds>, steps: [Direction]) -> Bool {
+  trail = rules.trail_of(grounds, steps)
+  identical(walk.route.grounds, grounds)
+    and walk.route.trail == trail
+    and rules.fits(grounds, trail)
+    and is_score_of(walk.score, grounds, trail)
+}
+
+spec fn is_fit_of(kept: Fit, grounds: Frozen<Grounds>, steps: [Direction]) -> Bool {
+  match kept {
+    :fits(walk) => is_walk_of(walk, grounds, steps)
+    :stops(_) => not rules.fits(grounds, rules.trail_of(grounds, steps))
+  }
+}
+
+// Says whether `start` is as much of `steps` as fits the grounds.
+spec fn is_longest_fit(start: [Direction], grounds: Grounds, steps: [Direction]) -> Bool {
+  start.is_prefix_of(steps) and every count in 0..=steps.size {
+    rules.fits(grounds, rules.trail_of(grounds, steps[..count])) == (count <= start.size)
+  }
+}
+
+// Says whether `taken` is all of `wanted`, but for the part of its walk that doesn't fit.
+pub spec fn keeps_all_of(taken: Plan, wanted: Plan) -> Bool {
+  taken.grounds == wanted.grounds
+    and taken.kept == wanted.kept
+    and taken.best_by == wanted.best_by
+    and is_longest_fit(taken.walk, taken.grounds, wanted.walk)
+}
 
 // If the plan's walk doesn't fit its grounds, it's cut back to the part that does.
 pub fn Lawn.new(take plan: Plan) -> Lawn {
+  claim keeps_all_of(result.plan, old plan)
+
   reach = Frozen.of(survey(plan.grounds))
   walk = longest_walk(plan.grounds, reach, plan.walk)
   plan.walk = Frozen.of(walk.route.steps())
@@ -47,11 +86,16 @@ pub fn Lawn.new(take plan: Plan) -> Lawn {
 
 // The same as `Lawn.new`, but it doesn't work out again what hasn't changed.
 pub fn Lawn.change_to(edit self, take plan: Plan) {
+  claim keeps_all_of(@plan, old plan)
+
   if plan.grounds != @plan.grounds {
     self = Lawn.new(plan)
     return
   }
 
+  // These are equal, and the routes that are already worked out hold this copy.
+  plan.grounds = @plan.grounds
+  proof lemmas.fewer_steps_fit(plan.grounds, plan.walk)
   if plan.walk != @plan.walk {
     @walk = longest_walk(plan.grounds, @reach, plan.walk)
     plan.walk = Frozen.of(@walk.route.steps())
@@ -70,13 +114,13 @@ pub fn Lawn.change_to(edit self, take plan: Plan) {
 
 pub fn Lawn.stop_for(self, direction: Direction) -> Stop? {
   // A step is stopped just if it would break a rule or strand the mower, and the reason is true.
-  spec route = @walk.route
-  spec further = route.trail + [rules.neighbor(route.at, direction)]
-  claim (result is none) == rules.fits(route.grounds, further)
+  spec trail = rules.trail_of(@plan.grounds, @plan.walk)
+  spec further = rules.trail_of(@plan.grounds, @plan.walk.value + [direction])
+  claim (result is none) == rules.fits(@plan.grounds, further)
   claim (result == :no_way_back)
-    == (rules.is_legal(route.grounds, further) and not rules.can_get_back(route.grounds, further))
+    == (rules.is_legal(@plan.grounds, further) and not rules.can_get_back(@plan.grounds, further))
   claim if result is some(:refused(refusal)) {
-    is_true_of(refusal, route.grounds, route.trail, direction)
+    is_true_of(refusal, @plan.grounds, trail, direction)
   }
 
   var trial = copy @walk.route
@@ -104,6 +148,8 @@ pub fn Lawn.numbered_map(self) -> Text {
 pub fn route_name(position: Size) -> Text { "Route {position + 1}" }
 
 fn fit(grounds: Frozen<Grounds>, reach: Reach, steps: [Direction]) -> Fit {
+  claim is_fit_of(result, grounds, steps)
+
   var route = Route.new(grounds)
   route.follow(steps) catch refusal { return :stops(:refused(refusal)) }
   if not has_way_back(route) { return :stops(:no_way_back) }
@@ -112,10 +158,19 @@ fn fit(grounds: Frozen<Grounds>, reach: Reach, steps: [Direction]) -> Fit {
 
 // The longest start of `steps` that fits. If some steps fit, so do fewer, so this can bisect.
 fn longest_walk(grounds: Frozen<Grounds>, reach: Reach, steps: [Direction]) -> Frozen<Walk> {
+  claim result.route.trail.size - 1 <= steps.size
+    and is_walk_of(result, grounds, steps[..result.route.trail.size - 1])
+    and is_longest_fit(steps[..result.route.trail.size - 1], grounds, steps)
+
+  proof lemmas.fewer_steps_fit(grounds, steps)
   if fit(grounds, reach, steps) is :fits(walk) { return walk }
 
   var fitting = 0, too_many = steps.size
   while too_many - fitting > 1 {
+    invariant 0 <= fitting <= too_many <= steps.size
+    invariant fitting == 0 or rules.fits(grounds, rules.trail_of(grounds, steps[..fitting]))
+    invariant not rules.fits(grounds, rules.trail_of(grounds, steps[..too_many]))
+
     middle = (fitting + too_many) / 2
     if fit(grounds, reach, steps[..middle]) is :fits(_) {
       fitting = middle

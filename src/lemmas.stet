@@ -1,6 +1,6 @@
 // Facts about the rules that several proofs use.
 import ./grounds { Grounds }
-import ./rules { continued, is_legal, neighbor }
+import ./rules { continued, fits, is_legal, neighbor, trail_of }
 import ./square { Direction, Square }
 
 pub proof fn fewer_steps(trail: [Square], steps: [Direction], count: Int) {
@@ -23,5 +23,19 @@ pub proof fn step_by_step(start: Square, steps: [Direction], trail: [Square]) {
 
   if steps.size > 0 and trail.size > 0 {
     step_by_step(start, steps[..steps.size - 1], trail[..trail.size - 1])
+  }
+}
+
+// If some steps fit, so do fewer, since the rest of them lead on to a way back.
+pub proof fn fewer_steps_fit(grounds: Grounds, steps: [Direction]) {
+  claim every count in 0..=steps.size {
+    every fewer in 0..=count {
+      if fits(grounds, trail_of(grounds, steps[..count])) {
+        fits(grounds, trail_of(grounds, steps[..fewer]))
+      }
+    }
+  } by {
+    fewer_steps([grounds.heap], steps[..count], fewer)
+    start_is_legal(grounds, trail_of(grounds, steps[..fewer]), trail_of(grounds, steps[..count]))
   }
 }
