@@ -7,7 +7,7 @@ import ./plan { Plan }
 import ./reach { Reach, survey }
 import ./route { Refusal, Route, is_true_of }
 import ./rules
-import ./score { Score, find_best, is_score_of }
+import ./score { Measure, Score, beats, find_best, is_score_of }
 import ./square { Direction }
 import ./track { Track }
 import ./way_back { has_way_back }
@@ -37,7 +37,7 @@ pub type Lawn {
   pub readonly kept: List<Fit>,
 }
   // Nothing is left over from an earlier plan.
-  claim @reach.value == survey(@plan.grounds)
+  claim identical(@reach.value, survey(@plan.grounds))
   claim is_walk_of(@walk, @plan.grounds, @plan.walk)
   claim @kept.size == @plan.kept.size
     and every i, kept in @kept { is_fit_of(kept, @plan.grounds, @plan.kept[i]) }
@@ -128,21 +128,60 @@ pub fn Lawn.stop_for(self, direction: Direction) -> Stop? {
   if has_way_back(trial) { none } else { :no_way_back }
 }
 
+spec fn none_fits(plan: Plan) -> Bool {
+  every steps in plan.kept {
+    not rules.fits(plan.grounds, rules.trail_of(plan.grounds, steps))
+  }
+}
+
+// Says whether this kept route is the best that fits. It goes by the plan alone, and so by the
+// grounds as they're drawn now.
+spec fn is_best(plan: Plan, position: Int) -> Bool {
+  steps = plan.kept.get(position) else return false
+  trail = rules.trail_of(plan.grounds, steps)
+  rules.fits(plan.grounds, trail) and any best: Score {
+    is_score_of(best, plan.grounds, trail) and every i, rival_steps in plan.kept {
+      rival = rules.trail_of(plan.grounds, rival_steps)
+      if rules.fits(plan.grounds, rival) {
+        any other: Score {
+          is_score_of(other, plan.grounds, rival)
+            and not beats(other, best, plan.best_by)
+            and (i >= position or beats(best, other, plan.best_by))
+        }
+      }
+    }
+  }
+}
+
 pub fn Lawn.best(self) -> Size? {
+  claim if result is some(position) { is_best(@plan, position) } else { none_fits(@plan) }
+
   scores: List<Score?> = @kept.map(kept => if kept is :fits(walk) { walk.score } else { none })
   find_best(scores, @plan.best_by)
 }
 
+const no_route_page = "There's no kept route that fits the grounds.\n"
+
 // What the numbered map's file should hold. With no route it says so, since an old map may be
 // unsafe.
 pub fn Lawn.numbered_map(self) -> Text {
-  best = @best() else return "There's no kept route that fits the grounds.\n"
+  claim if @best() is some(best) {
+    is_best(@plan, best)
+      and @kept[best] is :fits(walk)
+      and is_walk_of(walk, @plan.grounds, @plan.kept[best])
+      and result
+        == numbered_map.page(page_title(best, @plan.best_by), walk.route, survey(@plan.grounds))
+  } else {
+    none_fits(@plan) and result == no_route_page
+  }
+
+  best = @best() else return no_route_page
   :fits(walk) = @kept[best] else panic("only a route that fits can be the best")
-  numbered_map.page(
-    "{route_name(best)}, chosen for the {@plan.best_by.superlative}",
-    walk.route,
-    @reach,
-  )
+  numbered_map.page(page_title(best, @plan.best_by), walk.route, @reach)
+}
+
+fn page_title(position: Size, best_by: Measure) -> Text {
+  "{route_name(position)}, chosen for the {best_by.superlative}"
 }
 
 pub fn route_name(position: Size) -> Text { "Route {position + 1}" }
