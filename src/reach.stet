@@ -3,14 +3,23 @@
 // That depends only on the grounds, and not on the route so far, because cutting a square never
 // makes another one harder to reach. Two-way steps are easy. After a one-way step, the way back may
 // lead over uncut grass, which all has to fit in the bag.
+part proofs/reach
+
 import ./grounds { Grounds }
-import ./rules
+import ./rules { Trail }
 import ./square { Direction, Square, opposite }
 
 pub table Reason | text: Str {
   no_way_in      | "no way in"
   no_way_back    | "no way back to the heap"
   bag_too_small  | "the way back would overfill the bag"
+}
+
+// A square that's out of reach has just one true reason. With a way in and a way back, only the bag
+// is left to blame.
+pub spec fn true_reason(grounds: Grounds, square: Square) -> Reason {
+  if not rules.leads_to(grounds, grounds.heap, square) { return :no_way_in }
+  if not rules.leads_to(grounds, square, grounds.heap) { :no_way_back } else { :bag_too_small }
 }
 
 // The squares that can be reached, and the evidence that no others can.
@@ -42,6 +51,11 @@ pub fn survey(grounds: Grounds) -> Reach {
   claim every square: Square {
     (result.reason(square) is not none)
       == (rules.has_grass(grounds, square) and not result.has(square))
+  }
+
+  // Each reason is the true one.
+  claim every square: Square {
+    if result.reason(square) is some(reason) { reason == true_reason(grounds, square) }
   }
 
   region = largest_region(grounds)
@@ -77,9 +91,28 @@ fn largest_region(grounds: Grounds) -> Region {
 
 // Returns the squares that can be got to from `start`.
 fn flood(start: Square, can_step: fn(Square, Direction) -> Bool) -> Set<Square> {
+  claim is_grown_from(result.keys(), start, can_step)
+  claim every square in result { is_surrounded(square, result, can_step) }
+
   var found = Set.of([start]), waiting: List<Square> = [start]
   while waiting.pop() is some(from) {
-    for direction in Direction.all {
+    invariant is_grown_from(found.keys(), start, can_step)
+    invariant every square in waiting { found.has(square) }
+    invariant every square in found {
+      waiting.has(square) or is_surrounded(square, found, can_step)
+    }
+
+    for done, direction in Direction.all {
+      invariant found.has(from) and is_grown_from(found.keys(), start, can_step)
+      invariant every square in waiting { found.has(square) }
+      invariant every square in found {
+        square == from or waiting.has(square) or is_surrounded(square, found, can_step)
+      }
+
+      invariant every side in Direction.all[..done] {
+        if can_step(from, side) { found.has(rules.neighbor(from, side)) }
+      }
+
       to = from.next(direction)
       if not found.has(to) and can_step(from, direction) {
         found.add(to)
@@ -88,6 +121,30 @@ fn flood(start: Square, can_step: fn(Square, Direction) -> Bool) -> Set<Square> 
     }
   }
 
+  found
+}
+
+// The squares that the mower could get to from the heap, if its bag never filled.
+fn with_way_in(grounds: Grounds) -> Set<Square> {
+  claim every square: Square {
+    result.has(square) == rules.leads_to(grounds, grounds.heap, square)
+  }
+
+  found = flood(grounds.heap, (from, direction) => grounds.allows(from, direction))
+  proof all_have_ways_in(grounds, found.keys())
+  proof no_other_way_in(grounds, found)
+  found
+}
+
+// The squares that it could get to the heap from.
+fn with_way_back(grounds: Grounds) -> Set<Square> {
+  claim every square: Square {
+    result.has(square) == rules.leads_to(grounds, square, grounds.heap)
+  }
+
+  found = flood(grounds.heap, (to, side) => grounds.allows_from(to, side))
+  proof all_have_ways_back(grounds, found.keys())
+  proof no_other_way_back(grounds, found)
   found
 }
 
@@ -130,8 +187,10 @@ fn reasons_outside(grounds: Grounds, inside: Set<Square>) -> Map<Square, Reason>
     result.has(square) == (rules.has_grass(grounds, square) and not inside.has(square))
   }
 
-  has_way_in = flood(grounds.heap, (from, direction) => grounds.allows(from, direction))
-  has_way_back = flood(grounds.heap, (to, side) => grounds.allows_from(to, side))
+  claim every square, reason in result { reason == true_reason(grounds, square) }
+
+  has_way_in = with_way_in(grounds)
+  has_way_back = with_way_back(grounds)
   var reasons = Map<Square, Reason>()
   for square, _ in grounds.squares {
     if inside.has(square) or not grounds.is_grass(square) { continue }
@@ -173,34 +232,4 @@ fn Region.is_no_shortcut(self, grounds: Grounds, from: Square, to: Square) -> Bo
   room = @room_to_enter(grounds, to)
   is_leaving = @inside.has(from) and not @inside.has(to)
   @room_from(grounds, from) <= room and (not is_leaving or room > grounds.bag_size)
-}
-
-spec fn is_closed(grounds: Grounds, region: Region) -> Bool {
-  region.inside.has(grounds.heap)
-    and region.room_from(grounds, grounds.heap) == 0
-    and every from: Square {
-      every to: Square {
-        if rules.can_stand_on(grounds, from) and rules.is_safe_step(grounds, from, to) {
-          region.is_no_shortcut(grounds, from, to)
-        }
-      }
-    }
-}
-
-// Once a trail has been outside a closed region, its bag is always too full to get back to the
-// heap, both from where the mower is and from every outside square that it has cleared.
-proof fn no_return(grounds: Grounds, region: Region, trail: [Square]) {
-  require is_closed(grounds, region)
-  claim if rules.is_legal(grounds, trail) {
-    rules.can_stand_on(grounds, trail[trail.size - 1]) and every square in trail {
-      if not region.inside.has(square) {
-        room = grounds.bag_size - rules.clippings(grounds, trail)
-        room >= 0
-          and region.room_from(grounds, square) > room
-          and region.room_from(grounds, trail[trail.size - 1]) > room
-      }
-    }
-  }
-
-  if trail.size > 1 { no_return(grounds, region, trail[..trail.size - 1]) }
 }

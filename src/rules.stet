@@ -81,6 +81,18 @@ pub spec fn fits(grounds: Grounds, trail: [Square]) -> Bool {
   is_legal(grounds, trail) and can_get_back(grounds, trail)
 }
 
+// A way takes only safe steps. It may start anywhere, and takes no account of the bag.
+pub spec fn is_way(grounds: Grounds, way: [Square], from: Square, to: Square) -> Bool {
+  way.first() == from
+    and way.last() == to
+    and can_stand_on(grounds, from)
+    and every i in 1..way.size { is_safe_step(grounds, way[i - 1], way[i]) }
+}
+
+pub spec fn leads_to(grounds: Grounds, from: Square, to: Square) -> Bool {
+  any way: Trail { is_way(grounds, way.squares, from, to) }
+}
+
 // ## Routes as steps
 
 // What `trail` would be after `steps`, if nothing stopped them.
