@@ -2,8 +2,10 @@
 import ./folder { map_file }
 import ./grounds { BagSize, Forbidden, Ground, Grounds }
 import ./lawn { Lawn, explain, route_name }
+import ./lemmas
 import ./numbered_map
 import ./plan { Plan }
+import ./rules
 import ./score { Measure }
 import ./search
 import ./square { Area, Direction, Square }
@@ -15,29 +17,33 @@ pub table Screen | title: Str | key: Char {
   compare        | "Compare"  | '3'
 }
 
-pub data App {
-  lawn: Lawn,
-  screen: Screen = :draw,
+pub type App {
+  pub readonly lawn: Lawn,
+  pub screen: Screen = :draw,
   // For undo: the plan from before each change, and the screen on which it was made.
   history: List<(Frozen<Plan>, Screen)> = [],
   // Goes up whenever the plan changes.
-  revision: Int = 0,
-  save_problem: Text? = none,
+  pub readonly revision: Int = 0,
+  pub save_problem: Text? = none,
   // What came of the last key.
-  notice: Text = "",
-  cursor: Square,
+  pub notice: Text = "",
+  pub cursor: Square,
   // The other corner of the rectangle that's being marked.
-  corner: Square? = none,
+  pub corner: Square? = none,
   // What the next slope will forbid. Up and down a bank is the usual danger.
-  slope: Forbidden = Forbidden { north: true, south: true },
-  is_choosing_slope: Bool = false,
+  pub slope: Forbidden = Forbidden { north: true, south: true },
+  pub is_choosing_slope: Bool = false,
   // It carries on from the walk, so any other change to the plan drops it.
-  suggestion: Frozen<Suggestion>? = none,
+  pub readonly suggestion: Frozen<Suggestion>? = none,
   // The lines of the list of squares that are out of reach, while that's open.
-  listing: Frozen<List<Text>>? = none,
+  pub listing: Frozen<List<Text>>? = none,
   // A position among the kept routes.
-  selected: Size = 0,
+  pub selected: Size = 0,
 }
+  // A suggestion that's on show is never out of date.
+  claim if @suggestion is some(suggestion) {
+    suggestion.finishes(@lawn.plan.grounds, @lawn.plan.walk)
+  }
 
 pub fn App.new(take plan: Plan) -> App {
   cursor = plan.grounds.heap
@@ -120,12 +126,27 @@ fn App.redraw(edit self, change: fn(edit Grounds)) {
 // ## Walking
 
 fn App.walk_on(edit self, steps: [Direction]) {
+  claim identical(@lawn.plan.grounds, old @lawn.plan.grounds)
+  claim if rules.fits(
+    @lawn.plan.grounds,
+    rules.trail_of(@lawn.plan.grounds, old @lawn.plan.walk.value + steps),
+  ) {
+    @lawn.plan.walk.value == old @lawn.plan.walk.value + steps
+  }
+
   var plan = @lawn.plan
   plan.walk.edit_value(walk => walk.extend(steps))
   @change_to(plan)
 }
 
 pub fn App.step(edit self, direction: Direction) {
+  spec further = (old @lawn).plan.walk.value + [direction]
+  claim if rules.fits(@lawn.plan.grounds, rules.trail_of(@lawn.plan.grounds, further)) {
+    @lawn.plan.walk.value == further
+  } else {
+    identical(@lawn, old @lawn)
+  }
+
   if @lawn.stop_for(direction) is some(stop) {
     return @tell("The mower can't go {direction.name}: {explain(stop)}.")
   }
@@ -158,6 +179,8 @@ pub fn App.start_over(edit self) { @change_to(Plan { ..@lawn.plan, walk: Frozen.
 // ## Finishing
 
 pub fn App.suggest(edit self) {
+  claim @suggestion is not none or rules.is_finished(@lawn.plan.grounds, @lawn.walk.route.trail)
+
   suggestion = Suggestion.to_finish(@lawn.walk.route, @lawn.plan.best_by)
   if not suggestion.left_out.is_empty() { @list_out_of_reach() }
   if suggestion.steps.size == @lawn.plan.walk.size {
@@ -168,13 +191,21 @@ pub fn App.suggest(edit self) {
   @cursor = @lawn.walk.route.at
 }
 
+pub fn App.drop_suggestion(edit self) { @suggestion = none }
+
 pub fn App.take_suggestion(edit self) {
+  claim if old @suggestion is some(suggestion) {
+    @lawn.plan.walk.value == suggestion.steps
+      and rules.is_finished(@lawn.plan.grounds, @lawn.walk.route.trail)
+  }
+
   suggestion = @suggestion else return
   @walk_on(suggestion.steps[@lawn.plan.walk.size..])
 }
 
 pub fn App.take_next_stretch(edit self) {
   suggestion = @suggestion else return
+  proof lemmas.fewer_steps_fit(@lawn.plan.grounds, suggestion.steps)
   @walk_on(suggestion.next_stretch(@lawn.plan.walk.size))
   @cursor = @lawn.walk.route.at
   if @lawn.plan.walk.size < suggestion.steps.size { @suggestion = suggestion }

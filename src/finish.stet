@@ -24,7 +24,7 @@ pub fn suggest(route: Route, measure: Measure) -> Finish? {
 
   // A finish carries on from the route, and ends at the heap.
   claim if result is some(finish) {
-    finish.route.grounds == route.grounds
+    identical(finish.route.grounds, route.grounds)
       and finish.route.trail.size >= route.trail.size
       and finish.route.trail[..route.trail.size] == route.trail
       and finish.route.trail.last() == route.grounds.heap
@@ -44,6 +44,13 @@ pub fn suggest(route: Route, measure: Measure) -> Finish? {
       if rules.is_legal(route.grounds, trail) and trail.last() == route.grounds.heap {
         every square in finish.left_out { not trail.has(square) }
       }
+    }
+  }
+
+  // The screen and the numbered map take their list from the survey, and it's the same list.
+  claim if result is some(finish) {
+    every square: Square {
+      finish.left_out.has(square) == (survey(route.grounds).reason(square) is not none)
     }
   }
 

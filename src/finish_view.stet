@@ -36,7 +36,7 @@ pub fn show(edit app: App, suggestion: Suggestion) {
   if pressed_arrow() is some(direction) { app.move_cursor(direction) }
   if ui.is_pressed(:enter) { app.take_suggestion() }
   if ui.is_pressed(:char(' ')) { app.take_next_stretch() }
-  if ui.is_pressed(:escape) { app.suggestion = none }
+  if ui.is_pressed(:escape) { app.drop_suggestion() }
 }
 
 fn cell_at(app: App, suggestion: Suggestion, square: Square) -> Cell {

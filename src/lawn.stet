@@ -87,6 +87,7 @@ pub fn Lawn.new(take plan: Plan) -> Lawn {
 // The same as `Lawn.new`, but it doesn't work out again what hasn't changed.
 pub fn Lawn.change_to(edit self, take plan: Plan) {
   claim keeps_all_of(@plan, old plan)
+  claim if (old plan).grounds == old @plan.grounds { identical(@plan.grounds, old @plan.grounds) }
 
   if plan.grounds != @plan.grounds {
     self = Lawn.new(plan)

@@ -39,3 +39,13 @@ pub proof fn fewer_steps_fit(grounds: Grounds, steps: [Direction]) {
     start_is_legal(grounds, trail_of(grounds, steps[..fewer]), trail_of(grounds, steps[..count]))
   }
 }
+
+// If one trail starts with another, so do their steps.
+pub proof fn same_start(grounds: Grounds, start: [Direction], steps: [Direction]) {
+  claim if trail_of(grounds, start).is_prefix_of(trail_of(grounds, steps)) {
+    start.is_prefix_of(steps)
+  }
+
+  step_by_step(grounds.heap, start, trail_of(grounds, start))
+  step_by_step(grounds.heap, steps, trail_of(grounds, steps))
+}

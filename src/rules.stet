@@ -81,6 +81,17 @@ pub spec fn fits(grounds: Grounds, trail: [Square]) -> Bool {
   is_legal(grounds, trail) and can_get_back(grounds, trail)
 }
 
+// A finished trail ends at the heap, and has cut all the grass that any such trail could.
+pub spec fn is_finished(grounds: Grounds, trail: [Square]) -> Bool {
+  is_legal(grounds, trail) and trail.last() == grounds.heap and every other: List<Square> {
+    if is_legal(grounds, other) and other.last() == grounds.heap {
+      every square in other {
+        if has_grass(grounds, square) { trail.has(square) }
+      }
+    }
+  }
+}
+
 // A way takes only safe steps. It may start anywhere, and takes no account of the bag.
 pub spec fn is_way(grounds: Grounds, way: [Square], from: Square, to: Square) -> Bool {
   way.first() == from

@@ -1,7 +1,10 @@
 // A suggested finish, made ready to be shown and followed.
 import ./finish
+import ./grounds { Grounds }
+import ./lemmas
 import ./route { Route }
-import ./score { Measure, Score }
+import ./rules
+import ./score { Measure, Score, is_score_of }
 import ./square { Direction, Square }
 import ./stretches { stretches_of }
 
@@ -19,8 +22,22 @@ pub data Suggestion {
   left_out: List<Square>,
 }
 
-// The route needs a way back to the heap.
+// Says whether the suggestion carries on from `walk` and finishes it, with the score that it shows.
+pub spec fn Suggestion.finishes(self, grounds: Grounds, walk: [Direction]) -> Bool {
+  trail = rules.trail_of(grounds, @steps)
+  walk.is_prefix_of(@steps)
+    and rules.is_finished(grounds, trail)
+    and is_score_of(@score, grounds, trail)
+}
+
 pub fn Suggestion.to_finish(route: Route, measure: Measure) -> Suggestion {
+  proved require rules.can_get_back(route.grounds, route.trail)
+  claim every walk: List<Direction> {
+    if rules.trail_of(route.grounds, walk) == route.trail { result.finishes(route.grounds, walk) }
+  } by {
+    lemmas.same_start(route.grounds, walk, result.steps)
+  }
+
   found = finish.suggest(route, measure) else panic("the mower is stranded")
   var planned = Map<Square, Planned>()
   for position, patch in found.patches {
