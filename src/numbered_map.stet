@@ -2,6 +2,7 @@
 // ASCII, so that it prints anywhere.
 import ./reach { Reach }
 import ./route { Route }
+import ./rules
 import ./score { Score, clock_time }
 import ./square { Area, Direction, Square }
 import ./stretches { Stretch, arrow, stretches_of }
@@ -114,41 +115,73 @@ fn cell(route: Route, square: Square, label: Str, width: Size) -> Text {
   }
 }
 
-fn direction_lines(route: Route, stretches: [Stretch]) -> List<Text> {
+// Some steps in one direction.
+data Leg { direction: Direction, count: Size }
+
+// `cut` has the number of a stretch, and the square where that starts.
+type Purpose = cut(Int, Square) | empty_bag | stop
+
+// One line of the directions: go somewhere, and then perhaps cut on from there.
+data Instruction { purpose: Purpose, going: List<Leg>, cutting: List<Leg> = [] }
+
+spec fn steps_in(legs: [Leg]) -> [Direction] {
+  legs.flat_map(leg => range_list(0, leg.count).map(_ => leg.direction))
+}
+
+// The steps that a helper takes who does as she's told.
+spec fn obeyed(instructions: [Instruction]) -> [Direction] {
+  instructions.flat_map(each => steps_in(each.going) + steps_in(each.cutting))
+}
+
+fn instructions_for(route: Route, stretches: [Stretch]) -> List<Instruction> {
+  claim rules.trail_of(route.grounds, obeyed(result)) == route.trail
+
   steps = route.steps()
-  bounds = route.grounds.bounds()
-  width = "{stretches.size}".size
-  indent = " ".repeat(width + 2)
-  var lines = List<Text>(), done: Size = 0
+  var instructions = List<Instruction>(), done: Size = 0
   for index, stretch in stretches {
+    invariant done <= steps.size and obeyed(instructions) == steps[..done]
+
     if heap_visit(route, done, stretch.first) is some(visit) {
-      lines.push("{indent}Go {legs(steps[done..visit])} to the heap, and empty the bag.")
+      instructions.push(Instruction { purpose: :empty_bag, going: legs_of(steps[done..visit]) })
       done = visit
     }
 
-    approach =
-      "Go {legs(steps[done..stretch.first])} to {bounds.name_of(route.trail[stretch.first])}"
-    cutting = if stretch.direction is none {
-      "that square"
-    } else {
-      legs(steps[stretch.first..stretch.last])
-    }
+    instructions.push(Instruction {
+      purpose: :cut(index + 1, route.trail[stretch.first]),
+      going: legs_of(steps[done..stretch.first]),
+      cutting: legs_of(steps[stretch.first..stretch.last]),
+    })
 
-    lines.push("{"{index + 1}".pad_start(width)}. {approach}, and cut {cutting}.")
     done = stretch.last
   }
 
   if heap_visit(route, done, steps.size) is some(visit) {
-    lines.push("{indent}Go {legs(steps[done..visit])} to the heap, and empty the bag.")
+    instructions.push(Instruction { purpose: :empty_bag, going: legs_of(steps[done..visit]) })
     done = visit
   }
 
   if done < steps.size {
-    lines.push("{indent}Go {legs(steps[done..])} to {bounds.name_of(route.at)}.")
+    instructions.push(Instruction { purpose: :stop, going: legs_of(steps[done..]) })
   }
 
-  lines.push("{indent}That's the end of the route.")
-  lines
+  instructions
+}
+
+fn legs_of(steps: [Direction]) -> List<Leg> {
+  claim steps_in(result) == steps
+
+  var legs = List<Leg>()
+  for done, direction in steps {
+    invariant steps_in(legs) == steps[..done]
+
+    if edit legs.last() is some(leg) and leg.direction == direction {
+      leg.count += 1
+    } else {
+      legs.push(Leg { direction, count: 1 })
+    }
+  }
+
+  legs
 }
 
 // The first time at the heap between a stretch that ends at `from`, and `to`.
@@ -157,7 +190,31 @@ fn heap_visit(route: Route, from: Size, to: Size) -> Size? {
   from + try route.trail[from..=to].find(route.grounds.heap)
 }
 
+fn direction_lines(route: Route, stretches: [Stretch]) -> List<Text> {
+  bounds = route.grounds.bounds()
+  width = "{stretches.size}".size
+  indent = " ".repeat(width + 2)
+  var lines = instructions_for(route, stretches).map(instruction => {
+    go = "Go {in_words(instruction.going)}"
+    cutting = if instruction.cutting.is_empty() {
+      "that square"
+    } else {
+      in_words(instruction.cutting)
+    }
+
+    match instruction.purpose {
+      :cut(number, start) =>
+        "{"{number}".pad_start(width)}. {go} to {bounds.name_of(start)}, and cut {cutting}."
+      :empty_bag => "{indent}{go} to the heap, and empty the bag."
+      :stop => "{indent}{go} to {bounds.name_of(route.at)}."
+    }
+  })
+
+  lines.push("{indent}That's the end of the route.")
+  lines
+}
+
 // Such as "east 3, south 1".
-fn legs(steps: [Direction]) -> Text {
-  steps.chunks_by(direction => direction).map(leg => "{leg[0].name} {leg.size}").join(", ")
+fn in_words(legs: [Leg]) -> Text {
+  legs.map(leg => "{leg.direction.name} {leg.count}").join(", ")
 }
