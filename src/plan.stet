@@ -38,6 +38,14 @@ Saved is Json { is_saved = true }
 pub data Damaged { reason: Text }
 
 pub fn Plan.encode(self) -> Text {
+  // Whatever reads back has the same routes, step for step. The map is only tested.
+  claim if Plan.decode(result) returns loaded {
+    loaded.walk == @walk
+      and loaded.kept == @kept
+      and loaded.best_by == @best_by
+      and loaded.grounds.bag_size == @grounds.bag_size
+  }
+
   saved = Saved {
     bag_size: @grounds.bag_size,
     map: rows_of(@grounds),
@@ -59,13 +67,29 @@ pub fn Plan.decode(contents: [u8]) -> Plan fails Damaged {
   }
 }
 
+spec fn spells(letters: [u8], steps: [Direction]) -> Bool {
+  utf8_chars(letters) == steps.map(direction => Int(direction.letter))
+}
+
 fn letters_of(steps: [Direction]) -> Text {
+  claim spells(result, steps)
+
   var letters = ""
-  for direction in steps { letters.push_char(direction.letter) }
+  for done, direction in steps {
+    invariant spells(letters, steps[..done])
+
+    letters.push_char(direction.letter)
+  }
+
   letters
 }
 
 fn read_steps(letters: Str) -> Steps fails Damaged {
+  claim if succeeds { spells(letters, result) }
+  claim every steps: List<Direction> {
+    if spells(letters, steps) { succeeds and result.value == steps }
+  }
+
   Frozen.of(letters.char_list().map(letter => {
     Direction.all.first_where(direction => direction.letter == letter)
       else fail Damaged { reason: "a route has a step that isn't N, E, S or W" }
@@ -120,6 +144,8 @@ fn rows_of(lawn: Grounds) -> List<Text> {
 }
 
 fn read_grounds(rows: [Text], bag_size: BagSize) -> Grounds fails Damaged {
+  claim if succeeds { result.bag_size == bag_size }
+
   var squares = Map<Square, Ground>(), heaps = List<Square>()
   for y, row in rows {
     for x, mark in row.char_list() {
