@@ -59,6 +59,8 @@ pub fn Grounds.grass_count(self) -> Int { @squares.count((square, _) => @is_gras
 
 // The smallest rectangle that holds everything that's drawn.
 pub fn Grounds.bounds(self) -> Area {
+  claim every square, _ in @squares { result.has(square) }
+
   var area = Area.between(@heap, @heap)
   for square, _ in @squares { area = area.including(square) }
   area

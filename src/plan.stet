@@ -1,4 +1,6 @@
 // All that's saved about a lawn, and the file that holds it.
+part proofs/plan
+
 import json { Json }
 import ./grounds { BagSize, Forbidden, Ground, Grounds }
 import ./score { Measure }
@@ -37,14 +39,29 @@ Saved is Json { is_saved = true }
 
 pub data Damaged { reason: Text }
 
-pub fn Plan.encode(self) -> Text {
-  // Whatever reads back has the same routes, step for step. The map is only tested.
-  claim if Plan.decode(result) returns loaded {
-    loaded.walk == @walk
-      and loaded.kept == @kept
-      and loaded.best_by == @best_by
-      and loaded.grounds.bag_size == @grounds.bag_size
+// A file doesn't say where its top left corner was, so squares are matched by where they lie from
+// the heap.
+spec fn are_drawn_alike(a: Grounds, b: Grounds) -> Bool {
+  every in_a: Square {
+    every in_b: Square {
+      if in_a.x - a.heap.x == in_b.x - b.heap.x and in_a.y - a.heap.y == in_b.y - b.heap.y {
+        a.squares.get(in_a) == b.squares.get(in_b)
+      }
+    }
   }
+}
+
+spec fn is_same_plan(a: Plan, b: Plan) -> Bool {
+  a.walk == b.walk
+    and a.kept == b.kept
+    and a.best_by == b.best_by
+    and a.grounds.bag_size == b.grounds.bag_size
+    and are_drawn_alike(a.grounds, b.grounds)
+}
+
+pub fn Plan.encode(self) -> Text {
+  // The file is never taken for a damaged one, and all that was drawn and kept reads back.
+  claim is_same_plan(Plan.decode(result), self)
 
   saved = Saved {
     bag_size: @grounds.bag_size,
@@ -54,6 +71,7 @@ pub fn Plan.encode(self) -> Text {
     best_by: @best_by,
   }
 
+  proof picture_reads_back(saved.map, @grounds, @grounds.bounds())
   "{json.pretty(json.encode(saved))}\n"
 }
 
@@ -97,19 +115,31 @@ fn read_steps(letters: Str) -> Steps fails Damaged {
 }
 
 // A slope is a hexadecimal digit: the sum of the directions that it forbids.
-table digit_value(direction: Direction) -> Int {
-  :north => 1
-  :east  => 2
-  :south => 4
-  :west  => 8
+fn digit_for(forbidden: Forbidden) -> Int {
+  Int(forbidden.north)
+    + 2 * Int(forbidden.east)
+    + 4 * Int(forbidden.south)
+    + 8 * Int(forbidden.west)
 }
 
-fn mark_for(ground: Ground?) -> Text {
-  match ground else return " " {
-    :grass => "."
-    :bed => "#"
-    :path => "="
-    :slope(forbidden) => forbidden.directions().sum(digit_value).hex(1)
+fn forbidden_by(digit: Int) -> Forbidden {
+  Forbidden {
+    north: (digit & 1) != 0,
+    east: (digit & 2) != 0,
+    south: (digit & 4) != 0,
+    west: (digit & 8) != 0,
+  }
+}
+
+fn mark_for(ground: Ground?) -> Char {
+  claim ground_for(result) == ground and result != 'H'
+  claim if ground is none { result == ' ' } else { ' ' < result <= '~' }
+
+  match ground else return ' ' {
+    :grass => '.'
+    :bed => '#'
+    :path => '='
+    :slope(forbidden) => Char("0123456789abcdef"[digit_for(forbidden)])
   }
 }
 
@@ -117,38 +147,84 @@ fn ground_for(mark: Char) -> Ground? {
   if mark == '.' { return :grass }
   if mark == '#' { return :bed }
   if mark == '=' { return :path }
-
-  digit = Int(try mark.to_digit(16))
-  var forbidden = Forbidden {}
-  for direction in Direction.all {
-    if (digit & digit_value(direction)) != 0 { forbidden.toggle(direction) }
-  }
-
-  :slope(forbidden)
+  :slope(forbidden_by(try mark.to_digit(16)))
 }
 
 fn rows_of(lawn: Grounds) -> List<Text> {
+  claim is_picture_of(result, lawn, lawn.bounds().left, lawn.bounds().top)
+  claim is_no_larger(result, lawn.bounds())
+
   bounds = lawn.bounds()
   var rows = List<Text>()
   for y in bounds.top..=bounds.bottom {
-    var row = ""
-    for x in bounds.left..=bounds.right {
-      square = Square { x, y }
-      row.add(if square == lawn.heap { "H" } else { mark_for(lawn.squares.get(square)) })
+    invariant rows.size == y - bounds.top
+    invariant every row in rows { row.chars.remaining().size <= bounds.right - bounds.left + 1 }
+    invariant every square: Square {
+      if square.y < y {
+        stands_for(mark_at(rows, square.x - bounds.left, square.y - bounds.top), lawn, square)
+      }
     }
 
-    rows.push(row.trim_end())
+    rows.push(row_of(lawn, bounds, y))
   }
 
   rows
 }
 
+fn row_of(lawn: Grounds, bounds: Area, y: Int) -> Text {
+  proved require every square, _ in lawn.squares { bounds.has(square) }
+  claim every square: Square {
+    if square.y == y {
+      stands_for(mark_in(result, square.x - bounds.left), lawn, square)
+    }
+  }
+
+  claim result.chars.remaining().size <= bounds.right - bounds.left + 1
+
+  var marks = List<Char>()
+  for x in bounds.left..=bounds.right {
+    invariant marks.size == x - bounds.left
+    invariant every square: Square {
+      if square.y == y and square.x < x {
+        stands_for(marks.get(square.x - bounds.left) else ' ', lawn, square)
+      }
+    }
+
+    square = Square { x, y }
+    marks.push(if square == lawn.heap { 'H' } else { mark_for(lawn.squares.get(square)) })
+  }
+
+  end = (marks.find_last_where(mark => mark != ' ') else -1) + 1
+  text_of(marks[..end])
+}
+
+fn text_of(marks: [Char]) -> Text {
+  claim result.chars.remaining() == marks
+
+  var text = ""
+  for done, mark in marks {
+    invariant text.chars.remaining() == marks[..done]
+
+    text.push_char(mark)
+  }
+
+  text
+}
+
 fn read_grounds(rows: [Text], bag_size: BagSize) -> Grounds fails Damaged {
-  claim if succeeds { result.bag_size == bag_size }
+  claim if succeeds {
+    result.bag_size == bag_size and is_picture_of(rows, result, 0, 0)
+  }
+
+  claim if is_readable(rows) { succeeds }
 
   var squares = Map<Square, Ground>(), heaps = List<Square>()
   for y, row in rows {
+    invariant is_read_up_to(rows, 0, y, squares, heaps)
+
     for x, mark in row.char_list() {
+      invariant is_read_up_to(rows, x, y, squares, heaps)
+
       if mark == 'H' {
         heaps.push(Square { x, y })
       } else if mark != ' ' {

@@ -10,6 +10,16 @@ test "a file is read as the README describes it" {
   }
 }
 
+// A round trip can't tell if the writer and the reader change together, which would turn the slopes
+// in last week's file.
+test "each direction keeps its bit in a slope's digit" {
+  (digit, direction) = each(("1", Direction.north), ("2", :east), ("4", :south), ("8", :west))
+  plan = Plan.decode("\{\"bag_size\": 1, \"map\": [\"H{digit}\"]}")
+  expect plan.grounds.squares[Square { x: 1, y: 0 }] is :slope(forbidden)
+    and forbidden.directions() == [direction]
+  expect plan.encode().contains("\"H{digit}\"")
+}
+
 test "a plan reads back the same" (
   squares: [Ground?; 12],
   bag_size: BagSize,
