@@ -45,6 +45,11 @@ pub type App {
     suggestion.finishes(@lawn.plan.grounds, @lawn.plan.walk)
   }
 
+  // Saving waits for a new revision, so no change can go without one.
+  claim every method {
+    @revision > old @revision or (@revision == old @revision and identical(@lawn, old @lawn))
+  }
+
 pub fn App.new(take plan: Plan) -> App {
   cursor = plan.grounds.heap
   App { lawn: Lawn.new(plan), cursor }

@@ -6,6 +6,9 @@ import ./plan { Damaged, Plan }
 pub const plan_file = "lawn.json"
 pub const map_file = "numbered-map.txt"
 
+fn plan_path(folder: Path) -> Path { "{folder}/{plan_file}" }
+fn map_path(folder: Path) -> Path { "{folder}/{map_file}" }
+
 pub data Problem { message: Text }
 
 // Makes the folder if it's new, and keeps out other copies of the program, which would save over
@@ -26,7 +29,7 @@ pub fn lock(folder: Path) -> io.Lock fails Problem {
 }
 
 pub fn load(folder: Path) -> Plan fails Problem {
-  contents = io.read("{folder}/{plan_file}") catch e {
+  contents = io.read(plan_path(folder)) catch e {
     if e.reason is :missing { return Plan.starter() }
     fail Problem { message: "can't read the lawn: {e}" }
   }
@@ -38,6 +41,18 @@ pub fn load(folder: Path) -> Plan fails Problem {
 
 // The plan goes first. If the program dies in between, the next run saves the map from it.
 pub fn save(folder: Path, lawn: Lawn) {
-  io.save("{folder}/{plan_file}", lawn.plan.encode())
-  io.save("{folder}/{map_file}", lawn.numbered_map())
+  claim if succeeds {
+    any io.save(path, contents) returned _ {
+      path == plan_path(folder) and contents == lawn.plan.encode()
+    }
+  }
+
+  claim if succeeds {
+    any io.save(path, contents) returned _ {
+      path == map_path(folder) and contents == lawn.numbered_map()
+    }
+  }
+
+  io.save(plan_path(folder), lawn.plan.encode())
+  io.save(map_path(folder), lawn.numbered_map())
 }

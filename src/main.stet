@@ -27,6 +27,9 @@ type State { app: App, saved_revision: Int? = none }
 fn State.is_saved(self) -> Bool { @saved_revision == @app.revision }
 
 fn State.save(edit self, path: Path) {
+  // Nothing counts as saved until it has been.
+  claim if succeeds { @is_saved() and folder.save returned _ } else { identical(self, old self) }
+
   folder.save(path, @app.lawn)
   @saved_revision = @app.revision
 }
@@ -55,6 +58,8 @@ fn run_on_screen(edit state: State, path: Path) -> ui.Ending {
 }
 
 fn run(path: Path) -> ui.Ending fails Problem {
+  claim if succeeds { save_at_exit returned _ }
+
   _lock = folder.lock(path)
   var state = State { app: App.new(folder.load(path)) }
   ending = run_on_screen(edit state, path) catch e {
@@ -67,6 +72,8 @@ fn run(path: Path) -> ui.Ending fails Problem {
 }
 
 fn save_at_exit(edit state: State, path: Path) fails Problem {
+  claim if succeeds { state.is_saved() }
+
   if state.is_saved() { return }
   state.save(path) catch e {
     Console.print(state.app.lawn.plan.encode())

@@ -26,6 +26,39 @@ test "a change is saved within a second, with no need to quit" with scenarios {
   })
 }
 
+test "a route that's kept is on the numbered map after a power cut" with scenarios {
+  scenarios.run(main.main, autostart: false, () => {
+    write_file("front/lawn.json", `{"bag_size": 2, "map": ["H.."]}`)
+    first = open_lawn()
+    first.type_text("2f\rk")
+    expect shows(first, "Kept as Route 1")
+    wait(1s)
+    scenarios.power_loss()
+    expect read_file("front/numbered-map.txt")?.contains("column 2, row 1, and cut east 1.") == true
+
+    again = open_lawn()
+    again.type_text("3")
+    expect shows(again, "> Route 1")
+  })
+}
+
+test "a save that fails is tried again, with no further change" with scenarios {
+  scenarios.run(main.main, autostart: false, () => {
+    first = open_lawn()
+    expect shows(first, "60 squares")
+    wait(1s)
+    scenarios.main_host().edit_disk(disk => disk.free_bytes = 0)
+    first.type_text(">")
+    expect shows(first, "Not saved")
+
+    scenarios.main_host().edit_disk(disk => disk.free_bytes = 1_000_000)
+    wait(1s)
+    expect not screen(first).contains("Not saved")
+    scenarios.power_loss()
+    expect shows(open_lawn(), "70 squares")
+  })
+}
+
 test "a second copy can't open the same lawn" with scenarios {
   scenarios.run(main.main, autostart: false, () => {
     first = open_lawn()
