@@ -1,6 +1,8 @@
+import random
 import ./finish { suggest }
-import ./helpers { SmallLawn, drawn, walked }
+import ./helpers { SmallLawn, any_direction, at, drawn, hilly, walked }
 import ./reach { survey }
+import ./way_back { has_way_back }
 
 fn page_for(route: Route) -> Text { page("Route 1", route, survey(route.grounds)) }
 
@@ -73,4 +75,115 @@ test "every cut square is in one stretch" (lawn: SmallLawn) {
   route = suggest(walked(lawn.grounds()), :time)?.route else panic("it's at the heap")
   squares = stretches_of(route).flat_map(stretch => copy route.trail[stretch.first..=stretch.last])
   expect squares.size == route.cut.size and Set.of(squares) == route.cut
+}
+
+fn numbers_in(text: Str) -> List<Int> {
+  text.words().filter_map(word => word.trim_chars(ascii_set(",.:")).to_int())
+}
+
+// The map's cells by column and row, cut up by where the ruler's numbers end.
+fn read_map(text: Str) -> Map<Square, Text> {
+  lines = text.split_text("\n\n").list()[1].lines()
+  ruler = "{lines[0]} "
+  ends = List
+    .filled_by(ruler.size, i => i)
+    .filter(i => i > 0 and ruler[i] == ' ' and ruler[i - 1] != ' ')
+  var cells = Map<Square, Text>()
+  for row in 1..lines.size {
+    line = lines[row].pad_end(ruler.size)
+    var start = "{lines.size - 1}".size + 1
+    for i, end in ends {
+      cells[at(i + 1, row)] = line[start..=end].trim()
+      start = end + 1
+    }
+  }
+
+  cells
+}
+
+// What a list such as "Not cut:" says of each square, by column and row.
+fn read_list(text: Str, heading: Str) -> Map<Square, Text> {
+  var remarks = Map<Square, Text>()
+  list = text.cut_text("\n{heading}\n").1 else return remarks
+  for line in list.cut_text("\n\n").0.lines() {
+    (place, some(remark)) = line.cut_text(": ") else panic("no remark")
+    numbers = numbers_in(place)
+    for column in numbers[1]..=numbers[numbers.size - 1] {
+      remarks[at(column, numbers[0])] = remark
+    }
+  }
+
+  remarks
+}
+
+// A wandering start, and its finish if it has one, on grounds that begin left of and above 0, 0.
+fn hilly_routes(seed: u64) -> List<Route> {
+  var rng = random.new(seed)
+  var grounds = hilly(edit rng)
+  grounds.paint(Area.between(at(-2, -1), at(-1, -1)), :grass)
+  var route = walked(grounds)
+  for _ in 0..rng.below(60) {
+    route.step(any_direction(edit rng)) catch _ {}
+  }
+
+  [route, suggest(route, :time)?.route else route]
+}
+
+test "each numbered line names the square that it gets to, which has that number on the map" (
+  seed: u64,
+) {
+  for route in hilly_routes(seed) {
+    text = page_for(route)
+    cells = read_map(text)
+    var here = cells.keys().first_where(square => cells[square] == "H") else panic("no heap")
+    var number = 0, cut_count = 0
+    for line in text.split_text("\n\n").list()[3].lines() {
+      (going, cutting) = line.cut_text(", and cut ")
+      for direction in obey(going) { here = here.next(direction) }
+      if line.contains("to the heap") { expect cells[here] == "H" }
+      if line.contains("to column") { expect going.contains("to column {here.x}, row {here.y}") }
+
+      steps = obey(cutting else continue)
+      number += 1
+      cut_count += steps.size + 1
+      expect line.trim().starts_with("{number}. ")
+      expect cells[here].trim_suffix("/") == "{number}{arrow(steps.first())}"
+      for direction in steps {
+        here = here.next(direction)
+        expect cells[here].trim_suffix("/") == arrow(direction)
+      }
+    }
+
+    expect cut_count == route.cut.size
+  }
+}
+
+test "the page marks and lists just the grass that isn't cut, and every slope's rule" (seed: u64) {
+  for route in hilly_routes(seed) {
+    text = page_for(route)
+    reach = survey(route.grounds)
+    not_cut = read_list(text, "Not cut:")
+    slopes = read_list(text, "Slopes:")
+    for place, cell in read_map(text) {
+      square = at(place.x - 3, place.y - 2)
+      ground = route.grounds.squares.get(square)
+      expect cell.starts_with("#") == (ground == :bed)
+      expect cell.ends_with("/") == (ground is some(:slope(_)))
+      expect cell.starts_with("x") == route.is_uncut(square)
+      expect not_cut.has(place) == route.is_uncut(square)
+      if reach.reason(square) is some(reason) {
+        // Only a stranded route can have cut it.
+        if route.is_uncut(square) {
+          expect not_cut[place] == reason.text
+        } else {
+          expect not has_way_back(route)
+        }
+      }
+
+      for direction in Direction.all {
+        expect (slopes.get(place)?.contains(direction.name) == true)
+          == (ground is some(:slope(forbidden)) and forbidden.has(direction))
+      }
+    }
+  }
 }
