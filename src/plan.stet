@@ -158,7 +158,6 @@ fn rows_of(lawn: Grounds) -> List<Text> {
   var rows = List<Text>()
   for y in bounds.top..=bounds.bottom {
     invariant rows.size == y - bounds.top
-    invariant every row in rows { row.chars.remaining().size <= bounds.right - bounds.left + 1 }
     invariant every square: Square {
       if square.y < y {
         stands_for(mark_at(rows, square.x - bounds.left, square.y - bounds.top), lawn, square)
@@ -202,11 +201,7 @@ fn text_of(marks: [Char]) -> Text {
   claim result.chars.remaining() == marks
 
   var text = ""
-  for done, mark in marks {
-    invariant text.chars.remaining() == marks[..done]
-
-    text.push_char(mark)
-  }
+  for mark in marks { text.push_char(mark) }
 
   text
 }

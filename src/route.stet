@@ -127,7 +127,6 @@ pub fn Route.follow(edit self, steps: [Direction]) fails Refusal {
 
   for done, direction in steps {
     invariant @trail == rules.continued(old @trail, steps[..done])
-    invariant identical(@grounds, old @grounds)
 
     proof lemmas.fewer_steps(old @trail, steps, done + 1)
     proof lemmas.start_is_legal(

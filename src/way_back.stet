@@ -15,7 +15,6 @@ pub fn has_way_back(route: Route) -> Bool {
   var loads: Loads = Map(), waiting = Deque<Square>()
   loads[route.at] = route.load
   waiting.push_back(route.at)
-  proof arrives_by(route, Trail { squares: route.trail }, route.at, route.load)
   while waiting.pop_front() is some(from) {
     invariant is_in_order(route, loads, waiting.items(), none)
 

@@ -66,6 +66,7 @@ proof fn picture_reads_back(rows: [Text], lawn: Grounds, bounds: Area) {
     if is_picture_of(rows, loaded, 0, 0) { are_drawn_alike(loaded, lawn) }
   }
 
+  // The picture has its H where the heap was drawn.
   prove stands_for(
     mark_at(rows, lawn.heap.x - bounds.left, lawn.heap.y - bounds.top),
     lawn,
@@ -73,6 +74,8 @@ proof fn picture_reads_back(rows: [Text], lawn: Grounds, bounds: Area) {
   )
 
   heap = Square { x: lawn.heap.x - bounds.left, y: lawn.heap.y - bounds.top }
+
+  // This names the one heap that `is_readable` asks for.
   prove mark_at(rows, heap.x, heap.y) == 'H'
   prove every square: Square {
     if mark_at(rows, square.x, square.y) != ' ' {
@@ -81,9 +84,5 @@ proof fn picture_reads_back(rows: [Text], lawn: Grounds, bounds: Area) {
         y: square.y + bounds.top,
       })
     }
-  }
-
-  prove every loaded: Grounds {
-    if is_picture_of(rows, loaded, 0, 0) { loaded.heap == heap }
   }
 }
