@@ -30,12 +30,26 @@ Changes are saved within a second.
 - `lawn.json` has the grounds and the routes. In its map, `.` is grass, `#` a bed, `=` a path and `H` the heap. A slope is a hexadecimal digit, the sum of the directions that it forbids: north 1, east 2, south 4 and west 8.
 
 ## What's proved
-- No route, whether walked, suggested or read from a file, overfills the bag, crosses a slope in a forbidden direction, or goes over a bed or off the grounds. Those rules refuse no other step.
-- Only the first pass over a square adds clippings.
-- Given the routes' scores, the one that's picked as best leaves the least grass. Among those that leave as little and end at the heap, none beats it on the chosen measure.
+The proofs are about calls that return. None says that the program can't panic or hang.
+- **Routes.** No route, whether walked, suggested or read from a file, overfills the bag, crosses a slope in a forbidden direction, or goes over a bed or off the grounds. Only the first pass over a square adds clippings.
+- **Steps.** Your step is refused just if it would break one of those rules or leave no way back to the heap, and the reason that's picked is true. Redrawing cuts your walk back to exactly the part that still fits.
+- **Scores.** A route's turns, repeats, trips, time and uncut grass are those of the squares that it went over.
+- **The best route.** Among the kept routes that fit the grounds as they're drawn now, it leaves the least grass, then ends at the heap, then wins on the chosen measure, then on time, and then is the earliest. There's none only if none fits.
+- **The numbered map** is made from that route on those grounds, and the legs of its directions add up to that route, step for step. Putting them into words, and drawing the map, are only tested.
+- **Suggestions.** You're never stranded, so a suggestion is never refused. One that's on show carries on from your present walk with the score that it gives, and taking it all gives you just that route.
+- **Saving.** What's written for `lawn.json` reads back with the same grounds, bag, walk, kept routes and measure. A save that succeeds has written that and the numbered map. Every change marks the lawn as unsaved, and a save that fails leaves it so. When saves happen, and what the disk does with them, are only tested.
 
-## What's checked on every suggestion
-A suggestion carries on from your route, ends at the heap, and lists exactly the grass that it doesn't cut. No route that keeps the rules and gets back to the heap could cut anything on that list. It's proved that a suggestion which passes the check has all of that. That the planner always finds one is only tested, in part against a search of every legal walk on small lawns.
+## What's checked as it runs
+It's proved that an answer which passes these checks is right. One that failed would be a panic, and that none does is only tested, in part against a search of every legal walk on small lawns.
+- **On every suggestion:** it ends at the heap, and the grass that it doesn't cut is exactly the grass that's listed as out of reach.
+- **Whenever the grounds change:** no route that keeps the rules and gets back to the heap could cut anything on that list. Given that, it's proved that each square's reason is the true one: no way in, or else no way back, or else the bag.
+
+So a square that's wrongly missing from the list would only be caught when a finish is suggested.
 
 ## What's only tested
-Counting turns, repeats, trips and strips left behind. Refusing a step that would strand the mower. The shapes of the patches. The screens, including the wording of the list of what's out of reach, and undo. Saving and loading, through crashes and power cuts. The numbered map, whose directions a separate mower follows over a lawn of 150 by 150.
+- That the planner finds a finish, and that `h` finds the way to the heap. Their searches are tested against the proved one.
+- How good a suggestion is, the shapes of its patches, and the strips left behind.
+- Drawing, keeping and deleting routes, undo, and the reason that's given for a kept route that no longer fits.
+- The screens and their keys, including the wording of the list of what's out of reach.
+- Saving within a second, and through crashes, power cuts and a full disk. That next week's numbered map is the same, word for word.
+- The numbered map's text, whose numbers, places and lists are read back on generated lawns. A separate mower follows its directions over a lawn of 150 by 150.

@@ -1,6 +1,5 @@
 // Decides whether a route has stranded the mower. The searches in ./search find quick ways, and
 // aren't proved. This one takes no account of time, and is.
-import ./lemmas
 import ./route { Route }
 import ./rules { Trail }
 import ./square { Direction, Square }
@@ -98,7 +97,7 @@ spec fn is_tried(route: Route, loads: Loads, from: Square, to: Square) -> Bool {
   }
 }
 
-// Says whether `from` is a dead end but for the steps that `loads` has taken into account.
+// Says whether `from` isn't the heap, and every step from it has been tried.
 spec fn is_settled(route: Route, loads: Loads, from: Square) -> Bool {
   from != route.grounds.heap
     and is_tried(route, loads, from, rules.neighbor(from, :north))
