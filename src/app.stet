@@ -142,8 +142,6 @@ fn App.walk_on(edit self, steps: [Direction]) {
   var plan = @lawn.plan
   plan.walk.edit_value(walk => walk.extend(steps))
 
-  // If the whole walk fits, then it's the longest start of itself that does.
-  prove plan.walk[..plan.walk.size] == @lawn.plan.walk.value + steps
   @change_to(plan)
 }
 

@@ -71,6 +71,8 @@ pub spec fn keeps_all_of(taken: Plan, wanted: Plan) -> Bool {
     and taken.kept == wanted.kept
     and taken.best_by == wanted.best_by
     and is_longest_fit(taken.walk, taken.grounds, wanted.walk)
+    and (taken.walk == wanted.walk
+      or not rules.fits(taken.grounds, rules.trail_of(taken.grounds, wanted.walk)))
 }
 
 // If the plan's walk doesn't fit its grounds, it's cut back to the part that does.
