@@ -1,15 +1,10 @@
 #!/usr/bin/env python3
 """Has the built program, $PROGRAM, finish a large lawn, and then follows the helper's directions
 with a mower of its own, which shares no code with the program."""
-import fcntl
-import json
-import os
-import pty
 import random
 import re
-import struct
-import subprocess
-import termios
+
+from session import Session
 
 SIDE, BAG = 150, 200
 # For each direction, its step and its bit in a slope's digit.
@@ -28,23 +23,6 @@ def make_rows():
     rows[3][3:6], rows[4][3:6], rows[5][3:6] = "###", "#.#", "###"
     rows[0][0] = "H"
     return ["".join(row) for row in rows]
-
-
-def type_into_program(keys):
-    keyboard, terminal = pty.openpty()
-    fcntl.ioctl(terminal, termios.TIOCSWINSZ, struct.pack("4H", 24, 80, 0, 0))
-    program = subprocess.Popen([os.environ["PROGRAM"], "park"], stdin=terminal, stdout=terminal)
-    os.close(terminal)
-    screen = b""
-    while b"Lawn" not in screen:
-        screen += os.read(keyboard, 4096)
-    os.write(keyboard, keys)
-    try:
-        while os.read(keyboard, 4096):
-            pass
-    except OSError:
-        pass  # On Linux, this is how a read says that the program has closed the terminal.
-    assert program.wait() == 0
 
 
 def mow(rows, page):
@@ -69,15 +47,13 @@ def mow(rows, page):
 
 
 rows = make_rows()
-os.mkdir("park")
-with open("park/lawn.json", "w") as file:
-    json.dump({"bag_size": BAG, "map": rows}, file)
+park = Session("park", rows, BAG)
 
 # Walk, suggest a finish, close the list, take the finish, keep it and quit.
-type_into_program(b"2f\r\rkq")
+park.type(b"2f\r\rkq")
+park.wait_for_exit()
 
-with open("park/numbered-map.txt") as file:
-    page = file.read()
+page = park.read("numbered-map.txt")
 grass = {(x, y) for y, row in enumerate(rows) for x, mark in enumerate(row) if mark not in "#H"}
 assert grass - mow(rows, page) == {(4, 4)}
 assert page.endswith("Not cut:\nRow 5, column 5: no way in\n")
