@@ -42,6 +42,23 @@ test "a route that's kept is on the numbered map after a power cut" with scenari
   })
 }
 
+// No time passes in a simulated suggestion, so the power fails before any timer is due.
+test "a kept route isn't lost if she gives up on a slow suggestion" with scenarios {
+  scenarios.run(main.main, autostart: false, () => {
+    write_file("front/lawn.json", `{"bag_size": 2, "map": ["H.."]}`)
+    first = open_lawn()
+    wait(1s)
+    first.type_text("2\x1b[Ckf")
+    wait(100ms)
+    expect screen(first).contains("Suggested finish")
+    scenarios.power_loss()
+
+    again = open_lawn()
+    again.type_text("3")
+    expect shows(again, "> Route 1")
+  })
+}
+
 test "a save that fails is tried again, with no further change" with scenarios {
   scenarios.run(main.main, autostart: false, () => {
     first = open_lawn()
