@@ -1,4 +1,5 @@
 // Types at the view, with no terminal.
+import random
 import extra/term_ui as ui
 import ./app { App }
 import ./grounds { Grounds }
@@ -7,12 +8,15 @@ import ./view
 
 pub fn app_on(take drawn: Grounds) -> App { App.new(Plan { grounds: Frozen.of(drawn) }) }
 
-// Types the keys, and returns the text on the screen. An arrow stands for its arrow key.
+// What a terminal sends for these keys. An arrow stands for its arrow key.
+pub fn typed(keys: Str) -> Text {
+  keys.replace("↑", "\x1b[A").replace("↓", "\x1b[B").replace("→", "\x1b[C").replace("←", "\x1b[D")
+}
+
+// Types the keys, and returns the text on the screen.
 pub fn press(edit app: App, keys: Str, size: (Int, Int) = (80, 24)) -> Text {
   var session = ui.Session.new(size)
-  typed =
-    keys.replace("↑", "\x1b[A").replace("↓", "\x1b[B").replace("→", "\x1b[C").replace("←", "\x1b[D")
-  session.send_keys(typed, uses_alt: false)
+  session.send_keys(typed(keys), uses_alt: false)
   frame = session.render((edit provider) => with ui.View = edit provider { view.show(edit app) })
   frame.text().replace("\u{a0}", " ")
 }
@@ -21,3 +25,12 @@ pub fn press(edit app: App, keys: Str, size: (Int, Int) = (80, 24)) -> Text {
 pub fn shows_fact(screen: Str, name: Str, value: Str) -> Bool {
   screen.lines().any(line => line.cut_text(name).1?.trim() == value)
 }
+
+// Each of these is a few keys that do one thing, so that a short session gets somewhere.
+const moves: List<Text> = [
+  "1→", "1←", "1↑", "1↓", "1 →↓g", "1 ←←g", "1b", "1p", "1x", "1s\r", "1s↑\r", "1s→\r", "1h", "1+",
+  "1-", "1<", "2→", "2←", "2↑", "2↓", "2 ", "2h", "2k", "2n", "2f", "2f ", "2f\r", "2f\r\rk", "3↑",
+  "3↓", "3→", "3←", "3\r", "3d", "u", "l", "\r", "\x1b",
+]
+
+pub fn any_move(edit rng: random.Rng) -> Text { moves[rng.below(moves.size)] }

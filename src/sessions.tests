@@ -1,6 +1,9 @@
 // Whole runs of the real main on a simulated machine, which can be killed or lose its power.
+import random
 import extra/tui
 import server/scenarios { HostProcess, becomes_true, read_file, start_command, wait, write_file }
+import ./helpers { drawn }
+import ./keyboard { any_move, app_on, press, typed }
 import ./main
 
 fn screen(program: HostProcess) -> Text {
@@ -48,7 +51,7 @@ test "a kept route isn't lost if she gives up on a slow suggestion" with scenari
     write_file("front/lawn.json", `{"bag_size": 2, "map": ["H.."]}`)
     first = open_lawn()
     wait(1s)
-    first.type_text("2\x1b[Ckf")
+    first.type_text(typed("2→kf"))
     wait(100ms)
     expect screen(first).contains("Suggested finish")
     scenarios.power_loss()
@@ -56,6 +59,31 @@ test "a kept route isn't lost if she gives up on a slow suggestion" with scenari
     again = open_lawn()
     again.type_text("3")
     expect shows(again, "> Route 1")
+  })
+}
+
+test "whatever she has done is on the disk before she waits for a suggestion, or within a second" (
+  seed: u64,
+) with scenarios {
+  scenarios.run(main.main, autostart: false, () => {
+    var rng = random.new(seed)
+    var model = app_on(drawn(["..>.", ".H#.", "..<."], bag_size: 3))
+    write_file("front/lawn.json", model.lawn.plan.encode())
+    program = open_lawn()
+    wait(1s)
+    for _ in 0..8 {
+      var keys = ""
+      for _ in 0..3 { keys.add(any_move(edit rng)) }
+
+      // Enter closes any list that's open, and takes any suggestion that's on show.
+      asks_for_finish = rng.below(2) == 0
+      if asks_for_finish { keys.add("\r2\rf") }
+      _ = press(edit model, keys)
+      program.type_text(typed(keys))
+      wait(if asks_for_finish { 100ms } else { 1s })
+      expect read_file("front/lawn.json") == model.lawn.plan.encode()
+      expect read_file("front/numbered-map.txt") == model.lawn.numbered_map()
+    }
   })
 }
 

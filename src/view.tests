@@ -1,7 +1,6 @@
 import random
 import ./helpers { SmallLawn, drawn }
-import ./keyboard { app_on, press }
-import ./lawn { Lawn }
+import ./keyboard { any_move, app_on, press }
 import ./lawn { Lawn }
 import ./plan { Plan }
 
@@ -28,19 +27,12 @@ test "every screen can be drawn at any size" (lawn: SmallLawn, columns: u8, rows
   }
 }
 
-// Each of these is a few keys that do one thing, so that a short session gets somewhere.
-const moves: List<Text> = [
-  "1→", "1←", "1↑", "1↓", "1 →↓g", "1 ←←g", "1b", "1p", "1x", "1s\r", "1s↑\r", "1s→\r", "1h", "1+",
-  "1-", "1<", "2→", "2←", "2↑", "2↓", "2 ", "2h", "2k", "2n", "2f", "2f ", "2f\r", "2f\r\rk", "3↑",
-  "3↓", "3→", "3←", "3\r", "3d", "u", "l", "\r", "\x1b",
-]
-
 // A saved map starts from its top left corner, so reading it back can move every square.
 test "whatever she does, next week's lawn has the same walk and numbered map" (seed: u64) {
   var rng = random.new(seed)
   var app = app_on(drawn(["..>.", ".H#.", "..<."], bag_size: 3))
   for _ in 0..40 {
-    _ = press(edit app, moves[rng.below(moves.size)])
+    _ = press(edit app, any_move(edit rng))
     next_week = Lawn.new(Plan.decode(app.lawn.plan.encode()))
     expect next_week.plan.encode() == app.lawn.plan.encode()
     expect next_week.numbered_map() == app.lawn.numbered_map()
