@@ -25,7 +25,7 @@ A square is one cutting width. Routes start at the heap, and stepping onto it em
 Suggestions are sensible, but not always the best possible. One takes about a tenth of a second on a lawn of 60 by 40 squares, and about 15 seconds on one of 200 by 200 that's dotted with trees. The screen waits meanwhile.
 
 ## The lawn's folder
-Changes are saved within a second.
+Changes are saved within a second, and always before a suggestion is worked out.
 - `numbered-map.txt` is the best kept route, with directions. It's rewritten whenever the lawn changes.
 - `lawn.json` has the grounds and the routes. In its map, `.` is grass, `#` a bed, `=` a path and `H` the heap. A slope is a hexadecimal digit, the sum of the directions that it forbids: north 1, east 2, south 4 and west 8.
 

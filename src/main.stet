@@ -10,6 +10,7 @@ import extra/term_ui as ui
 import ./app { App }
 import ./folder { Problem }
 import ./view
+import ./walk_view
 
 // Draw your grounds, walk a mower over them, and compare routes.
 data Options {
@@ -22,7 +23,7 @@ Options is cli.Cli { lawn as "FOLDER" }
 const time_to_stop = 5s
 const save_interval = 500ms
 
-type State { app: App, saved_revision: Int? = none }
+type State { app: App, saved_revision: Int? = none, last_autosave: MonotonicTime }
 
 fn State.is_saved(self) -> Bool { @saved_revision == @app.revision }
 
@@ -35,11 +36,24 @@ fn State.save(edit self, path: Path) {
 }
 
 // After a failure she can carry on, and the save is tried again.
+fn State.try_to_save(edit self, path: Path) {
+  @app.save_problem = none
+  @save(path) catch e { @app.save_problem = "Not saved: {e}" }
+  @last_autosave = Clock.monotonic()
+}
+
 fn autosave(edit state: State, path: Path) {
-  if not state.is_saved() and ui.every("save", save_interval) {
-    state.app.save_problem = none
-    state.save(path) catch e { state.app.save_problem = "Not saved: {e}" }
-  }
+  if not state.is_saved() and ui.every("save", save_interval) { state.try_to_save(path) }
+
+  // No timer runs while a key is being handled, or while more keys are waiting.
+  ui.intercept_keys(event => {
+    is_overdue = Clock.monotonic() - state.last_autosave >= save_interval
+    if not state.is_saved() and (is_overdue or walk_view.may_be_slow(event)) {
+      state.try_to_save(path)
+    }
+
+    false
+  })
 }
 
 // Takes over the terminal, runs the view until it ends, and then puts the terminal back.
@@ -61,7 +75,7 @@ fn run(path: Path) -> ui.Ending fails Problem {
   claim if succeeds { save_at_exit returned _ }
 
   _lock = folder.lock(path)
-  var state = State { app: App.new(folder.load(path)) }
+  var state = State { app: App.new(folder.load(path)), last_autosave: Clock.monotonic() }
   ending = run_on_screen(edit state, path) catch e {
     if state.app.revision > 0 { save_at_exit(edit state, path) }
     fail Problem { message: "can't use the terminal: {e}" }

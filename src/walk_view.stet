@@ -1,6 +1,6 @@
 // The screen for walking the mower.
 import extra/term_ui as ui
-import extra/tui { Style }
+import extra/tui { Event, Key, Style }
 import ./app { App }
 import ./lawn { Lawn }
 import ./map_view
@@ -16,6 +16,11 @@ pub const keys: List<(Str, Str)> = [
   ("l", "list out of reach"),
 ]
 
+const suggest_key: Key = :char('f')
+
+// A suggestion for a large lawn can take long enough for her to give up and close the terminal.
+pub fn may_be_slow(event: Event) -> Bool { event is :key(key, _) and key == suggest_key }
+
 pub fn show(edit app: App) {
   lawn = app.lawn
   widgets.map_and_facts(
@@ -28,7 +33,7 @@ pub fn show(edit app: App) {
   if pressed_arrow() is some(direction) { app.step(direction) }
   if ui.is_pressed(:char(' ')) { app.mow_on() }
   if ui.is_pressed(:char('h')) { app.go_to_heap() }
-  if ui.is_pressed(:char('f')) { app.suggest() }
+  if ui.is_pressed(suggest_key) { app.suggest() }
   if ui.is_pressed(:char('k')) { app.keep() }
   if ui.is_pressed(:char('n')) { app.start_over() }
 }
