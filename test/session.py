@@ -37,12 +37,15 @@ class Session:
             os.read(self.keyboard, 65536)
 
     def wait_for_exit(self):
+        """Returns the seconds of processor time that the program took."""
         try:
             while os.read(self.keyboard, 4096):
                 pass
         except OSError:
             pass  # On Linux, this is how a read says that the program has closed the terminal.
+        before = os.times()
         assert self.program.wait() == 0
+        return os.times().children_user - before.children_user
 
     def read(self, name):
         with open(f"{self.folder}/{name}") as file:
