@@ -1,5 +1,7 @@
 #!/usr/bin/env python3
 """Checks that a slope doesn't make a suggestion slow on a lawn of ordinary size."""
+import random
+
 from session import Session
 
 COLUMNS, ROWS = 60, 40
@@ -24,3 +26,7 @@ def check(folder, slope, margins, bag_size):
 
 # This one can only be crossed away from the heap.
 check("corner", "9", (2, 2, 2, 2), 30)
+
+rng = random.Random(1)
+for slope in "0123456789abcdef":
+    check(slope, slope, [rng.randint(1, 4) for _ in range(4)], rng.randint(12, 24))
