@@ -1,20 +1,24 @@
 // Drives a route from square to square, and never takes a step that it couldn't get back from.
 import ./reach { Reach }
+import ./room_needed { RoomNeeded }
 import ./route { Route }
 import ./search
 import ./square { Direction, Square, opposite }
 
 pub type Mower {
   pub readonly route: Route,
-  // Enough room in the bag to get to the heap from here, and perhaps more. Knowing it saves a
-  // search at each two-way step.
+  // Enough room in the bag to get to the heap from here, and perhaps more. With it, a two-way step
+  // seldom has to bring `room_needed` up to date.
   reserve: Int,
+  room_needed: RoomNeeded,
 }
 
 // Returns none if the route has stranded the mower.
 pub fn Mower.take_over(take route: Route) -> Mower? {
-  reserve = try search.room_to_enter(route, route.at)
-  if reserve > route.room() { none } else { Mower { route, reserve } }
+  var room_needed = RoomNeeded.new()
+  room_needed.catch_up(route)
+  reserve = try room_needed.to_enter(route.at)
+  if reserve > route.room() { none } else { Mower { route, reserve, room_needed } }
 }
 
 type Holdup = bag_too_full | bag_too_small
@@ -26,10 +30,10 @@ fn Mower.step(edit self, direction: Direction) fails Holdup {
   needed = if can_step_back and (@reserve == 0 or clippings + @reserve <= @route.room()) {
     clippings + @reserve
   } else {
-    search.room_to_enter(@route, square) else fail Holdup.bag_too_small
+    @room_needed.catch_up(@route)
+    @room_needed.to_enter(square) else fail Holdup.bag_too_small
   }
 
-  if needed > @route.grounds.bag_size { fail Holdup.bag_too_small }
   if needed > @route.room() { fail Holdup.bag_too_full }
   @route.step(direction) catch _ { panic("a search only takes steps that the grounds allow") }
   @reserve = needed - clippings
@@ -69,16 +73,14 @@ fn Mower.way_to(self, target: Square, reach: Reach) -> List<Direction> {
 // When the way back from a one-way slope is too long for the bag, other grass has to be cut first.
 // This cuts the nearest square that one bag allows. The mower has to be at the heap.
 fn Mower.cut_what_fits(edit self, reach: Reach) {
+  @room_needed.catch_up(@route)
   target = search.nearest(
     @route,
     square => @route.is_uncut(square),
-    square => reach.has(square) and (not @route.is_uncut(square) or @fits_one_bag(square)),
+    square => reach.has(square)
+      and (not @route.is_uncut(square) or @room_needed.to_enter(square) is not none),
   ) else panic("something can be cut while grass within reach is left")
   way = search.way_to(@route, target, square => not @route.is_uncut(square))
     else panic("the nearest grass is next to cut ground")
   @follow(way) catch _ { panic("the bag is empty, and the way back fits in it") }
-}
-
-fn Mower.fits_one_bag(self, square: Square) -> Bool {
-  search.room_to_enter(@route, square) is some(needed) and needed <= @route.grounds.bag_size
 }

@@ -17,11 +17,11 @@ fn is_more_promising(a: Candidate, b: Candidate) -> Bool {
 // A square with no toll can't be entered. `estimate` must never be more than the cost that's left.
 fn cheapest_way(
   route: Route,
-  start: Pose,
   is_goal: fn(Square) -> Bool,
   estimate: fn(Pose) -> Int,
   toll: fn(Square) -> Int?,
 ) -> List<Pose>? {
+  start = Pose { at: route.at, heading: route.heading }
   var came_from = Map<Pose, Pose?>(), waiting = Heap<Candidate>()
   waiting.push(
     Candidate { pose: start, previous: none, cost: 0, least_total: 0 },
@@ -76,33 +76,18 @@ fn least_seconds(from: Pose, goal: Square) -> Int {
   from.at.distance_to(goal) * step_seconds + turns * turn_seconds
 }
 
-fn pose_of(route: Route) -> Pose { Pose { at: route.at, heading: route.heading } }
-
-// The way to the heap that cuts least, and the quickest of those.
-fn leanest_way_to_heap(route: Route, start: Pose) -> List<Pose>? {
+// The way to the heap that cuts least, and the quickest of those. Returns none if the mower can't
+// get there without overfilling the bag or breaking a rule.
+pub fn way_to_heap(route: Route) -> List<Direction>? {
   heap = route.grounds.heap
   longer_than_any_detour = route.grounds.squares.size * (step_seconds + 2 * turn_seconds)
-  cheapest_way(
+  way = try cheapest_way(
     route,
-    start,
     square => square == heap,
     pose => least_seconds(pose, heap),
     square => if route.is_uncut(square) { longer_than_any_detour } else { 0 },
   )
-}
-
-// Returns none if the mower can't get to the heap without overfilling the bag or breaking a rule.
-pub fn way_to_heap(route: Route) -> List<Direction>? {
-  way = try leanest_way_to_heap(route, pose_of(route))
   if way.count(pose => route.is_uncut(pose.at)) <= route.room() { steps_of(way) } else { none }
-}
-
-// The least room in the bag that it takes to step onto `square`, and then get to the heap. Returns
-// none if no bag would do.
-pub fn room_to_enter(route: Route, square: Square) -> Int? {
-  start = Pose { at: square, heading: none }
-  way = try leanest_way_to_heap(route, start)
-  ([start] + way).count(pose => route.is_uncut(pose.at))
 }
 
 // What it costs to cut a square in passing, which can break up a lane that's still to be mown.
@@ -119,7 +104,6 @@ fn travel_toll(route: Route, square: Square, is_open: fn(Square) -> Bool) -> Int
 pub fn way_to(route: Route, goal: Square, is_open: fn(Square) -> Bool) -> List<Direction>? {
   way = try cheapest_way(
     route,
-    pose_of(route),
     square => square == goal,
     pose => least_seconds(pose, goal),
     square => if square == goal { 0 } else { travel_toll(route, square, is_open) },
@@ -129,12 +113,6 @@ pub fn way_to(route: Route, goal: Square, is_open: fn(Square) -> Bool) -> List<D
 
 // The goal that's quickest to get to through `is_open` squares.
 pub fn nearest(route: Route, is_goal: fn(Square) -> Bool, is_open: fn(Square) -> Bool) -> Square? {
-  way = try cheapest_way(
-    route,
-    pose_of(route),
-    is_goal,
-    _ => 0,
-    square => if is_open(square) { 0 } else { none },
-  )
+  way = try cheapest_way(route, is_goal, _ => 0, square => if is_open(square) { 0 } else { none })
   way.last()?.at else route.at
 }

@@ -11,12 +11,6 @@ test "after a one-way slope, the way to the heap cuts as little as it can" {
   expect way_to_heap(walked(drawn(circuit, bag_size: 4), "E")) is none
 }
 
-test "a step needs room for itself and for the way back" {
-  route = walked(drawn(["H>.", "=#.", "=<."]))
-  expect room_to_enter(route, at(1, 0)) == 5 and room_to_enter(route, at(0, 1)) == 0
-  expect room_to_enter(walked(drawn(["H>."])), at(1, 0)) is none
-}
-
 test "a way takes as few turns as it can" {
   route = walked(drawn(["H===", "====", "===="]), "S")
   expect way_to(route, at(3, 2), _ => true) == steps("SEEE")
