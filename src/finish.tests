@@ -1,7 +1,7 @@
 import random
-import ./grounds { Grounds }
+import ./grounds { BagSize, Forbidden, Grounds }
 import ./helpers { SmallLawn, any_direction, at, drawn, hilly, steps, walked }
-import ./square { Direction }
+import ./square { Area, Direction }
 
 fn finished(route: Route, measure: Measure = :time) -> Finish {
   suggest(route, measure) else panic("it's stranded")
@@ -37,6 +37,19 @@ test "the measure decides between fuller bags and less repeated ground" {
   by_repeats = finished(route, :repeats).route
   expect by_trips.trips == 4 and by_trips.trips < by_repeats.trips
   expect by_repeats.repeats < by_trips.repeats
+}
+
+// A slope with the heap to its northwest, and a flat margin that leaves room to go around the heap.
+fn hillside(columns: Int, rows: Int, forbidden: Forbidden, bag_size: BagSize) -> Grounds {
+  var grounds = Grounds.new(Map(), at(0, 0), bag_size)
+  grounds.paint(Area.between(at(0, 0), at(columns - 1, rows - 1)), :grass)
+  grounds.paint(Area.between(at(2, 2), at(columns - 3, rows - 3)), :slope(forbidden))
+  grounds
+}
+
+test "a long way back is cut by the bagful, and not a square at a time" {
+  route = finished(walked(hillside(20, 14, Forbidden { north: true, east: true }, 4))).route
+  expect route.cut.size == 279 and route.trips <= 75  // There are 70 bagfuls.
 }
 
 test "lawns with many one-way slopes and small bags are finished" {
