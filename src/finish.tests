@@ -52,6 +52,16 @@ test "a long way back is cut by the bagful, and not a square at a time" {
   expect route.cut.size == 279 and route.trips <= 75  // There are 70 bagfuls.
 }
 
+test "on any hillside, a finish makes at most half again as many trips as it has bagfuls" (
+  forbidden: Forbidden,
+  seed: u64,
+) {
+  var rng = random.new(seed)
+  grounds = hillside(10 + rng.below(10), 10 + rng.below(6), forbidden, 3 + rng.below(14))
+  route = finished(walked(grounds), :trips).route
+  expect 2 * route.trips <= 3 * route.cut.size.ceil_div(grounds.bag_size)
+}
+
 test "lawns with many one-way slopes and small bags are finished" {
   var rng = random.new(1)
   for _ in 0..150 {
