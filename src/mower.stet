@@ -54,8 +54,8 @@ pub fn Mower.cut(edit self, target: Square, reach: Reach) {
   while @route.is_uncut(target) {
     if @route.room() == 0 { @go_to_heap() }
     @follow(@way_to(target, reach)) catch holdup {
-      @go_to_heap()
       if holdup is :bag_too_small { @cut_what_fits(reach) }
+      @go_to_heap()
     }
   }
 }
@@ -71,16 +71,25 @@ fn Mower.way_to(self, target: Square, reach: Reach) -> List<Direction> {
 }
 
 // When the way back from a one-way slope is too long for the bag, other grass has to be cut first.
-// This cuts the nearest square that one bag allows. The mower has to be at the heap.
+// This fills the bag with the nearest that it has room for.
 fn Mower.cut_what_fits(edit self, reach: Reach) {
-  @room_needed.catch_up(@route)
-  target = search.nearest(
-    @route,
-    square => @route.is_uncut(square),
-    square => reach.has(square)
-      and (not @route.is_uncut(square) or @room_needed.to_enter(square) is not none),
-  ) else panic("something can be cut while grass within reach is left")
-  way = search.way_to(@route, target, square => not @route.is_uncut(square))
-    else panic("the nearest grass is next to cut ground")
-  @follow(way) catch _ { panic("the bag is empty, and the way back fits in it") }
+  for _ in 0..@route.room() {
+    @room_needed.catch_up(@route)
+    target = search.nearest(
+      @route,
+      square => @route.is_uncut(square),
+      square => reach.has(square) and @has_room_to_enter(square),
+    ) else break
+    way = search.way_to(@route, target, square => not @route.is_uncut(square))
+      else panic("the nearest grass is next to cut ground")
+    @follow(way) catch _ { panic("the way back fits in the bag") }
+  }
+
+  if @route.load == 0 {
+    panic("an empty bag has room for something while grass in reach is left")
+  }
+}
+
+fn Mower.has_room_to_enter(self, square: Square) -> Bool {
+  @room_needed.to_enter(square) is some(needed) and needed <= @route.room()
 }
