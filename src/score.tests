@@ -64,3 +64,7 @@ test "strips against the edge and against a bed are counted separately" {
 test "grass that's out of reach isn't left behind" {
   expect strips(walked(drawn(["H.", " -"]), "EW")) == 0
 }
+
+test "a strip beside a bank that's out of reach is left behind" {
+  expect strips(walked(drawn(["H...", " ...", " ---"]), "EEE")) == 1
+}
