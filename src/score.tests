@@ -1,5 +1,8 @@
-import ./helpers { at, drawn, walked }
+import random
+import ./helpers { any_direction, at, drawn, hilly, walked }
 import ./reach { survey }
+import ./square { Area }
+import ./way_back { has_way_back }
 
 const plain = Score { uncut: 0, ends_at_heap: true, seconds: 100, turns: 10, repeats: 10, trips: 2 }
 
@@ -67,4 +70,28 @@ test "grass that's out of reach isn't left behind" {
 
 test "a strip beside a bank that's out of reach is left behind" {
   expect strips(walked(drawn(["H...", " ...", " ---"]), "EEE")) == 1
+}
+
+test "grass that's out of reach leaves just the strips that a bed in its place would" (seed: u64) {
+  var rng = random.new(seed)
+  grounds = hilly(edit rng)
+  reach = survey(grounds)
+  var with_beds = copy grounds
+  for square, _ in grounds.squares {
+    if reach.reason(square) is not none { with_beds.paint(Area.between(square, square), :bed) }
+  }
+
+  var route = walked(grounds), among_beds = walked(with_beds)
+  for _ in 0..100 {
+    direction = any_direction(edit rng)
+    var further = copy route
+    further.step(direction) catch _ { continue }
+    if not has_way_back(further) { continue }
+    route = further
+    among_beds.step(direction)
+    expect strips_left_behind(route, reach) == strips_left_behind(among_beds, reach)
+    expect grounds.squares.all((square, _) => {
+      is_left_behind(route, reach, square) == is_left_behind(among_beds, reach, square)
+    })
+  }
 }
