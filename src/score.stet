@@ -3,7 +3,7 @@ import ./grounds { Grounds }
 import ./reach { Reach }
 import ./route { Route }
 import ./rules
-import ./square { Direction, Square }
+import ./square { Direction, Square, opposite }
 
 // Rough times for a walk-behind mower. They're only used to weigh one route against another.
 pub const step_seconds = 1
@@ -114,14 +114,13 @@ pub fn clock_time(seconds: Int) -> Text { "{seconds / 60}:{(seconds % 60).zero_p
 // yet.
 pub fn is_left_behind(route: Route, reach: Reach, square: Square) -> Bool {
   if route.heading is some(heading) and square == route.at.next(heading) { return false }
-  route.is_uncut(square)
-    and reach.has(square)
-    and (is_between(route, square.next(:north), square.next(:south))
-      or is_between(route, square.next(:west), square.next(:east)))
+  is_to_cut(route, reach, square) and Direction.all.any(side => {
+    route.cut.has(square.next(side)) and not is_to_cut(route, reach, square.next(opposite(side)))
+  })
 }
 
-fn is_between(route: Route, a: Square, b: Square) -> Bool {
-  (route.cut.has(a) and not route.is_uncut(b)) or (route.cut.has(b) and not route.is_uncut(a))
+fn is_to_cut(route: Route, reach: Reach, square: Square) -> Bool {
+  route.is_uncut(square) and reach.has(square)
 }
 
 // Squares that are left behind make one strip if they touch.
