@@ -50,3 +50,15 @@ test "a route that a new slope spoils is kept, but can't be the best" {
   expect press(edit app, "3").contains("doesn't fit now: a slope forbids that direction")
   expect app.lawn.best() == 1
 }
+
+test "she's told of a spoiled route, even if the same change mends another" {
+  var app = app_on(drawn([".H.."]))
+  _ = press(edit app, "1→h2←←→→kn" + "1←h2→→←←kn")
+  expect press(edit app, "1→h").contains("A kept route no longer fits.")
+}
+
+test "she's told if only part of a route can be opened" {
+  var app = app_on(drawn(["H..."]))
+  _ = press(edit app, "2→→→kn" + "1→→b")
+  expect press(edit app, "3\r").contains("cut back") and app.lawn.plan.walk.value == steps("E")
+}

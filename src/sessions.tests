@@ -137,3 +137,10 @@ test "whatever fails during a save, the lawn opens again and its map matches" wi
     expect read_file("front/numbered-map.txt")?.starts_with("Route 1, chosen") == not was_saved
   })
 }
+
+test "she's told if the walk in a file that she has edited doesn't fit" with scenarios {
+  scenarios.run(main.main, autostart: false, () => {
+    write_file("front/lawn.json", `{"bag_size": 9, "map": ["H.#.."], "walk": "EEEE"}`)
+    expect shows(open_lawn(), "cut back")
+  })
+}
