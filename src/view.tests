@@ -1,8 +1,8 @@
 import random
-import ./helpers { SmallLawn, drawn }
+import ./helpers { SmallLawn, any_direction, drawn }
 import ./keyboard { any_move, app_on, press }
 import ./lawn { Lawn }
-import ./plan { Plan }
+import ./plan { Plan, Steps }
 
 const every_key = "↑↓←→↑↓←→123 \r\x1bgbspxh+-<>ufknld".char_list()
 
@@ -36,5 +36,32 @@ test "whatever she does, next week's lawn has the same walk and numbered map" (s
     next_week = Lawn.new(Plan.decode(app.lawn.plan.encode()))
     expect next_week.plan.encode() == app.lawn.plan.encode()
     expect next_week.numbered_map() == app.lawn.numbered_map()
+  }
+}
+
+fn any_steps(edit rng: random.Rng) -> Steps {
+  Frozen.of(List.filled_by(1 + rng.below(3), _ => any_direction(edit rng)))
+}
+
+test "she's told just when a kept route stops fitting, or a walk is cut back" (seed: u64) {
+  var rng = random.new(seed)
+  for _ in 0..20 {
+    plan = Plan {
+      grounds: Frozen.of(drawn(["..>.", ".H#.", "..<."], bag_size: 2)),
+      walk: any_steps(edit rng),
+      kept: List.filled_by(4, _ => any_steps(edit rng)),
+    }
+
+    var app = App.new(copy plan)
+    expect press(edit app, "").contains("cut back") == (app.lawn.plan.walk != plan.walk)
+
+    before = app.lawn
+    place = ["↑", "↓", "←", "→"][rng.below(4)]
+    screen = press(edit app, place + ["h", "h", "b", "g", "x", "s\r", "-", "+"][rng.below(8)])
+    is_spoiled = [0, 1, 2, 3].any(i => before.kept[i] is :fits(_) and app.lawn.kept[i] is :stops(_))
+    expect screen.contains("no longer fits") == is_spoiled
+    expect screen.contains("cut back") == (app.lawn.plan.walk != before.plan.walk)
+
+    expect press(edit app, "3\r").contains("cut back") == (app.lawn.plan.walk != plan.kept[0])
   }
 }
