@@ -21,9 +21,10 @@
 - A turn is a quarter turn, so an about-turn counts as two. Setting off is free.
 - Repeated ground is each step onto grass that's already cut. Paths don't count.
 - A trip is each arrival at the heap with something in the bag, including the last.
-- A square is left behind if it can be reached, has cut grass on one side and nothing to cut on the opposite side, and isn't right in front of the mower. Such squares that touch are one strip.
+- A square is left behind if it can be reached, has cut grass on one side and nothing within reach to cut on the opposite side, and isn't right in front of the mower. Such squares that touch are one strip.
 - An unfinished route can be kept. The best route leaves the least grass, then ends at the heap, then wins on the chosen measure, then on time. A tie goes to the earlier route.
 - Kept routes are numbered by their position, so deleting one renumbers those after it. The same route isn't kept twice.
 - Redrawing cuts the current walk back to the part that still fits. A kept route that no longer fits stays in the list, and can't be the best. If none fits, the numbered map says so in place of the old route.
+- Opening a kept route or a lawn.json whose walk doesn't fit gives the part that does. She's warned whenever a walk is cut back, or redrawing spoils a kept route.
 - Undo goes back to when the program was started.
 - Only one copy of the program can have a lawn open. A damaged lawn.json is reported and left alone. If the lawn can't be saved at exit, it's printed.

@@ -52,7 +52,10 @@ pub type App {
 
 pub fn App.new(take plan: Plan) -> App {
   cursor = plan.grounds.heap
-  App { lawn: Lawn.new(plan), cursor }
+  step_count = plan.walk.size
+  var app = App { lawn: Lawn.new(plan), cursor }
+  app.warn_if_cut_back(step_count)
+  app
 }
 
 // Every change to the plan goes through here.
@@ -76,6 +79,10 @@ pub fn App.undo(edit self) {
 }
 
 fn App.tell(edit self, notice: Str) { @notice = notice }
+
+fn App.warn_if_cut_back(edit self, steps_wanted: Size) {
+  if @lawn.plan.walk.size < steps_wanted { @notice.add("Your walk was cut back to what fits.") }
+}
 
 // ## Drawing
 
@@ -119,13 +126,13 @@ fn App.redraw(edit self, change: fn(edit Grounds)) {
   var plan = @lawn.plan
   plan.grounds.edit_value(change)
   steps_before = plan.walk.size
-  fitting_before = @lawn.kept.count(kept => kept is :fits(_))
+  fitted_before = @lawn.kept.map(kept => kept is :fits(_))
   @change_to(plan)
-  if @lawn.kept.count(kept => kept is :fits(_)) < fitting_before {
-    @tell("A kept route no longer fits. ")
+  for position, kept in @lawn.kept {
+    if fitted_before[position] and kept is :stops(_) { @notice = "A kept route no longer fits. " }
   }
 
-  if @lawn.plan.walk.size < steps_before { @notice.add("Your walk was cut back to what fits.") }
+  @warn_if_cut_back(steps_before)
 }
 
 // ## Walking
@@ -256,6 +263,7 @@ pub fn App.change_measure(edit self, by: Int) {
 pub fn App.open_selected(edit self) {
   walk = @lawn.plan.kept.get(@selected) else return
   @change_to(Plan { ..@lawn.plan, walk })
+  @warn_if_cut_back(walk.size)
   @screen = :walk
 }
 
