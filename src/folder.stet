@@ -29,6 +29,13 @@ pub fn lock(folder: Path) -> io.Lock fails Problem {
 }
 
 pub fn load(folder: Path) -> Plan fails Problem {
+  // What's loaded is saved over the file, so a new lawn is started only if there's no file.
+  claim if succeeds {
+    (any io.read(path) returned contents {
+      path == plan_path(folder) and identical(result, Plan.decode(contents))
+    }) or any io.read(path) failed e { path == plan_path(folder) and e.reason is :missing }
+  }
+
   contents = io.read(plan_path(folder)) catch e {
     if e.reason is :missing { return Plan.starter() }
     fail Problem { message: "can't read the lawn: {e}" }

@@ -29,7 +29,11 @@ fn State.is_saved(self) -> Bool { @saved_revision == @app.revision }
 
 fn State.save(edit self, path: Path) {
   // Nothing counts as saved until it has been.
-  claim if succeeds { @is_saved() and folder.save returned _ } else { identical(self, old self) }
+  claim if succeeds {
+    @is_saved() and folder.save(path, @app.lawn) returned _
+  } else {
+    identical(self, old self)
+  }
 
   folder.save(path, @app.lawn)
   @saved_revision = @app.revision
