@@ -1,7 +1,7 @@
 // The state of the interface, and what the groundskeeper can do to it. There are no ports here.
 import ./folder { map_file }
 import ./grounds { BagSize, Forbidden, Ground, Grounds }
-import ./lawn { Lawn, explain, route_name }
+import ./lawn { Lawn, explain, is_longest_fit, keeps_all_of, route_name }
 import ./lemmas
 import ./numbered_map
 import ./plan { Plan }
@@ -66,6 +66,9 @@ fn App.set_plan(edit self, take plan: Plan) {
 }
 
 fn App.change_to(edit self, take plan: Plan) {
+  claim keeps_all_of(@lawn.plan, old plan)
+
+  proof lemmas.fewer_steps_fit(@lawn.plan.grounds, @lawn.plan.walk)
   if plan == @lawn.plan { return }
   @history.push((Frozen.of(@lawn.plan), @screen))
   @set_plan(plan)
@@ -123,6 +126,10 @@ pub fn App.resize_bag(edit self, change: Int) {
 }
 
 fn App.redraw(edit self, change: fn(edit Grounds)) {
+  // No kept route is lost, and nor is any of the walk that still fits.
+  claim @lawn.plan.kept == old @lawn.plan.kept
+  claim is_longest_fit(@lawn.plan.walk, @lawn.plan.grounds, old @lawn.plan.walk)
+
   var plan = @lawn.plan
   plan.grounds.edit_value(change)
   steps_before = plan.walk.size
@@ -139,6 +146,7 @@ fn App.redraw(edit self, change: fn(edit Grounds)) {
 
 fn App.walk_on(edit self, steps: [Direction]) {
   claim identical(@lawn.plan.grounds, old @lawn.plan.grounds)
+  claim @lawn.plan.kept == old @lawn.plan.kept
   claim if rules.fits(
     @lawn.plan.grounds,
     rules.trail_of(@lawn.plan.grounds, old @lawn.plan.walk.value + steps),

@@ -59,7 +59,7 @@ spec fn is_fit_of(kept: Fit, grounds: Frozen<Grounds>, steps: [Direction]) -> Bo
 }
 
 // Says whether `start` is as much of `steps` as fits the grounds.
-spec fn is_longest_fit(start: [Direction], grounds: Grounds, steps: [Direction]) -> Bool {
+pub spec fn is_longest_fit(start: [Direction], grounds: Grounds, steps: [Direction]) -> Bool {
   start.is_prefix_of(steps) and every count in 0..=steps.size {
     rules.fits(grounds, rules.trail_of(grounds, steps[..count])) == (count <= start.size)
   }

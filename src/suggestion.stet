@@ -22,12 +22,16 @@ pub data Suggestion {
   left_out: List<Square>,
 }
 
-// Says whether the suggestion carries on from `walk` and finishes it, with the score that it shows.
+// Says whether the suggestion carries on from `walk` and finishes it, with the score that it shows,
+// and leaves out just the grass that it says.
 pub spec fn Suggestion.finishes(self, grounds: Grounds, walk: [Direction]) -> Bool {
   trail = rules.trail_of(grounds, @steps)
   walk.is_prefix_of(@steps)
     and rules.is_finished(grounds, trail)
     and is_score_of(@score, grounds, trail)
+    and every square: Square {
+      @left_out.has(square) == (rules.has_grass(grounds, square) and not trail.has(square))
+    }
 }
 
 pub fn Suggestion.to_finish(route: Route, measure: Measure) -> Suggestion {
