@@ -85,6 +85,21 @@ test "such lawns are finished from part of the way through a long walk" (
   expect finished(route, measure).left_out.size == survey(route.grounds).out_of_reach_count()
 }
 
+// The pictures in ./helpers have only six of the sixteen kinds of slope.
+test "lawns with slopes of every kind are finished" (slopes: [Forbidden; 12], seed: u64) {
+  var rng = random.new(seed)
+  var grounds = hilly(edit rng)
+  for forbidden in slopes {
+    corner = at(rng.below(9), rng.below(9))
+    grounds.paint(
+      Area.between(corner, at(corner.x + 1, corner.y + rng.below(3))),
+      :slope(forbidden),
+    )
+  }
+
+  expect finished(walked(grounds)).left_out.size == survey(grounds).out_of_reach_count()
+}
+
 // Tries every legal walk, and returns all the grass that's cut on those that end at the heap.
 fn cut_by_any_walk(grounds: Grounds) -> Set<Square> {
   var seen = Set<(Square, Int, List<Square>)>(), found = Set<Square>()
