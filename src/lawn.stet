@@ -209,6 +209,7 @@ fn longest_walk(grounds: Frozen<Grounds>, reach: Reach, steps: [Direction]) -> F
 
   var fitting = 0, too_many = steps.size
   while too_many - fitting > 1 {
+    // The answer stays between the two.
     invariant 0 <= fitting <= too_many <= steps.size
     invariant fitting == 0 or rules.fits(grounds, rules.trail_of(grounds, steps[..fitting]))
     invariant not rules.fits(grounds, rules.trail_of(grounds, steps[..too_many]))

@@ -35,6 +35,7 @@ pub proof fn fewer_steps_fit(grounds: Grounds, steps: [Direction]) {
       }
     }
   } by {
+    // The shorter trail is a start of the longer, and a legal trail's starts are legal.
     fewer_steps([grounds.heap], steps[..count], fewer)
     start_is_legal(grounds, trail_of(grounds, steps[..fewer]), trail_of(grounds, steps[..count]))
   }
