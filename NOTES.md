@@ -5,6 +5,9 @@
 - **Where does the mower start?** The spec has no shed or gate, so every route starts at the heap, and a finished one ends there.
 - **May she break the rules by hand?** The spec only binds suggestions. Here her own steps are refused too, since any route may be handed to the helper.
 - **What is "crossing" a slope?** Here it's any step onto or off a slope's square. Turning on the spot is allowed.
+- **Should routes and slopes stay put when the heap moves?** Here kept routes move with the heap, so one that still fits goes over other squares, with no warning. And a slope that the heap has stood on comes back as plain grass, which forbids nothing. The alternative is to keep routes on their squares, and to remember what's under the heap.
+- **How large can a lawn be?** The spec gives no size. At 200 by 200, suggestions are slow and undo takes much memory (see README.md). If such lawns matter, a suggestion should be made in the background, and undo should keep only what changed.
+- **Should the old numbered map be removed if the new one can't be saved?** Here it stays, and she's told that the save failed. It may then cross a slope that she has since forbidden. So may one that's left by a crash between the two files' saves, until the lawn is next opened.
 
 ## Rules that must always hold
 1. No route overfills the bag.

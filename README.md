@@ -22,7 +22,9 @@ Each screen lists its keys, and fits in 80 by 24. `1`, `2` and `3` change screen
 
 A square is one cutting width. Routes start at the heap, and stepping onto it empties the bag. The blade is always turning, so with a full bag you go back over ground that's already cut. Time is an estimate: 1 second for a step, 3 for a quarter turn and 45 to empty the bag.
 
-Suggestions are sensible, but not always the best possible. One takes about a tenth of a second on a lawn of 60 by 40 squares, and about 15 seconds on one of 200 by 200 that's dotted with trees. The screen waits meanwhile.
+Suggestions are sensible, but not always the best possible. On a lawn of 60 by 40 squares one takes less than a second, or a few with a tiny bag. It takes longer with every trip to the heap: on 200 by 200 that's dotted with trees, about 20 seconds with a bag of 200, and a minute with a bag of 60. The screen waits meanwhile, and even Ctrl-C has to.
+
+Undo keeps a copy of the grounds for each change to them, until you quit. That's about 0.2 MB on a lawn of 60 by 60, and 2 MB on one of 200 by 200.
 
 ## The lawn's folder
 Changes are saved within a second, and always before a suggestion is worked out.
@@ -32,12 +34,12 @@ Changes are saved within a second, and always before a suggestion is worked out.
 ## What's proved
 The proofs are about calls that return. None says that the program can't panic or hang.
 - **Routes.** No route, whether walked, suggested or read from a file, overfills the bag, crosses a slope in a forbidden direction, or goes over a bed or off the grounds. Only the first pass over a square adds clippings.
-- **Steps.** Your step is refused just if it would break one of those rules or leave no way back to the heap, and the reason that's picked is true. Redrawing cuts your walk back to exactly the part that still fits.
+- **Steps.** Your step is refused just if it would break one of those rules or leave no way back to the heap, and the reason that's picked is true. Redrawing cuts your walk back to exactly the part that still fits, and loses no kept route.
 - **Scores.** A route's turns, repeats, trips, time and uncut grass are those of the squares that it went over.
 - **The best route.** Among the kept routes that fit the grounds as they're drawn now, it leaves the least grass, then ends at the heap, then wins on the chosen measure, then on time, and then is the earliest. There's none only if none fits.
-- **The numbered map** is made from that route on those grounds, and the legs of its directions add up to that route, step for step. Putting them into words, and drawing the map, are only tested.
-- **Suggestions.** You're never stranded, so a suggestion is never refused. One that's on show carries on from your present walk with the score that it gives, and taking it all gives you just that route.
-- **Saving.** What's written for `lawn.json` reads back with the same grounds, bag, walk, kept routes and measure. A save that succeeds has written that and the numbered map. Every change marks the lawn as unsaved, and a save that fails leaves it so. When saves happen, and what the disk does with them, are only tested.
+- **The numbered map** is made from that route on those grounds, and the legs of its directions add up to that route, step for step. Where they say to empty the bag, putting them into words, and drawing the map, are only tested.
+- **Suggestions.** You're never stranded, so a suggestion is never refused. One that's on show carries on from your present walk with the score and the squares left out that it gives, and taking it all gives you just that route.
+- **Saving.** What's written for `lawn.json` reads back with the same grounds, bag, walk, kept routes and measure. A save that succeeds has written that and the numbered map. Opening a folder gives a new lawn only if it has no `lawn.json`. Every change marks the lawn as unsaved, and a save that fails leaves it so. When saves happen, and what the disk does with them, are only tested.
 
 ## What's checked as it runs
 It's proved that an answer which passes these checks is right. One that failed would be a panic, and that none does is only tested, in part against a search of every legal walk on small lawns.
@@ -48,8 +50,8 @@ So a square that's wrongly missing from the list would only be caught when a fin
 
 ## What's only tested
 - That the planner finds a finish, and that `h` finds the way to the heap. Their searches are tested against the proved one.
-- How good a suggestion is, the shapes of its patches, and the strips left behind.
+- How good a suggestion is and how long it takes, the shapes of its patches, and the strips left behind.
 - Drawing, keeping and deleting routes, undo, and the reason that's given for a kept route that no longer fits.
-- The screens and their keys, including the wording of the list of what's out of reach.
-- Saving within a second, and through crashes, power cuts and a full disk. That next week's numbered map is the same, word for word.
+- The screens and their keys, including the warnings that a route no longer fits, and turning the squares that are out of reach into the list that you see.
+- Saving within a second, before a suggestion and while a key is held down, and through crashes, power cuts and a full disk. That next week's numbered map is the same, word for word.
 - The numbered map's text, whose numbers, places and lists are read back on generated lawns. A separate mower follows its directions over a lawn of 150 by 150.

@@ -1,5 +1,6 @@
 // Draws the grounds. A square is two characters wide, which makes it look about square, and every
-// kind has marks of its own, so the map can be read without color.
+// kind has marks of its own, so the map can be read without color. But a slope keeps its arrows
+// when it's out of reach or left behind, and only its style shows that.
 import extra/tui { Frame, Style }
 import ./grounds { Forbidden, Grounds }
 import ./lawn { Walk }
