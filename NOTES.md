@@ -1,12 +1,7 @@
 # Notes
 
 ## Open questions about the spec
-- **What is "reachable" when a slope is one-way?** Here a square is reachable if the mower can get to it *and back to the heap* within the rules. A square that would strand the mower is listed with the reason, and isn't cut.
-- **Where does the mower start?** The spec has no shed or gate, so every route starts at the heap, and a finished one ends there.
-- **May she break the rules by hand?** The spec only binds suggestions. Here her own steps are refused too, since any route may be handed to the helper.
-- **What is "crossing" a slope?** Here it's any step onto or off a slope's square. Turning on the spot is allowed.
 - **Should routes and slopes stay put when the heap moves?** Here kept routes move with the heap, so one that still fits goes over other squares, with no warning. And a slope that the heap has stood on comes back as plain grass, which forbids nothing. The alternative is to keep routes on their squares, and to remember what's under the heap.
-- **How large can a lawn be?** The spec gives no size. At 200 by 200, suggestions are slow and undo takes much memory (see README.md). If such lawns matter, a suggestion should be made in the background, and undo should keep only what changed.
 - **Should the old numbered map be removed if the new one can't be saved?** Here it stays, and she's told that the save failed. It may then cross a slope that she has since forbidden. So may one that's left by a crash between the two files' saves, until the lawn is next opened.
 
 ## Rules that must always hold
@@ -18,6 +13,11 @@
 6. What I've drawn and kept is still there next week.
 
 ## Other rules
+- Reachable means there and back: the mower can get to the square, and back to the heap, within the rules. A square that would strand it is listed with the reason, and isn't cut.
+- Every route starts at the heap, and a finished one ends there.
+- Steps by hand obey the same rules as suggestions, since any route may be handed to the helper.
+- Crossing a slope is any step onto it or off it. Turning on the spot is allowed.
+- The program is meant for lawns of up to 120 by 80 squares. Larger ones still open and work, and may be slow.
 - There's one heap, and it can't be painted over. Moving it leaves grass behind.
 - A route is its steps from the heap, so moving the heap moves every route with it.
 - A step is refused if the mower couldn't get back to the heap afterward, so there's always a finish to suggest.
