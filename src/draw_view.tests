@@ -1,3 +1,4 @@
+import json
 import ./helpers { drawn }
 import ./keyboard { app_on, press, shows_fact }
 
@@ -25,6 +26,31 @@ test "the heap can be moved, but not painted over" {
   var app = app_on(drawn(["H."]))
   expect press(edit app, "b").contains("That's the heap")
   expect grounds_after(["H."], "→h") == drawn([".H"])
+}
+
+// The rows of the map in lawn.json, once she has pressed these keys.
+fn saved_rows_after(rows: [Str], keys: Str) -> List<Text> {
+  var app = app_on(drawn(rows, bag_size: 10))
+  _ = press(edit app, keys)
+  json.parse(app.lawn.plan.encode()).at("map").decode<List<Text>>()
+}
+
+test "the heap leaves a slope, a path and a bed as they were" {
+  expect saved_rows_after(["H-=#.", "....."], "→h→h→h→h") == [".5=#H", "....."]
+}
+
+test "the heap leaves no grass outside the grounds" {
+  expect saved_rows_after(["H.."], "←h→h") == ["H.."]
+}
+
+test "a rectangle paints or erases the ground under the heap" {
+  expect saved_rows_after([".H.", "..."], "← →→s\r↓h") == ["555", "..H"]
+  expect saved_rows_after([".H.", "..."], "← →→x↓h") == ["..H"]
+}
+
+test "undo brings back what was under the heap" {
+  expect saved_rows_after(["H-."], "→h →bu←←h") == ["H5."]
+  expect saved_rows_after(["H-."], "→h→hu←←h") == ["H5."]
 }
 
 test "the bag can be resized, but not to nothing" {

@@ -5,6 +5,7 @@ import server/scenarios { HostProcess, becomes_true, read_file, start_command, w
 import ./helpers { drawn }
 import ./keyboard { any_move, app_on, press, typed }
 import ./main
+import ./plan { Plan }
 
 fn screen(program: HostProcess) -> Text {
   var pane = tui.Pane.new(80, 24, 0)
@@ -17,6 +18,10 @@ fn shows(program: HostProcess, text: Str) -> Bool {
 }
 
 fn open_lawn() -> HostProcess { start_command("front", has_terminal: true) }
+
+fn saved_plan() -> Plan {
+  Plan.decode(read_file("front/lawn.json") else panic("there's no lawn"))
+}
 
 test "a change is saved within a second, with no need to quit" with scenarios {
   scenarios.run(main.main, autostart: false, () => {
@@ -42,6 +47,19 @@ test "a route that's kept is on the numbered map after a power cut" with scenari
     again = open_lawn()
     again.type_text("3")
     expect shows(again, "> Route 1")
+  })
+}
+
+test "a slope that the heap stood on all week is still a slope" with scenarios {
+  scenarios.run(main.main, autostart: false, () => {
+    write_file("front/lawn.json", `{"bag_size": 10, "map": ["H5.", ".5."]}`)
+    for keys in ["→hq", "←hq"] {
+      program = open_lawn()
+      program.type_text(typed(keys))
+      expect program.wait_for_exit(1m) == 0
+    }
+
+    expect saved_plan().grounds.value == drawn(["H-.", ".-."], bag_size: 10)
   })
 }
 
