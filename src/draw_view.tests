@@ -1,6 +1,10 @@
 import json
-import ./helpers { drawn }
+import random
+import ./grounds { Ground }
+import ./helpers { at, drawn }
 import ./keyboard { app_on, press, shows_fact }
+import ./plan { Plan }
+import ./square { Area }
 
 fn grounds_after(rows: [Str], keys: Str) -> Grounds {
   var app = app_on(drawn(rows))
@@ -51,6 +55,79 @@ test "a rectangle paints or erases the ground under the heap" {
 test "undo brings back what was under the heap" {
   expect saved_rows_after(["H-."], "→h →bu←←h") == ["H5."]
   expect saved_rows_after(["H-."], "→h→hu←←h") == ["H5."]
+}
+
+// A plain model of the grounds: the heap lies on top, and is no part of what's painted.
+data Layers { ground: Map<Square, Ground>, heap: Square }
+
+fn Layers.paint(edit self, area: Area, ground: Ground?) {
+  @ground.retain((square, _) => not area.has(square))
+  chosen = ground else return
+  for y in area.top..=area.bottom {
+    for x in area.left..=area.right { @ground[at(x, y)] = chosen }
+  }
+}
+
+fn arrows(from: Square, to: Square) -> Text {
+  (if to.x < from.x { "←" } else { "→" }).repeat((to.x - from.x).abs())
+    + (if to.y < from.y { "↑" } else { "↓" }).repeat((to.y - from.y).abs())
+}
+
+const brushes: List<(Text, Ground?)> = [
+  ("g", :grass),
+  ("b", :bed),
+  ("p", :path),
+  ("s\r", :slope(Forbidden { north: true, south: true })),
+  ("x", none),
+]
+
+test "the ground is what she has painted, wherever the heap has been" (seed: u64) {
+  var rng = random.new(seed)
+  var app = app_on(drawn(["H>", "#="]))
+  var model = Layers { ground: app.lawn.plan.grounds.squares, heap: at(0, 0) }
+  model.ground[model.heap] = :grass
+  var cursor = model.heap, history = List<Layers>()
+  for _ in 0..40 {
+    before = model
+    target = at(rng.below(4) - 1, rng.below(3) - 1)
+    match rng.below(8) {
+      0 => {
+        app = App.new(Plan.decode(app.lawn.plan.encode()))
+        cursor = model.heap
+        history.clear()
+      }
+      1 => {
+        _ = press(edit app, "u")
+        if history.pop() is some(earlier) { model = earlier }
+      }
+      2..=4 => {
+        _ = press(edit app, "{arrows(cursor, target)}h")
+        cursor = target
+        model.heap = target
+        if model != before { history.push(before) }
+      }
+      else => {
+        (key, ground) = brushes[rng.below(brushes.size)]
+        _ = press(edit app, " {arrows(cursor, target)}{key}")
+        if cursor != model.heap or target != model.heap {
+          model.paint(Area.between(cursor, target), ground)
+        }
+
+        cursor = target
+        if model != before { history.push(before) }
+      }
+    }
+
+    // Reopening can move every square, so they're matched by where they lie from the heap.
+    shown = app.lawn.plan.grounds
+    for y in -1..=1 {
+      for x in -1..=2 {
+        expect shown.squares.get(
+          at(x - model.heap.x + shown.heap.x, y - model.heap.y + shown.heap.y)
+        ) == if at(x, y) == model.heap { :path } else { model.ground.get(at(x, y)) }
+      }
+    }
+  }
 }
 
 test "the bag can be resized, but not to nothing" {

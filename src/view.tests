@@ -3,6 +3,7 @@ import ./helpers { SmallLawn, any_direction, drawn }
 import ./keyboard { any_move, app_on, press }
 import ./lawn { Lawn }
 import ./plan { Plan, Steps }
+import ./square { Direction }
 
 const every_key = "↑↓←→↑↓←→123 \r\x1bgbspxh+-<>ufknld".char_list()
 
@@ -37,6 +38,25 @@ test "whatever she does, next week's lawn has the same walk and numbered map" (s
     expect next_week.plan.encode() == app.lawn.plan.encode()
     expect next_week.numbered_map() == app.lawn.numbered_map()
   }
+}
+
+test "moving the heap anywhere and back gives the same grounds and numbered map" (
+  lawn: SmallLawn,
+  wandering: List<Direction>,
+) {
+  var app = app_on(lawn.grounds())
+  _ = press(edit app, "2f\r\rk1")
+  before = app.lawn
+  app.cursor = before.plan.grounds.heap
+  for direction in wandering {
+    app.move_cursor(direction)
+    app.move_heap()
+  }
+
+  app.cursor = before.plan.grounds.heap
+  app.move_heap()
+  expect app.lawn.plan.grounds == before.plan.grounds
+  expect app.lawn.numbered_map() == before.numbered_map()
 }
 
 fn any_steps(edit rng: random.Rng) -> Steps {
