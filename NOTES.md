@@ -1,7 +1,7 @@
 # Notes
 
 ## Open questions about the spec
-- **Should routes and slopes stay put when the heap moves?** Here kept routes move with the heap, so one that still fits goes over other squares, with no warning. And a slope that the heap has stood on comes back as plain grass, which forbids nothing. The alternative is to keep routes on their squares, and to remember what's under the heap.
+- **Should routes stay put when the heap moves?** Here kept routes move with the heap, so one that still fits goes over other squares, with no warning.
 - **Should the old numbered map be removed if the new one can't be saved?** Here it stays, and she's told that the save failed. It may then cross a slope that she has since forbidden. So may one that's left by a crash between the two files' saves, until the lawn is next opened.
 
 ## Rules that must always hold
@@ -11,6 +11,7 @@
 4. Wherever I've walked to, a suggested finish cuts every uncut square that can be reached, and lists exactly the others.
 5. The numbered map shows the best route that I've kept, and it's right for the grounds as they're drawn now.
 6. What I've drawn and kept is still there next week.
+7. Moving the heap never changes the ground. Moving it anywhere and back gives me the same grounds and the same numbered map.
 
 ## Other rules
 - Reachable means there and back: the mower can get to the square, and back to the heap, within the rules. A square that would strand it is listed with the reason, and isn't cut.
@@ -18,7 +19,7 @@
 - Steps by hand obey the same rules as suggestions, since any route may be handed to the helper.
 - Crossing a slope is any step onto it or off it. Turning on the spot is allowed.
 - The program is meant for lawns of up to 120 by 80 squares. Larger ones still open and work, and may be slow.
-- There's one heap, and it can't be painted over. Moving it leaves grass behind.
+- There's one heap, and it only covers its square, which forbids nothing and has nothing to cut while the heap is there. A rectangle that takes it in paints or erases the ground beneath, but painting its square alone is refused. In a new lawn it stands on grass.
 - A route is its steps from the heap, so moving the heap moves every route with it.
 - A step is refused if the mower couldn't get back to the heap afterward, so there's always a finish to suggest.
 - A turn is a quarter turn, so an about-turn counts as two. Setting off is free.

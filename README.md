@@ -16,7 +16,7 @@ Each screen lists its keys, and fits in 80 by 24. `1`, `2` and `3` change screen
 
 | Screen | Keys |
 |-|-|
-| 1 Draw | The arrows move, and Space marks the corner of a rectangle. `g` paints grass, `b` a bed, `p` a path and `s` a slope, for which you choose the forbidden directions. `x` erases and `h` moves the compost heap. `+` and `-` change the bag by 1 square, and `>` and `<` by 10. |
+| 1 Draw | The arrows move, and Space marks the corner of a rectangle. `g` paints grass, `b` a bed, `p` a path and `s` a slope, for which you choose the forbidden directions. `x` erases and `h` moves the compost heap, which only covers its square. `+` and `-` change the bag by 1 square, and `>` and `<` by 10. |
 | 2 Walk | The arrows step, and Space mows straight on. `h` goes to the heap, `k` keeps the route and `n` starts a new one. `f` suggests a finish, in lettered patches: Enter takes it, Space follows it a stretch at a time, and Esc drops it. |
 | 3 Compare | Up and Down select a kept route. Left and Right choose what makes a route best, which suggestions aim for too. Enter walks on from a route, and `d` deletes it. |
 
@@ -31,7 +31,7 @@ Undo keeps a copy of the grounds for each change to them, until you quit. That's
 ## The lawn's folder
 Changes are saved within a second, and always before a suggestion is worked out.
 - `numbered-map.txt` is the best kept route, with directions. It's rewritten whenever the lawn changes.
-- `lawn.json` has the grounds and the routes. In its map, `.` is grass, `#` a bed, `=` a path and `H` the heap. A slope is a hexadecimal digit, the sum of the directions that it forbids: north 1, east 2, south 4 and west 8.
+- `lawn.json` has the grounds and the routes. In its map, `.` is grass, `#` a bed, `=` a path and `H` the heap. A slope is a hexadecimal digit, the sum of the directions that it forbids: north 1, east 2, south 4 and west 8. `under_heap` is the mark of the ground that the heap covers, or a space if that's outside the grounds. If it's left out, the heap stands on grass.
 
 ## What's proved
 The proofs are about calls that return. None says that the program can't panic or hang.

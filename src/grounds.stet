@@ -41,14 +41,26 @@ pub type BagSize = Size where it >= 1
 pub type Grounds {
   pub readonly squares: Map<Square, Ground>,
   pub readonly heap: Square,
+  // What the heap covers, or none if that's outside the grounds. It has no effect on mowing.
+  pub readonly under_heap: Ground?,
   pub readonly bag_size: BagSize,
 }
   // The mower can always stand at the heap, and there's nothing to cut there.
   claim @squares.get(@heap) == :path
 
-pub fn Grounds.new(take squares: Map<Square, Ground>, heap: Square, bag_size: BagSize) -> Grounds {
+pub fn Grounds.new(
+  take squares: Map<Square, Ground>,
+  heap: Square,
+  bag_size: BagSize,
+  under_heap: Ground? = :grass,
+) -> Grounds {
   squares[heap] = :path
-  Grounds { squares, heap, bag_size }
+  Grounds { squares, heap, under_heap, bag_size }
+}
+
+// What she has painted on a square, whether or not the heap covers it.
+pub spec fn ground_at(grounds: Grounds, square: Square) -> Ground? {
+  if square == grounds.heap { grounds.under_heap } else { grounds.squares.get(square) }
 }
 
 pub fn Grounds.is_grass(self, square: Square) -> Bool {
@@ -87,26 +99,28 @@ pub fn Grounds.allows_from(self, to: Square, side: Direction) -> Bool {
   @squares.get(from) is some(ground) and ground is not :bed and @allows(from, opposite(side))
 }
 
-// Covers `area` with `ground`, or erases it if that's none. The heap stays where it is.
+// Covers `area` with `ground`, or erases it if that's none. The heap stays on top.
 pub fn Grounds.paint(edit self, area: Area, ground: Ground?) {
   for y in area.top..=area.bottom {
     for x in area.left..=area.right {
       square = Square { x, y }
-      if square == @heap { continue }
-      if ground is some(chosen) {
-        @squares[square] = chosen
-      } else {
-        _ = @squares.swap_remove(square)
-      }
+      if square == @heap { @under_heap = ground } else { set_ground(edit @squares, square, ground) }
     }
   }
 }
 
-// The heap's old place becomes grass.
 pub fn Grounds.move_heap(edit self, to: Square) {
-  @squares[@heap] = :grass
+  claim @heap == to and @bag_size == old @bag_size
+  claim every square: Square { ground_at(self, square) == ground_at(old self, square) }
+
+  set_ground(edit @squares, @heap, @under_heap)
+  @under_heap = @squares.get(to)
   @squares[to] = :path
   @heap = to
+}
+
+fn set_ground(edit squares: Map<Square, Ground>, square: Square, ground: Ground?) {
+  if ground is some(chosen) { squares[square] = chosen } else { _ = squares.swap_remove(square) }
 }
 
 pub fn Grounds.set_bag_size(edit self, bag_size: BagSize) { @bag_size = bag_size }

@@ -13,12 +13,12 @@ test "a forbidden direction stops a step onto a slope, and a step off it" {
   expect lawn.obstacle(at(2, 0), :west) == :slope and lawn.obstacle(at(1, 0), :west) == :slope
 }
 
-test "painting and erasing go around the heap" {
+test "painting and erasing go under the heap" {
   var lawn = drawn(["H..", "..."])
   lawn.paint(Area.between(at(1, 1), at(0, 0)), :bed)
-  expect lawn == drawn(["H#.", "##."])
+  expect lawn == drawn(["H#.", "##."], under_heap: :bed)
   lawn.paint(lawn.bounds(), none)
-  expect lawn == drawn(["H"])
+  expect lawn == drawn(["H"], under_heap: none)
 }
 
 test "the map grows wherever it's painted" {
@@ -28,10 +28,17 @@ test "the map grows wherever it's painted" {
   expect lawn.grass_count() == 3
 }
 
-test "moving the heap leaves grass behind" {
+test "the heap only covers its square" {
   var lawn = drawn(["H#"])
   lawn.move_heap(at(1, 0))
-  expect lawn == drawn([".H"])
+  expect lawn == drawn([".H"], under_heap: :bed)
   lawn.move_heap(at(1, 0))
-  expect lawn == drawn([".H"])
+  expect lawn == drawn([".H"], under_heap: :bed)
+}
+
+test "a slope under the heap forbids nothing, and has nothing to cut" {
+  var lawn = drawn(["H|."])
+  lawn.move_heap(at(1, 0))
+  expect lawn.allows(at(0, 0), :east) and lawn.allows(at(1, 0), :east)
+  expect lawn.grass_count() == 2
 }

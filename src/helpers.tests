@@ -20,7 +20,7 @@ table ground_for(mark: Char) -> Ground? {
 }
 
 // Makes grounds from a picture, in which H is the heap and the top left square is at 0, 0.
-pub fn drawn(rows: [Str], bag_size: BagSize = 100) -> Grounds {
+pub fn drawn(rows: [Str], bag_size: BagSize = 100, under_heap: Ground? = :grass) -> Grounds {
   var squares = Map<Square, Ground>(), heap: Square? = none
   for y, row in rows {
     for x, mark in row.char_list() {
@@ -29,7 +29,7 @@ pub fn drawn(rows: [Str], bag_size: BagSize = 100) -> Grounds {
     }
   }
 
-  Grounds.new(squares, heap else panic("the picture has no heap"), bag_size)
+  Grounds.new(squares, heap else panic("the picture has no heap"), bag_size, under_heap)
 }
 
 pub fn at(x: Int, y: Int) -> Square { Square { x, y } }

@@ -30,6 +30,8 @@ pub fn Plan.starter() -> Plan {
 data Saved {
   bag_size: BagSize,
   map: List<Text>,
+  // The mark that the map would have in place of its H.
+  under_heap: Char = '.',
   walk: Text = "",
   routes: List<Text> = [],
   best_by: Measure = :time,
@@ -56,6 +58,7 @@ spec fn is_same_plan(a: Plan, b: Plan) -> Bool {
     and a.kept == b.kept
     and a.best_by == b.best_by
     and a.grounds.bag_size == b.grounds.bag_size
+    and a.grounds.under_heap == b.grounds.under_heap
     and are_drawn_alike(a.grounds, b.grounds)
 }
 
@@ -66,6 +69,7 @@ pub fn Plan.encode(self) -> Text {
   saved = Saved {
     bag_size: @grounds.bag_size,
     map: rows_of(@grounds),
+    under_heap: mark_for(@grounds.under_heap),
     walk: letters_of(@walk),
     routes: @kept.map(steps => letters_of(steps)),
     best_by: @best_by,
@@ -77,8 +81,13 @@ pub fn Plan.encode(self) -> Text {
 
 pub fn Plan.decode(contents: [u8]) -> Plan fails Damaged {
   saved = json.decode_saved<Saved>(contents) catch e { fail Damaged { reason: "{e}" } }
+  under_heap = ground_for(saved.under_heap)
+  if under_heap is none and saved.under_heap != ' ' {
+    fail Damaged { reason: "under_heap is an unknown mark" }
+  }
+
   Plan {
-    grounds: Frozen.of(read_grounds(saved.map, saved.bag_size)),
+    grounds: Frozen.of(read_grounds(saved.map, saved.bag_size, under_heap)),
     walk: read_steps(saved.walk),
     kept: saved.routes.map(letters => read_steps(letters)),
     best_by: saved.best_by,
@@ -206,9 +215,11 @@ fn text_of(marks: [Char]) -> Text {
   text
 }
 
-fn read_grounds(rows: [Text], bag_size: BagSize) -> Grounds fails Damaged {
+fn read_grounds(rows: [Text], bag_size: BagSize, under_heap: Ground?) -> Grounds fails Damaged {
   claim if succeeds {
-    result.bag_size == bag_size and is_picture_of(rows, result, 0, 0)
+    result.bag_size == bag_size
+      and result.under_heap == under_heap
+      and is_picture_of(rows, result, 0, 0)
   }
 
   claim if is_readable(rows) { succeeds }
@@ -230,5 +241,5 @@ fn read_grounds(rows: [Text], bag_size: BagSize) -> Grounds fails Damaged {
   }
 
   [heap] = heaps else fail Damaged { reason: "the map needs exactly one heap, marked H" }
-  Grounds.new(squares, heap, bag_size)
+  Grounds.new(squares, heap, bag_size, under_heap)
 }

@@ -10,6 +10,17 @@ test "a file is read as the README describes it" {
   }
 }
 
+test "the heap stands on grass in a new lawn, and in a file that doesn't say" {
+  expect Plan.starter().grounds.under_heap == :grass
+  expect Plan.decode(`{"bag_size": 1, "map": ["=H#"]}`).grounds.under_heap == :grass
+}
+
+test "what's under the heap has the same mark as on the map" {
+  mark = each(".", "#", "=", "5", " ")
+  plan = Plan.decode("\{\"bag_size\": 1, \"map\": [\"H{mark}\"], \"under_heap\": \"{mark}\"}")
+  expect plan.grounds.under_heap == plan.grounds.squares.get(Square { x: 1, y: 0 })
+}
+
 // A round trip can't tell if the writer and the reader change together, which would turn the slopes
 // in last week's file.
 test "each direction keeps its bit in a slope's digit" {
@@ -58,6 +69,9 @@ test "a damaged file is refused" {
     `{"bag_size": 1, "map": []}`,
     `{"bag_size": 1, "map": ["HH"]}`,
     `{"bag_size": 1, "map": ["H?"]}`,
+    `{"bag_size": 1, "map": ["H"], "under_heap": "H"}`,
+    `{"bag_size": 1, "map": ["H"], "under_heap": ""}`,
+    `{"bag_size": 1, "map": ["H"], "under_heap": ".."}`,
     `{"bag_size": 1, "map": ["H"], "walk": "up"}`,
     `{"bag_size": 1, "map": ["H"], "from_a_later_version": 1}`,
   )
