@@ -37,11 +37,12 @@ Changes are saved within a second, and always before a suggestion is worked out.
 The proofs are about calls that return. None says that the program can't panic or hang.
 - **Routes.** No route, whether walked, suggested or read from a file, overfills the bag, crosses a slope in a forbidden direction, or goes over a bed or off the grounds. Only the first pass over a square adds clippings.
 - **Steps.** Your step is refused just if it would break one of those rules or leave no way back to the heap, and the reason that's picked is true. Redrawing cuts your walk back to exactly the part that still fits, and loses no kept route.
+- **The heap.** Moving it changes no square's ground, including the one that it covers. Painting a rectangle changes exactly its squares, including the one under the heap, and leaves the heap where it is.
 - **Scores.** A route's turns, repeats, trips, time and uncut grass are those of the squares that it went over.
 - **The best route.** Among the kept routes that fit the grounds as they're drawn now, it leaves the least grass, then ends at the heap, then wins on the chosen measure, then on time, and then is the earliest. There's none only if none fits.
 - **The numbered map** is made from that route on those grounds, and the legs of its directions add up to that route, step for step. Where they say to empty the bag, putting them into words, and drawing the map, are only tested.
 - **Suggestions.** You're never stranded, so a suggestion is never refused. One that's on show carries on from your present walk with the score and the squares left out that it gives, and taking it all gives you just that route.
-- **Saving.** What's written for `lawn.json` reads back with the same grounds, bag, walk, kept routes and measure. A save that succeeds has written that and the numbered map. Opening a folder gives a new lawn only if it has no `lawn.json`. Every change marks the lawn as unsaved, and a save that fails leaves it so. When saves happen, and what the disk does with them, are only tested.
+- **Saving.** What's written for `lawn.json` reads back with the same grounds, ground under the heap, bag, walk, kept routes and measure. A save that succeeds has written that and the numbered map. Opening a folder gives a new lawn only if it has no `lawn.json`. Every change marks the lawn as unsaved, and a save that fails leaves it so. When saves happen, and what the disk does with them, are only tested.
 
 ## What's checked as it runs
 It's proved that an answer which passes these checks is right. One that failed would be a panic, and that none does is only tested, in part against a search of every legal walk on small lawns.
@@ -53,7 +54,8 @@ So a square that's wrongly missing from the list would only be caught when a fin
 ## What's only tested
 - That the planner finds a finish, and that `h` finds the way to the heap. Their searches are tested against the proved one.
 - How good a suggestion is and how long it takes, the shapes of its patches, and the strips left behind.
-- Drawing, keeping and deleting routes, undo, and the reason that's given for a kept route that no longer fits.
+- That moving the heap and moving it back gives the same numbered map.
+- Which rectangle and ground her keys pick, keeping and deleting routes, undo, and the reason that's given for a kept route that no longer fits.
 - The screens and their keys, including the warnings that a route no longer fits, and turning the squares that are out of reach into the list that you see.
 - Saving within a second, before a suggestion and while a key is held down, and through crashes, power cuts and a full disk. That next week's numbered map is the same, word for word.
 - The numbered map's text, whose numbers, places and lists are read back on generated lawns. A separate mower follows its directions over a lawn of 150 by 150.

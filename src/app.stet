@@ -1,6 +1,6 @@
 // The state of the interface, and what the groundskeeper can do to it. There are no ports here.
 import ./folder { map_file }
-import ./grounds { BagSize, Forbidden, Ground, Grounds }
+import ./grounds { BagSize, Forbidden, Ground, Grounds, ground_at }
 import ./lawn { Lawn, explain, is_longest_fit, keeps_all_of, route_name }
 import ./lemmas
 import ./numbered_map
@@ -114,6 +114,11 @@ pub fn App.paint_slope(edit self) {
 }
 
 pub fn App.move_heap(edit self) {
+  claim @lawn.plan.grounds.heap == old @cursor
+  claim every square: Square {
+    ground_at(@lawn.plan.grounds, square) == ground_at(old @lawn.plan.grounds, square)
+  }
+
   square = @cursor
   @corner = none
   @redraw((edit drawn) => drawn.move_heap(square))

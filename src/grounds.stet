@@ -101,8 +101,23 @@ pub fn Grounds.allows_from(self, to: Square, side: Direction) -> Bool {
 
 // Covers `area` with `ground`, or erases it if that's none. The heap stays on top.
 pub fn Grounds.paint(edit self, area: Area, ground: Ground?) {
+  claim @heap == old @heap and @bag_size == old @bag_size
+  claim every square: Square {
+    ground_at(self, square) == if area.has(square) { ground } else { ground_at(old self, square) }
+  }
+
   for y in area.top..=area.bottom {
+    invariant every square: Square {
+      is_painted = area.has(square) and square.y < y
+      ground_at(self, square) == if is_painted { ground } else { ground_at(old self, square) }
+    }
+
     for x in area.left..=area.right {
+      invariant every square: Square {
+        is_painted = area.has(square) and (square.y < y or (square.y == y and square.x < x))
+        ground_at(self, square) == if is_painted { ground } else { ground_at(old self, square) }
+      }
+
       square = Square { x, y }
       if square == @heap { @under_heap = ground } else { set_ground(edit @squares, square, ground) }
     }
