@@ -1,4 +1,5 @@
 // Whole runs of the real main on a simulated machine, which can be killed or lose its power.
+import io
 import random
 import extra/tui
 import server/scenarios { HostProcess, becomes_true, read_file, start_command, wait, write_file }
@@ -119,6 +120,51 @@ test "a save that fails is tried again, with no further change" with scenarios {
     expect not screen(first).contains("Not saved")
     scenarios.power_loss()
     expect shows(open_lawn(), "70 squares")
+  })
+}
+
+// The kept route goes south from the top right square, where these keys forbid that.
+const lawn_with_route = `{"bag_size": 10, "map": ["H..", "..."], "routes": ["EESWWN"]}`
+const draw_slope = "→→s\r"
+
+fn open_with_map_saved() -> HostProcess {
+  write_file("front/lawn.json", lawn_with_route)
+  program = open_lawn()
+  wait(1s)
+  expect read_file("front/numbered-map.txt")?.starts_with("Route 1") == true
+  program
+}
+
+fn is_slope_saved() -> Bool { read_file("front/lawn.json")?.contains("H.5") == true }
+
+test "a map that can't be saved isn't left to send the helper down a slope" with scenarios {
+  scenarios.run(main.main, autostart: false, () => {
+    program = open_with_map_saved()
+
+    // There's room for lawn.json alone. While the old files are open, their space isn't freed.
+    _old_files = (io.open("front/lawn.json"), io.open("front/numbered-map.txt"))
+    room = saved_plan().encode().size
+    scenarios.main_host().edit_disk(disk => disk.free_bytes = room)
+    program.type_text(typed(draw_slope))
+    expect shows(program, "Not saved") and not screen(program).contains("out of date")
+    expect is_slope_saved() and read_file("front/numbered-map.txt") is none
+
+    scenarios.main_host().edit_disk(disk => disk.free_bytes = 1_000_000)
+    wait(1s)
+    expect read_file("front/numbered-map.txt") == "There's no kept route that fits the grounds.\n"
+  })
+}
+
+test "she's told of an old map that can't be removed, and her lawn is still saved" with scenarios {
+  scenarios.run(main.main, autostart: false, () => {
+    program = open_with_map_saved()
+    scenarios.main_host().edit_disk(disk => disk.denied = ["front/numbered-map.txt"])
+    program.type_text(typed(draw_slope))
+    expect shows(program, "map may be out of date") and is_slope_saved()
+
+    program.type_text("q")
+    expect program.wait_for_exit(1s) == 1
+    expect program.terminal_output().lines().last()?.contains("map may be out of date") == true
   })
 }
 
