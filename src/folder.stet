@@ -46,6 +46,14 @@ pub fn load(folder: Path) -> Plan fails Problem {
   }
 }
 
+// Says whether the old map has been removed for good, or found to be right for `lawn`.
+spec fn is_map_safe(folder: Path, lawn: Lawn) -> Bool {
+  (any io.remove(path, durable) returned _ { path == map_path(folder) and durable })
+    or any io.read(path) returned contents {
+      path == map_path(folder) and contents == lawn.numbered_map()
+    }
+}
+
 // The plan goes first. If the program dies in between, the next run saves the map from it.
 pub fn save(folder: Path, lawn: Lawn) {
   claim if succeeds {
@@ -58,6 +66,16 @@ pub fn save(folder: Path, lawn: Lawn) {
     any io.save(path, contents) returned _ {
       path == map_path(folder) and contents == lawn.numbered_map()
     }
+  }
+
+  // Nothing is written beside a map that's wrong for it, unless removing that has failed.
+  claim before io.save(_, _) {
+    is_map_safe(folder, lawn) or any io.remove(path) failed _ { path == map_path(folder) }
+  }
+
+  // The new map is never put beside the old plan.
+  claim before io.save(path, _) {
+    path == plan_path(folder) or any io.save(earlier, _) returned _ { earlier == plan_path(folder) }
   }
 
   io.save(plan_path(folder), lawn.plan.encode())
