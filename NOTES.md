@@ -2,7 +2,7 @@
 
 ## Open questions about the spec
 - **Should routes stay put when the heap moves?** Here kept routes move with the heap, so one that still fits goes over other squares, with no warning.
-- **Should the old numbered map be removed if the new one can't be saved?** Here it stays, and she's told that the save failed. It may then cross a slope that she has since forbidden. So may one that's left by a crash between the two files' saves, until the lawn is next opened.
+- **Should lawn.json be saved when the old map can't be removed?** Rules 6 and 8 clash if the program then dies before it can tell her. Here the lawn is saved, since holding it back would lose her work and leave the same map in the folder. When she next opens the lawn, the map is mended or she's told.
 
 ## Rules that must always hold
 1. No route overfills the bag.
@@ -12,6 +12,7 @@
 5. The numbered map shows the best route that I've kept, and it's right for the grounds as they're drawn now.
 6. What I've drawn and kept is still there next week.
 7. Moving the heap never changes the ground. Moving it anywhere and back gives me the same grounds and the same numbered map.
+8. The folder never holds a numbered map that's wrong for the lawn saved beside it, unless I've been told so.
 
 ## Other rules
 - Reachable means there and back: the mower can get to the square, and back to the heap, within the rules. A square that would strand it is listed with the reason, and isn't cut.
@@ -31,4 +32,5 @@
 - Redrawing cuts the current walk back to the part that still fits. A kept route that no longer fits stays in the list, and can't be the best. If none fits, the numbered map says so in place of the old route.
 - Opening a kept route or a lawn.json whose walk doesn't fit gives the part that does. She's warned whenever a walk is cut back, or redrawing spoils a kept route.
 - Undo goes back to when the program was started.
+- A map that's no longer right for what she has drawn is removed before anything is saved, even if lawn.json then can't be. So a map that changes is a new file, and doesn't keep the old one's permissions.
 - Only one copy of the program can have a lawn open. A damaged lawn.json is reported and left alone. If the lawn can't be saved at exit, it's printed.

@@ -30,7 +30,7 @@ Undo keeps a copy of the grounds for each change to them, until you quit. That's
 
 ## The lawn's folder
 Changes are saved within a second, and always before a suggestion is worked out.
-- `numbered-map.txt` is the best kept route, with directions. It's rewritten whenever the lawn changes.
+- `numbered-map.txt` is the best kept route, with directions. It's rewritten whenever the lawn changes. No map is better than a wrong one, so after a failed save or a crash it may be missing, until the next save that succeeds. If an old map can't be removed, the failure's message says that it may be out of date.
 - `lawn.json` has the grounds and the routes. In its map, `.` is grass, `#` a bed, `=` a path and `H` the heap. A slope is a hexadecimal digit, the sum of the directions that it forbids: north 1, east 2, south 4 and west 8. `under_heap` is the mark of the ground that the heap covers, or a space if that's outside the grounds. If it's left out, the heap stands on grass.
 
 ## What's proved
@@ -42,7 +42,7 @@ The proofs are about calls that return. None says that the program can't panic o
 - **The best route.** Among the kept routes that fit the grounds as they're drawn now, it leaves the least grass, then ends at the heap, then wins on the chosen measure, then on time, and then is the earliest. There's none only if none fits.
 - **The numbered map** is made from that route on those grounds, and the legs of its directions add up to that route, step for step. Where they say to empty the bag, putting them into words, and drawing the map, are only tested.
 - **Suggestions.** You're never stranded, so a suggestion is never refused. One that's on show carries on from your present walk with the score and the squares left out that it gives, and taking it all gives you just that route.
-- **Saving.** What's written for `lawn.json` reads back with the same grounds, ground under the heap, bag, walk, kept routes and measure. A save that succeeds has written that and the numbered map. Opening a folder gives a new lawn only if it has no `lawn.json`. Every change marks the lawn as unsaved, and a save that fails leaves it so. When saves happen, and what the disk does with them, are only tested.
+- **Saving.** What's written for `lawn.json` reads back with the same grounds, ground under the heap, bag, walk, kept routes and measure. A save that succeeds has written that and the numbered map. Opening a folder gives a new lawn only if it has no `lawn.json`. Every change marks the lawn as unsaved, and a save that fails leaves it so. A save writes nothing until the old map has been removed, or found to be right, or its removal has failed, and writes the new map only after `lawn.json`. A save that fails is marked as leaving a doubtful map just if that removal failed. Showing you that, when saves happen, and what the disk does with them, are only tested.
 
 ## What's checked as it runs
 It's proved that an answer which passes these checks is right. One that failed would be a panic, and that none does is only tested, in part against a search of every legal walk on small lawns.
@@ -57,5 +57,5 @@ So a square that's wrongly missing from the list would only be caught when a fin
 - That moving the heap and moving it back gives the same numbered map.
 - Which rectangle and ground her keys pick, keeping and deleting routes, undo, and the reason that's given for a kept route that no longer fits.
 - The screens and their keys, including the warnings that a route no longer fits, and turning the squares that are out of reach into the list that you see.
-- Saving within a second, before a suggestion and while a key is held down, and through crashes, power cuts and a full disk. That next week's numbered map is the same, word for word.
+- Saving within a second, before a suggestion and while a key is held down, and through crashes, power cuts and a full disk, including which map they leave. That next week's numbered map is the same, word for word.
 - The numbered map's text, whose numbers, places and lists are read back on generated lawns. A separate mower follows its directions over a lawn of 150 by 150.

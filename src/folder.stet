@@ -54,8 +54,17 @@ spec fn is_map_safe(folder: Path, lawn: Lawn) -> Bool {
     }
 }
 
-// The plan goes first. If the program dies in between, the next run saves the map from it.
-pub fn save(folder: Path, lawn: Lawn) {
+pub data NotSaved { cause: io.Error, may_leave_old_map: Bool }
+
+pub NotSaved is Shown {
+  fn text(self) -> Text {
+    if @may_leave_old_map { "the numbered map may be out of date ({@cause})" } else { "{@cause}" }
+  }
+}
+
+// The old map goes first and the new one comes last, so a failure or a crash leaves no wrong map.
+// If the old one can't be removed, the plan is saved all the same, or her work would be lost.
+pub fn save(folder: Path, lawn: Lawn) fails NotSaved {
   claim if succeeds {
     any io.save(path, contents) returned _ {
       path == plan_path(folder) and contents == lawn.plan.encode()
@@ -78,6 +87,27 @@ pub fn save(folder: Path, lawn: Lawn) {
     path == plan_path(folder) or any io.save(earlier, _) returned _ { earlier == plan_path(folder) }
   }
 
-  io.save(plan_path(folder), lawn.plan.encode())
-  io.save(map_path(folder), lawn.numbered_map())
+  // A failure warns of the old map just if that may be wrong.
+  claim if fails NotSaved(failure) { failure.may_leave_old_map == not is_map_safe(folder, lawn) }
+
+  // No trouble with the map costs her the plan.
+  claim before io.remove(path, _) { path == map_path(folder) }
+  claim (any io.save(path, _) returned _ { path == plan_path(folder) })
+    or any io.save(path, _) failed _ { path == plan_path(folder) }
+
+  page = lawn.numbered_map()
+  var may_leave_old_map = false
+  remove_map_unless(folder, page) catch _ { may_leave_old_map = true }
+  {
+    io.save(plan_path(folder), lawn.plan.encode())
+    io.save(map_path(folder), page)
+  } catch cause {
+    fail NotSaved { cause, may_leave_old_map }
+  }
+}
+
+// A map that can't be read isn't known to be right, so it's removed too.
+fn remove_map_unless(folder: Path, page: Str) {
+  is_right = (io.read(map_path(folder)) == page.bytes) catch _ { false }
+  if not is_right { io.remove(map_path(folder)) }
 }
