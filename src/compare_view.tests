@@ -57,6 +57,24 @@ test "she's told of a spoiled route, even if the same change mends another" {
   expect press(edit app, "1→h").contains("A kept route no longer fits.")
 }
 
+test "she's told that a route has moved with the heap, even though it still fits" {
+  var app = app_on(drawn(["H....", "....."], bag_size: 10))
+  expect not press(edit app, "→h←h").contains("moved with the heap")
+  _ = press(edit app, "2→→↓←←↑kn")
+  screen = press(edit app, "1→h")
+  expect screen.contains("Routes moved with the heap.") and not screen.contains("no longer fits")
+  expect app.lawn.plan.kept[0].value == steps("EESWWN") and app.lawn.best() == 0
+  expect press(edit app, "u").contains("Routes moved with the heap.")
+}
+
+test "she's told that routes moved with the heap, along with the other warnings" {
+  var app = app_on(drawn(["H."]))
+  screen = press(edit app, "2→k1→h")
+  for warning in ["Routes moved with the heap.", "no longer fits", "cut back"] {
+    expect screen.contains(warning)
+  }
+}
+
 test "she's told if only part of a route can be opened" {
   var app = app_on(drawn(["H..."]))
   _ = press(edit app, "2→→→kn" + "1→→b")
