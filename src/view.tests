@@ -85,3 +85,25 @@ test "she's told just when a kept route stops fitting, or a walk is cut back" (s
     expect press(edit app, "3\r").contains("cut back") == (app.lawn.plan.walk != plan.kept[0])
   }
 }
+
+fn has_routes(plan: Plan) -> Bool { not plan.walk.is_empty() or not plan.kept.is_empty() }
+
+test "whatever key moves the heap, she's told just if there's a route to move with it" (seed: u64) {
+  var rng = random.new(seed)
+  keys = "↑↓←→hhhuub+".char_list()
+  for _ in 0..10 {
+    var app = App.new(Plan {
+      grounds: Frozen.of(drawn(["..>.", ".H#.", "..<."], bag_size: 2)),
+      walk: if rng.below(2) == 0 { any_steps(edit rng) } else { Frozen.of([]) },
+      kept: List.filled_by(rng.below(2), _ => any_steps(edit rng)),
+    })
+
+    for _ in 0..10 {
+      before = app.lawn.plan
+      screen = press(edit app, "{keys[rng.below(keys.size)]}")
+      now = app.lawn.plan
+      expect screen.contains("Routes moved with the heap.")
+        == (now.grounds.heap != before.grounds.heap and (has_routes(before) or has_routes(now)))
+    }
+  }
+}
