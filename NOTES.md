@@ -1,7 +1,6 @@
 # Notes
 
 ## Open questions about the spec
-- **Should routes stay put when the heap moves?** Here kept routes move with the heap, so one that still fits goes over other squares, with no warning.
 - **Should lawn.json be saved when the old map can't be removed?** Rules 6 and 8 clash if the program then dies before it can tell her. Here the lawn is saved, since holding it back would lose her work and leave the same map in the folder. When she next opens the lawn, the map is mended or she's told.
 
 ## Rules that must always hold
@@ -21,7 +20,7 @@
 - Crossing a slope is any step onto it or off it. Turning on the spot is allowed.
 - The program is meant for lawns of up to 120 by 80 squares. Larger ones still open and work, and may be slow.
 - There's one heap, and it only covers its square, which forbids nothing and has nothing to cut while the heap is there. A rectangle that takes it in paints or erases the ground beneath, but painting its square alone is refused. In a new lawn it stands on grass.
-- A route is its steps from the heap, so moving the heap moves every route with it.
+- A route is its steps from the heap, so moving the heap moves every route with it. If there's a walk or a kept route she's told so, even when it's undo that moves the heap.
 - A step is refused if the mower couldn't get back to the heap afterward, so there's always a finish to suggest.
 - A turn is a quarter turn, so an about-turn counts as two. Setting off is free.
 - Repeated ground is each step onto grass that's already cut. Paths don't count.

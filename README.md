@@ -56,6 +56,6 @@ So a square that's wrongly missing from the list would only be caught when a fin
 - How good a suggestion is and how long it takes, the shapes of its patches, and the strips left behind.
 - That moving the heap and moving it back gives the same numbered map.
 - Which rectangle and ground her keys pick, keeping and deleting routes, undo, and the reason that's given for a kept route that no longer fits.
-- The screens and their keys, including the warnings that a route no longer fits, and turning the squares that are out of reach into the list that you see.
+- The screens and their keys, including the warnings that routes moved with the heap or no longer fit, and turning the squares that are out of reach into the list that you see.
 - Saving within a second, before a suggestion and while a key is held down, and through crashes, power cuts and a full disk, including which map they leave. That next week's numbered map is the same, word for word.
 - The numbered map's text, whose numbers, places and lists are read back on generated lawns. A separate mower follows its directions over a lawn of 150 by 150.

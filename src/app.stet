@@ -60,6 +60,11 @@ pub fn App.new(take plan: Plan) -> App {
 
 // Every change to the plan goes through here.
 fn App.set_plan(edit self, take plan: Plan) {
+  has_routes = not plan.walk.is_empty() or not plan.kept.is_empty()
+  if has_routes and plan.grounds.heap != @lawn.plan.grounds.heap {
+    @tell("Routes moved with the heap. ")
+  }
+
   @lawn.change_to(plan)
   @suggestion = none
   @revision += 1
@@ -141,7 +146,10 @@ fn App.redraw(edit self, change: fn(edit Grounds)) {
   fitted_before = @lawn.kept.map(kept => kept is :fits(_))
   @change_to(plan)
   for position, kept in @lawn.kept {
-    if fitted_before[position] and kept is :stops(_) { @notice = "A kept route no longer fits. " }
+    if fitted_before[position] and kept is :stops(_) {
+      @notice.add("A kept route no longer fits. ")
+      break
+    }
   }
 
   @warn_if_cut_back(steps_before)
