@@ -150,3 +150,9 @@ test "grass that can't be reached shows up as it's drawn" {
   expect screen.contains(`1 HH""·↔[]xx`) and shows_fact(screen, "Out of reach", "1")
   expect press(edit app, "→").contains("Out of reach: no way in")
 }
+
+test "a slope that's out of reach looks different without color" {
+  var app = app_on(drawn(["H.-#-#", "....##"], bag_size: 10))
+  expect press(edit app, "").contains(`1 []""·↔##x↔##`)
+  expect press(edit app, "2").contains(`1 @ ""·↔##x↔##`)
+}

@@ -15,6 +15,13 @@ test "a strip that's left behind is marked and counted" {
   expect screen.contains("2 !!!!!!│") and shows_fact(screen, "Strips left behind", "1")
 }
 
+test "a slope that's left behind looks different without color" {
+  var app = app_on(drawn(["H...", ".-..", "....", "-..."]))
+  screen = press(edit app, "2→ ↓↓← ")
+  expect screen.contains("2 !!!↔!!│") and screen.contains("4 !↔!!")
+  expect press(edit app, "n").contains(`2 ""·↔""`)
+}
+
 test "a step that's refused says why" {
   (row, reason) = each(
     ("H.", "it would leave the grounds"),
