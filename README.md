@@ -20,6 +20,8 @@ Each screen lists its keys, and fits in 80 by 24. `1`, `2` and `3` change screen
 | 2 Walk | The arrows step, and Space mows straight on. `h` goes to the heap, `k` keeps the route and `n` starts a new one. `f` suggests a finish, in lettered patches: Enter takes it, Space follows it a stretch at a time, and Esc drops it. |
 | 3 Compare | Up and Down select a kept route. Left and Right choose what makes a route best, which suggestions aim for too. Enter walks on from a route, and `d` deletes it. |
 
+A slope shows the ways that it may be crossed, as in `·↔`. If it's out of reach, that follows an `x`, as in `x↔`, and if it's left behind, a `!`. There the ways are one sign, so `↗` is north and east, and `┬` is every way but north.
+
 A square is one cutting width. Routes start at the heap, and stepping onto it empties the bag. The blade is always turning, so with a full bag you go back over ground that's already cut. Time is an estimate: 1 second for a step, 3 for a quarter turn and 45 to empty the bag.
 
 The program is meant for lawns of up to 120 by 80 squares. Larger ones still open and work, and may be slow.

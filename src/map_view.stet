@@ -1,6 +1,5 @@
 // Draws the grounds. A square is two characters wide, which makes it look about square, and every
-// kind has marks of its own, so the map can be read without color. But a slope keeps its arrows
-// when it's out of reach or left behind, and only its style shows that.
+// kind has marks of its own, so the map can be read without color.
 import extra/tui { Frame, Style }
 import ./grounds { Forbidden, Grounds }
 import ./lawn { Walk }
@@ -50,15 +49,25 @@ fn allowed_arrow(forbids_first: Bool, forbids_second: Bool, arrows: [Str; 3]) ->
   }
 }
 
+// These are indexed by the directions that are allowed, with a bit for each.
+const narrow_arrows = "·↑→↗↓↕↘├←↖↔┴↙┤┬┼".char_list()
+
+// A slope that's out of reach or left behind has half of that cell, and then the ways allowed.
+fn flagged_slope(flag: Cell, forbidden: Forbidden) -> Cell {
+  allowed = Direction.all.sum(way => if forbidden.has(way) { 0 } else { 1 << Int(way) })
+  Cell { ..flag, marks: "{flag.marks.first_bytes(1)}{narrow_arrows[allowed]}" }
+}
+
 // A square as it's drawn, before any mowing.
 pub fn ground_cell(drawn: Grounds, reach: Reach, square: Square) -> Cell {
   if square == drawn.heap { return heap }
   is_out_of_reach = reach.reason(square) is not none
   match drawn.squares.get(square) else return Cell { marks: "  " } {
     :grass => if is_out_of_reach { out_of_reach } else { grass }
-    :slope(forbidden) => Cell {
-      ..slope(forbidden),
-      style: if is_out_of_reach { out_of_reach_style } else { slope_style },
+    :slope(forbidden) => if is_out_of_reach {
+      flagged_slope(out_of_reach, forbidden)
+    } else {
+      slope(forbidden)
     }
     :bed => bed
     :path => path
@@ -100,7 +109,7 @@ pub fn walk_cell(walk: Walk, reach: Reach, square: Square) -> Cell {
 
   var cell = ground_cell(route.grounds, reach, square)
   if square == route.grounds.heap { return cell }
-  is_slope = route.grounds.squares.get(square) is some(:slope(_))
+  ground = route.grounds.squares.get(square)
   if walk.track.marks.get(square) is some(marks) {
     is_repeated = marks.passes > 1 and route.cut.has(square)
     cell.marks = track_marks(marks, is_repeated)
@@ -108,9 +117,13 @@ pub fn walk_cell(walk: Walk, reach: Reach, square: Square) -> Cell {
       cell.style = if is_repeated { repeated.style } else { cut.style }
     }
 
-    if is_slope { cell.style.background = cut_slope_background }
+    if ground is some(:slope(_)) { cell.style.background = cut_slope_background }
   } else if score.is_left_behind(route, reach, square) {
-    cell = if is_slope { Cell { ..cell, style: left_behind.style } } else { left_behind }
+    cell = if ground is some(:slope(forbidden)) {
+      flagged_slope(left_behind, forbidden)
+    } else {
+      left_behind
+    }
   }
 
   cell

@@ -37,3 +37,15 @@ test "no two kinds of uncut square look the same without color" {
     expect marks.char_count() == 2 and kinds.count(other => other == marks) == 1
   }
 }
+
+test "a slope that's out of reach still shows the ways that it may be crossed" {
+  (forbidden, marks) = each(
+    (Forbidden {}, "x┼"),
+    (Forbidden { north: true }, "x┬"),
+    (Forbidden { east: true }, "x┤"),
+    (Forbidden { east: true, west: true }, "x↕"),
+    (Forbidden { south: true, west: true }, "x↗"),
+    (Forbidden { north: true, east: true, south: true }, "x←"),
+  )
+  expect middle_marks(["H"], :slope(forbidden)) == marks
+}
