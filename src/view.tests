@@ -107,3 +107,9 @@ test "whatever key moves the heap, she's told just if there's a route to move wi
     }
   }
 }
+
+test "all three screens list the l key" {
+  var app = app_on(drawn(["H.-#-#", "....##"], bag_size: 10))
+  expect press(edit app, each("1", "2", "3")).contains("l list out of reach")
+  expect press(edit app, "l").contains("Row 1, column 5: no way in")
+}
