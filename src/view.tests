@@ -113,3 +113,18 @@ test "all three screens list the l key" {
   expect press(edit app, each("1", "2", "3")).contains("l list out of reach")
   expect press(edit app, "l").contains("Row 1, column 5: no way in")
 }
+
+test "each screen lists every letter that works on it, in 80 by 24" {
+  var app = app_on(drawn(["H..", "..."]))
+  _ = press(edit app, "2→k" + each("1", "2", "f", "3"))
+  var session = ui.Session.new((80, 24))
+  frame = session.render((edit provider) => with ui.View = edit provider { show(edit app) })
+  letters = session.active_events().filter_map(event => {
+    if event is :key(:char(key), _) and key is 'a'..='z' { key } else { none }
+  })
+
+  expect letters.has('q')
+  for letter in letters {
+    expect frame.text().words().any(word => word.starts_with("{letter}\u{a0}"))
+  }
+}
