@@ -13,7 +13,6 @@ pub const keys: List<(Str, Str)> = [
   ("enter", "take it all"),
   ("space", "next stretch"),
   ("arrows", "look around"),
-  ("l", "list out of reach"),
   ("esc", "drop it"),
 ]
 

@@ -8,7 +8,7 @@ import ./finish_view
 import ./walk_view
 import ./widgets
 
-const shared_keys: List<(Str, Str)> = [("u", "undo"), ("q", "quit")]
+const shared_keys: List<(Str, Str)> = [("l", "list out of reach"), ("u", "undo"), ("q", "quit")]
 
 // This runs again after every key or timer, so change the state only inside a handler, such as
 // `if ui.is_pressed(…)`.

@@ -13,7 +13,6 @@ pub const keys: List<(Str, Str)> = [
   ("f", "suggest a finish"),
   ("k", "keep route"),
   ("n", "new route"),
-  ("l", "list out of reach"),
 ]
 
 const suggest_key: Key = :char('f')
