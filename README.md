@@ -26,7 +26,7 @@ A square is one cutting width. Routes start at the heap, and stepping onto it em
 
 The program is meant for lawns of up to 120 by 80 squares. Larger ones still open and work, and may be slow.
 
-Suggestions are sensible, but not always the best possible. On a lawn of 60 by 40 squares one takes less than a second, or a few with a tiny bag. It takes longer with every trip to the heap: on 200 by 200 that's dotted with trees, about 20 seconds with a bag of 200, and a minute with a bag of 60. The screen waits meanwhile, and even Ctrl-C has to.
+Suggestions are sensible, but not always the best possible. On a lawn of 60 by 40 squares one takes less than a second, or a few with a tiny bag. It takes longer with every trip to the heap: on 120 by 80 that's dotted with trees, about 1 second with a bag of 200, and 3 with a bag of 60. On 200 by 200, that's 20 seconds and a minute. The screen waits meanwhile, and even Ctrl-C has to.
 
 Undo keeps a copy of the grounds for each change to them, until you quit. That's about 0.2 MB on a lawn of 60 by 60, and 2 MB on one of 200 by 200.
 
