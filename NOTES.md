@@ -1,7 +1,7 @@
 # Notes
 
 ## Open questions about the spec
-- **Should lawn.json be saved when the old map can't be removed?** Rules 6 and 8 clash if the program then dies before it can tell her. Here the lawn is saved, since holding it back would lose her work and leave the same map in the folder. When she next opens the lawn, the map is mended or she's told.
+- **Should each load repeat the key?** The helper may be carrying only one load, but the ticket puts the key with the whole job, and doesn't list it among a load's parts. Here it's printed once, on page 1.
 
 ## Rules that must always hold
 1. No route overfills the bag.
@@ -11,7 +11,10 @@
 5. The numbered map shows the best route that I've kept, and it's right for the grounds as they're drawn now.
 6. What I've drawn and kept is still there next week.
 7. Moving the heap never changes the ground. Moving it anywhere and back gives me the same grounds and the same numbered map.
-8. The folder never holds a numbered map that's wrong for the lawn saved beside it, unless I've been told so.
+8. The folder never holds a numbered map that's wrong for the lawn saved beside it, unless I've been told so. If the old map can't be removed, my lawn is saved all the same. Should the program die before it can tell me, the map is mended or I'm told when I next open the lawn.
+9. No page is ever wider or longer than its paper.
+10. Every square that's cut has its arrow or star just once, in its own load's map.
+11. The loads' directions, in order, are the best route step for step, and their squares and times add up to the route's.
 
 ## Other rules
 - Reachable means there and back: the mower can get to the square, and back to the heap, within the rules. A square that would strand it is listed with the reason, and isn't cut.
@@ -33,3 +36,16 @@
 - Undo goes back to when the program was started.
 - A map that's no longer right for what she has drawn is removed before anything is saved, even if lawn.json then can't be. So a map that changes is a new file, and doesn't keep the old one's permissions.
 - Only one copy of the program can have a lawn open. A damaged lawn.json is reported and left alone. If the lawn can't be saved at exit, it's printed.
+
+### The numbered map's pages
+- They're plain ASCII, with form feeds between them, and each begins with a line like "Route 1, page 2 of 4". If no kept route fits, the file is just the line that says so, which counts as one page.
+- Upright paper holds 60 lines of 80 characters, and sideways paper 40 lines of 120. The choice is saved with the lawn and can be undone. New and old lawns start upright.
+- The whole job comes first: the summary, the key, the page where each load starts, an overview, the slopes and what's not cut. The overview maps all the grounds, and a square that's cut shows the last digit of its load's number.
+- A load ends with each trip. Steps after the last trip are one more load if they cut anything, and else belong to the load before. A route with no trip is one load. A turn belongs to the step that follows it.
+- A load has a heading with its squares and time, then its map, its slopes and its directions. If it cuts something and has no trip, the heading says that the bag isn't emptied.
+- A load's map is the smallest rectangle that holds what it cuts, and one square more on each side, within the overview's edges. A load that cuts nothing has none. Stretches' numbers run on from load to load. Grass that an earlier load cut is `.`, grass for a later one is `"`, and grass that's never cut is `x`.
+- A load gives the forbidden directions of just the slopes that its printed panels show or that it goes over, even on the way there or back.
+- A load starts on a new page, unless all of it fits on the rest of the current one. A page that carries a load on says which in its second line.
+- A map that's too wide, or too tall to go on a page under its heading, is split into panels of about equal size that don't overlap. Each is whole on one page, and has the whole grounds' row and column numbers. A load leaves out the panels in which it cuts nothing, and the overview leaves out none.
+- A long line wraps at a space, but never just before a number, so a direction keeps its count and a row or column its number. A line of directions stays on one page unless it's longer than a page can hold.
+- On 120 by 80, changes are saved within a second, pages included.
