@@ -4,6 +4,7 @@ import ./grounds { BagSize, Forbidden, Ground, Grounds, ground_at }
 import ./lawn { Lawn, explain, is_longest_fit, keeps_all_of, route_name }
 import ./lemmas
 import ./numbered_map
+import ./paper { turned }
 import ./plan { Plan }
 import ./rules
 import ./score { Measure }
@@ -278,6 +279,14 @@ pub fn App.change_measure(edit self, by: Int) {
   best_by = Measure.all[(Int(@lawn.plan.best_by) + by).floor_mod(Measure.all.size)]
   @change_to(Plan { ..@lawn.plan, best_by })
   @tell(@verdict())
+}
+
+pub fn App.turn_paper(edit self) {
+  // The paper changes, and the routes and what they're judged by don't.
+  claim @lawn.plan.paper != old @lawn.plan.paper
+  claim @lawn.plan == Plan { ..old @lawn.plan, paper: @lawn.plan.paper }
+
+  @change_to(Plan { ..@lawn.plan, paper: turned(@lawn.plan.paper) })
 }
 
 // If the route doesn't fit any more, this opens the part that does.

@@ -12,6 +12,7 @@ pub const keys: List<(Str, Str)> = [
   ("left/right", "choose what's best"),
   ("enter", "walk on from it"),
   ("d", "delete"),
+  ("p", "turn the paper"),
 ]
 
 const max_rows_in_sight = 6
@@ -20,7 +21,7 @@ const number_width = 11
 
 pub fn show(edit app: App) {
   lawn = app.lawn
-  blank_line()
+  ui.label("Paper: {lawn.plan.paper.name}")
   ui.label(heading(lawn.plan.best_by), style: Style { bold: true })
   if lawn.kept.is_empty() {
     ui.text("No route is kept yet. Walk one, or take a suggestion, and then press k.")
@@ -43,6 +44,7 @@ pub fn show(edit app: App) {
   if ui.is_pressed(:right) { app.change_measure(1) }
   if ui.is_pressed(:enter) { app.open_selected() }
   if ui.is_pressed(:char('d')) { app.delete_selected() }
+  if ui.is_pressed(:char('p')) { app.turn_paper() }
 }
 
 fn heading(best_by: Measure) -> Text {

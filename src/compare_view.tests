@@ -80,3 +80,11 @@ test "she's told if only part of a route can be opened" {
   _ = press(edit app, "2→→→kn" + "1→→b")
   expect press(edit app, "3\r").contains("cut back") and app.lawn.plan.walk.value == steps("E")
 }
+
+test "p turns the paper, even with no route, and u turns it back" {
+  var app = app_on(drawn(["H."]))
+  expect press(edit app, "3").contains("Paper: upright")
+  expect press(edit app, "p").contains("Paper: sideways")
+  expect press(edit app, "p").contains("Paper: upright")
+  expect press(edit app, "1u").contains("Paper: sideways")
+}

@@ -70,6 +70,7 @@ pub spec fn keeps_all_of(taken: Plan, wanted: Plan) -> Bool {
   taken.grounds == wanted.grounds
     and taken.kept == wanted.kept
     and taken.best_by == wanted.best_by
+    and taken.paper == wanted.paper
     and is_longest_fit(taken.walk, taken.grounds, wanted.walk)
     and (taken.walk == wanted.walk
       or not rules.fits(taken.grounds, rules.trail_of(taken.grounds, wanted.walk)))

@@ -3,6 +3,7 @@ part proofs/plan
 
 import json { Json }
 import ./grounds { BagSize, Forbidden, Ground, Grounds }
+import ./paper { Paper }
 import ./score { Measure }
 import ./square { Area, Direction, Square }
 
@@ -16,6 +17,7 @@ pub data Plan {
   walk: Steps = Frozen.of([]),
   kept: List<Steps> = [],
   best_by: Measure = :time,
+  paper: Paper = :upright,
 }
 
 // A plain lawn to start drawing from.
@@ -35,6 +37,7 @@ data Saved {
   walk: Text = "",
   routes: List<Text> = [],
   best_by: Measure = :time,
+  paper: Paper = :upright,
 }
 
 Saved is Json { is_saved = true }
@@ -57,6 +60,7 @@ spec fn is_same_plan(a: Plan, b: Plan) -> Bool {
   a.walk == b.walk
     and a.kept == b.kept
     and a.best_by == b.best_by
+    and a.paper == b.paper
     and a.grounds.bag_size == b.grounds.bag_size
     and a.grounds.under_heap == b.grounds.under_heap
     and are_drawn_alike(a.grounds, b.grounds)
@@ -73,6 +77,7 @@ pub fn Plan.encode(self) -> Text {
     walk: letters_of(@walk),
     routes: @kept.map(steps => letters_of(steps)),
     best_by: @best_by,
+    paper: @paper,
   }
 
   proof picture_reads_back(saved.map, @grounds, @grounds.bounds())
@@ -91,6 +96,7 @@ pub fn Plan.decode(contents: [u8]) -> Plan fails Damaged {
     walk: read_steps(saved.walk),
     kept: saved.routes.map(letters => read_steps(letters)),
     best_by: saved.best_by,
+    paper: saved.paper,
   }
 }
 

@@ -15,6 +15,12 @@ test "the heap stands on grass in a new lawn, and in a file that doesn't say" {
   expect Plan.decode(`{"bag_size": 1, "map": ["=H#"]}`).grounds.under_heap == :grass
 }
 
+test "the paper is upright in a new lawn, and in a file that doesn't say" {
+  expect Plan.starter().paper == :upright
+  expect Plan.decode(`{"bag_size": 1, "map": ["H"]}`).paper == :upright
+  expect Plan.decode(`{"bag_size": 1, "map": ["H"], "paper": "sideways"}`).paper == :sideways
+}
+
 test "what's under the heap has the same mark as on the map" {
   mark = each(".", "#", "=", "5", " ")
   plan = Plan.decode("\{\"bag_size\": 1, \"map\": [\"H{mark}\"], \"under_heap\": \"{mark}\"}")
@@ -37,6 +43,7 @@ test "a plan reads back the same" (
   walk: List<Direction>,
   kept: List<List<Direction>>,
   best_by: Measure,
+  paper: Paper,
 ) {
   var lawn = Grounds.new(Map(), Square { x: 0, y: 0 }, bag_size)
   for i, ground in squares {
@@ -49,6 +56,7 @@ test "a plan reads back the same" (
     walk: Frozen.of(walk),
     kept: kept.map(route => Frozen.of(route)),
     best_by,
+    paper,
   }
 
   expect Plan.decode(plan.encode()) == plan
@@ -73,6 +81,7 @@ test "a damaged file is refused" {
     `{"bag_size": 1, "map": ["H"], "under_heap": ""}`,
     `{"bag_size": 1, "map": ["H"], "under_heap": ".."}`,
     `{"bag_size": 1, "map": ["H"], "walk": "up"}`,
+    `{"bag_size": 1, "map": ["H"], "paper": "square"}`,
     `{"bag_size": 1, "map": ["H"], "from_a_later_version": 1}`,
   )
   expect Plan.decode(contents) fails Damaged { .. }
