@@ -2,6 +2,7 @@ import random
 import ./finish { suggest }
 import ./helpers { SmallLawn, any_direction, at, drawn, hilly, walked }
 import ./reach { survey }
+import ./square { Direction }
 import ./way_back { has_way_back }
 
 fn page_for(route: Route) -> Text { page("Route 1", route, survey(route.grounds)) }
