@@ -1,8 +1,9 @@
 // Ways for tests to make grounds and routes.
 import random
+import ./finish { suggest }
 import ./grounds { BagSize, Forbidden, Ground, Grounds }
 import ./route { Route }
-import ./square { Direction, Square }
+import ./square { Area, Direction, Square }
 
 // `-` and `|` are slopes that can only be crossed along that line. An arrowhead is a slope that
 // can't be crossed against it.
@@ -85,3 +86,16 @@ pub fn hilly(edit rng: random.Rng) -> Grounds {
 }
 
 pub fn any_direction(edit rng: random.Rng) -> Direction { Direction.all[rng.below(4)] }
+
+// A wandering start, and its finish if it has one, on grounds that begin left of and above 0, 0.
+pub fn hilly_routes(seed: u64) -> List<Route> {
+  var rng = random.new(seed)
+  var grounds = hilly(edit rng)
+  grounds.paint(Area.between(at(-2, -1), at(-1, -1)), :grass)
+  var route = walked(grounds)
+  for _ in 0..rng.below(60) {
+    route.step(any_direction(edit rng)) catch _ {}
+  }
+
+  [route, suggest(route, :time)?.route else route]
+}

@@ -1,6 +1,5 @@
-import random
 import ./finish { suggest }
-import ./helpers { SmallLawn, any_direction, at, drawn, hilly, walked }
+import ./helpers { SmallLawn, at, drawn, hilly_routes, walked }
 import ./reach { survey }
 import ./square { Direction }
 import ./way_back { has_way_back }
@@ -115,19 +114,6 @@ fn read_list(text: Str, heading: Str) -> Map<Square, Text> {
   }
 
   remarks
-}
-
-// A wandering start, and its finish if it has one, on grounds that begin left of and above 0, 0.
-fn hilly_routes(seed: u64) -> List<Route> {
-  var rng = random.new(seed)
-  var grounds = hilly(edit rng)
-  grounds.paint(Area.between(at(-2, -1), at(-1, -1)), :grass)
-  var route = walked(grounds)
-  for _ in 0..rng.below(60) {
-    route.step(any_direction(edit rng)) catch _ {}
-  }
-
-  [route, suggest(route, :time)?.route else route]
 }
 
 test "each numbered line names the square that it gets to, which has that number on the map" (

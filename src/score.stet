@@ -42,13 +42,15 @@ pub fn Score.of(route: Route) -> Score {
   Score {
     uncut: route.grounds.grass_count() - route.cut.size,
     ends_at_heap: route.is_at_heap(),
-    seconds: route.step_count() * step_seconds
-      + route.turns * turn_seconds
-      + route.trips * trip_seconds,
+    seconds: seconds_for(route),
     turns: route.turns,
     repeats: route.repeats,
     trips: route.trips,
   }
+}
+
+pub fn seconds_for(route: Route) -> Int {
+  route.step_count() * step_seconds + route.turns * turn_seconds + route.trips * trip_seconds
 }
 
 pub fn Score.by(self, measure: Measure) -> Int {
