@@ -1,7 +1,8 @@
-// Tells a route in words, a stretch at a time.
+// Tells a route in words, a load and a stretch at a time.
+import ./loads { Load }
 import ./route { Route }
 import ./rules
-import ./square { Direction, Square }
+import ./square { Area, Direction, Square }
 import ./stretches { Stretch }
 
 // Some steps in one direction.
@@ -11,7 +12,7 @@ data Leg { direction: Direction, count: Size }
 type Purpose = cut(Int, Square) | empty_bag | stop
 
 // One line of the directions: go somewhere, and then perhaps cut on from there.
-data Instruction { purpose: Purpose, going: List<Leg>, cutting: List<Leg> = [] }
+pub type Instruction { purpose: Purpose, going: List<Leg>, cutting: List<Leg> = [] }
 
 spec fn steps_in(legs: [Leg]) -> [Direction] {
   legs.flat_map(leg => range_list(0, leg.count).map(_ => leg.direction))
@@ -22,21 +23,33 @@ spec fn obeyed(instructions: [Instruction]) -> [Direction] {
   instructions.flat_map(each => steps_in(each.going) + steps_in(each.cutting))
 }
 
-fn instructions_for(route: Route, stretches: [Stretch]) -> List<Instruction> {
-  claim rules.trail_of(route.grounds, obeyed(result)) == route.trail
+// Returns a list for each load.
+pub fn instructions_for(
+  route: Route,
+  loads: [Load],
+  stretches: [Stretch],
+) -> List<List<Instruction>> {
+  claim rules.trail_of(route.grounds, result.flat_map(each => obeyed(each))) == route.trail
 
   steps = route.steps()
-  var instructions = List<Instruction>(), done: Size = 0
-  for index, stretch in stretches {
-    invariant done <= steps.size and obeyed(instructions) == steps[..done]
+  loads.map(load => load_instructions(route, steps, load, load.share_of(stretches)))
+}
 
-    if heap_visit(route, done, stretch.first) is some(visit) {
-      instructions.push(Instruction { purpose: :empty_bag, going: legs_of(steps[done..visit]) })
-      done = visit
-    }
+fn load_instructions(
+  route: Route,
+  steps: [Direction],
+  load: Load,
+  stretches: [Stretch],
+) -> List<Instruction> {
+  proved require load.first <= load.last <= steps.size
+  claim obeyed(result) == steps[load.first..load.last]
+
+  var instructions = List<Instruction>(), done = load.first
+  for stretch in stretches {
+    invariant load.first <= done <= steps.size and obeyed(instructions) == steps[load.first..done]
 
     instructions.push(Instruction {
-      purpose: :cut(index + 1, route.trail[stretch.first]),
+      purpose: :cut(stretch.number, route.trail[stretch.first]),
       going: legs_of(steps[done..stretch.first]),
       cutting: legs_of(steps[stretch.first..stretch.last]),
     })
@@ -44,13 +57,14 @@ fn instructions_for(route: Route, stretches: [Stretch]) -> List<Instruction> {
     done = stretch.last
   }
 
-  if heap_visit(route, done, steps.size) is some(visit) {
-    instructions.push(Instruction { purpose: :empty_bag, going: legs_of(steps[done..visit]) })
-    done = visit
+  if load.has_trip {
+    trip = done + (route.trail[done..].find(route.grounds.heap) else panic("it has a trip"))
+    instructions.push(Instruction { purpose: :empty_bag, going: legs_of(steps[done..trip]) })
+    done = trip
   }
 
-  if done < steps.size {
-    instructions.push(Instruction { purpose: :stop, going: legs_of(steps[done..]) })
+  if done != load.last {
+    instructions.push(Instruction { purpose: :stop, going: legs_of(steps[done..load.last]) })
   }
 
   instructions
@@ -73,17 +87,16 @@ fn legs_of(steps: [Direction]) -> List<Leg> {
   legs
 }
 
-// The first time at the heap between a stretch that ends at `from`, and `to`.
-fn heap_visit(route: Route, from: Size, to: Size) -> Size? {
-  if from == 0 { return none }  // Nothing has been cut yet.
-  from + try route.trail[from..=to].find(route.grounds.heap)
-}
-
-pub fn direction_lines(route: Route, stretches: [Stretch]) -> List<Text> {
-  bounds = route.grounds.bounds()
-  width = "{stretches.size}".size
+// Numbers are padded to `width`. Places are named by their column and row in `bounds`.
+pub fn direction_lines(
+  route: Route,
+  bounds: Area,
+  instructions: [Instruction],
+  width: Size,
+  is_last: Bool,
+) -> List<Text> {
   indent = " ".repeat(width + 2)
-  var lines = instructions_for(route, stretches).map(instruction => {
+  var lines = instructions.map(instruction => {
     go = "Go {in_words(instruction.going)}"
     cutting = if instruction.cutting.is_empty() {
       "that square"
@@ -99,7 +112,7 @@ pub fn direction_lines(route: Route, stretches: [Stretch]) -> List<Text> {
     }
   })
 
-  lines.push("{indent}That's the end of the route.")
+  if is_last { lines.push("{indent}That's the end of the route.") }
   lines
 }
 

@@ -1,10 +1,18 @@
 // Splits a route into bag loads, each of which the helper can do by itself.
 import ./route { Route }
 import ./score { seconds_for }
+import ./stretches { Stretch }
 
 // `first` and `last` are positions in the route's trail. Each load starts where the one before it
 // ends.
 pub data Load { first: Size, last: Size, squares: Int, seconds: Int, has_trip: Bool }
+
+// Picks this load's stretches from all of the route's.
+pub fn Load.share_of(self, stretches: [Stretch]) -> [Stretch] {
+  start = stretches.partition_point(stretch => stretch.first <= @first)
+  end = stretches.partition_point(stretch => stretch.first <= @last)
+  stretches[start..end]
+}
 
 pub fn loads_of(route: Route) -> List<Load> {
   ends = load_ends(route)

@@ -1,6 +1,7 @@
 // The page that's handed to the helper: a route as a numbered map, with directions. It's plain
 // ASCII, so that it prints anywhere.
-import ./directions { direction_lines }
+import ./directions { direction_lines, instructions_for }
+import ./loads { Load, loads_of }
 import ./reach { Reach }
 import ./route { Route }
 import ./score { Score, clock_time }
@@ -18,7 +19,6 @@ pub fn page(title: Str, route: Route, reach: Reach) -> Text {
     "{title}\n{summary(route)}",
     map_lines(route, stretches).join("\n"),
     key,
-    direction_lines(route, stretches).join("\n"),
   ]
 
   bounds = route.grounds.bounds()
@@ -28,7 +28,22 @@ pub fn page(title: Str, route: Route, reach: Reach) -> Text {
   uncut = list_squares(bounds, square => why_uncut(route, reach, square))
 
   if not uncut.is_empty() { sections.push("Not cut:\n{uncut.join("\n")}") }
+
+  loads = loads_of(route)
+  width = "{stretches.size}".size
+  for index, instructions in instructions_for(route, loads, stretches) {
+    is_last = index == loads.size - 1
+    sections.push(heading("Load {index + 1} of {loads.size}", loads[index]))
+    sections.push(direction_lines(route, bounds, instructions, width, is_last).join("\n"))
+  }
+
   "{sections.join("\n\n")}\n"
+}
+
+fn heading(name: Str, load: Load) -> Text {
+  warning = if load.squares > 0 and not load.has_trip { ", and the bag isn't emptied" } else { "" }
+  "{name}: cuts {load.squares.with_noun("square", "squares")}, "
+    + "time {clock_time(load.seconds)}{warning}"
 }
 
 // The directions keep to the slopes' rules, but a helper who strays from them needs to know.
@@ -73,12 +88,12 @@ pub fn list_squares(bounds: Area, remark_for: fn(Square) -> Text?) -> List<Text>
 
 fn map_lines(route: Route, stretches: [Stretch]) -> List<Text> {
   var labels = Map<Square, Text>()
-  for index, stretch in stretches {
+  for stretch in stretches {
     for square in route.trail[stretch.first..=stretch.last] {
       labels[square] = arrow(stretch.direction)
     }
 
-    labels[route.trail[stretch.first]] = "{index + 1}{arrow(stretch.direction)}"
+    labels[route.trail[stretch.first]] = "{stretch.number}{arrow(stretch.direction)}"
   }
 
   bounds = route.grounds.bounds()

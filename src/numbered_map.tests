@@ -1,5 +1,7 @@
 import ./finish { suggest }
+import ./grounds { BagSize }
 import ./helpers { SmallLawn, at, drawn, hilly_routes, walked }
+import ./printout { Part, Printout, obey }
 import ./reach { survey }
 import ./square { Direction }
 import ./way_back { has_way_back }
@@ -21,18 +23,23 @@ test "a page has the map, the directions and what isn't cut" {
     North is up. Start at H, the compost heap. Cut from each number along its arrows.
     * a single square   / slope   # bed   = path   x not cut
 
-    1. Go east 1 to column 2, row 1, and cut east 2.
-    2. Go south 1 to column 4, row 2, and cut west 2.
-       Go west 1, north 1 to the heap, and empty the bag.
-    3. Go south 1, east 1, south 1 to column 2, row 3, and cut that square.
-       Go north 1, west 1, north 1 to the heap, and empty the bag.
-       That's the end of the route.
-
     Slopes:
     Row 2, columns 3 to 4: never go east
 
     Not cut:
     Row 1, columns 6 to 7: no way in
+
+    Load 1 of 2: cuts 6 squares, time 1:02
+
+    1. Go east 1 to column 2, row 1, and cut east 2.
+    2. Go south 1 to column 4, row 2, and cut west 2.
+       Go west 1, north 1 to the heap, and empty the bag.
+
+    Load 2 of 2: cuts 1 square, time 1:15
+
+    3. Go south 1, east 1, south 1 to column 2, row 3, and cut that square.
+       Go north 1, west 1, north 1 to the heap, and empty the bag.
+       That's the end of the route.
 
     """
 }
@@ -40,19 +47,48 @@ test "a page has the map, the directions and what isn't cut" {
 test "a route that stops short says so" {
   text = page_for(walked(drawn(["H..."]), "EEW"))
   expect text.contains("   Go west 1 to column 2, row 1.\n")
-  expect text.ends_with("Not cut:\nRow 1, column 4: not on this route\n")
+  expect text.contains("Not cut:\nRow 1, column 4: not on this route\n\n")
 }
 
-// Does what the directions say, as a helper would who had nothing but the page.
-fn obey(text: Str) -> List<Direction> {
-  var steps = List<Direction>()
-  words = text.cut_text("Slopes:").0.words().list()
-  for i in 1..words.size {
-    direction = Direction.from_name(words[i - 1]) else continue
-    steps.grow_by(words[i].trim_chars(ascii_set(",.")).to_int() else panic("no count"), direction)
-  }
+fn printout_for(rows: [Str], letters: Str, bag_size: BagSize = 4) -> Printout {
+  Printout.of(page_for(walked(drawn(rows, bag_size), letters)))
+}
 
-  steps
+fn Printout.headings(self) -> List<Text> { @loads.map(load => copy load.heading) }
+
+const two_rows: List<Str> = ["H...", "...."]
+
+test "a last load with no trip says that the bag isn't emptied" {
+  printout = printout_for(two_rows, "EEEWWWSE")
+  expect printout.headings() == [
+    "Load 1 of 2: cuts 3 squares, time 0:57",
+    "Load 2 of 2: cuts 2 squares, time 0:08, and the bag isn't emptied",
+  ]
+  expect printout.whole_job.not_cut.keys() == [at(3, 2), at(4, 2)]
+}
+
+test "steps that cut nothing go with the next load, or else with the one before" {
+  after = printout_for(two_rows, "EEEWWWEW")
+  expect after.headings() == ["Load 1 of 1: cuts 3 squares, time 1:11"]
+  expect after.directions()[1..] == [
+    "Go west 3 to the heap, and empty the bag.",
+    "Go east 1, west 1 to column 1, row 1.",
+    "That's the end of the route.",
+  ]
+
+  between = printout_for(two_rows, "EEEWWWEWSEEEWWWN")
+  expect between.headings()
+    == ["Load 1 of 2: cuts 3 squares, time 0:57", "Load 2 of 2: cuts 4 squares, time 1:22"]
+  expect between.loads[1].directions[0]
+    == "2. Go east 1, west 1, south 1 to column 1, row 2, and cut east 3."
+}
+
+test "a load that cuts nothing has directions but no map" {
+  printout = printout_for(["H=."], "EW")
+  expect printout.headings() == ["Load 1 of 1: cuts 0 squares, time 0:08"]
+  expect printout.loads[0].cells.is_empty()
+  expect printout.directions()
+    == ["Go east 1, west 1 to column 1, row 1.", "That's the end of the route."]
 }
 
 test "the directions give the route step for step, with every trip" (
@@ -65,7 +101,7 @@ test "the directions give the route step for step, with every trip" (
   }
 
   for shown in [route, suggest(route, :time)?.route else route] {
-    text = page_for(shown)
+    text = Printout.of(page_for(shown)).directions().join(" ")
     expect obey(text) == shown.steps()
     expect text.count("and empty the bag") == shown.trips
   }
@@ -77,54 +113,36 @@ test "every cut square is in one stretch" (lawn: SmallLawn) {
   expect squares.size == route.cut.size and Set.of(squares) == route.cut
 }
 
-fn numbers_in(text: Str) -> List<Int> {
-  text.words().filter_map(word => word.trim_chars(ascii_set(",.:")).to_int())
-}
-
-// The map's cells by column and row, cut up by where the ruler's numbers end.
-fn read_map(text: Str) -> Map<Square, Text> {
-  lines = text.split_text("\n\n").list()[1].lines()
-  ruler = "{lines[0]} "
-  ends = List
-    .filled_by(ruler.size, i => i)
-    .filter(i => i > 0 and ruler[i] == ' ' and ruler[i - 1] != ' ')
-  var cells = Map<Square, Text>()
-  for row in 1..lines.size {
-    line = lines[row].pad_end(ruler.size)
-    var start = "{lines.size - 1}".size + 1
-    for i, end in ends {
-      cells[at(i + 1, row)] = line[start..=end].trim()
-      start = end + 1
+test "each load's heading has the squares and the time of its directions" (seed: u64) {
+  for route in hilly_routes(seed) {
+    var mower = Route.new(route.grounds)
+    loads = Printout.of(page_for(route)).loads
+    for index, load in loads {
+      before = Score.of(mower)
+      mower.follow(obey(load.directions.join(" ")))
+      after = Score.of(mower)
+      expect load.heading
+        == "Load {index + 1} of {loads.size}: "
+          + "cuts {(before.uncut - after.uncut).with_noun("square", "squares")}, "
+          + "time {clock_time(after.seconds - before.seconds)}"
+          + if mower.load > 0 { ", and the bag isn't emptied" } else { "" }
+      expect load.directions.count(line => line.ends_with("empty the bag."))
+        == after.trips - before.trips
     }
+
+    expect mower == route
   }
-
-  cells
-}
-
-// What a list such as "Not cut:" says of each square, by column and row.
-fn read_list(text: Str, heading: Str) -> Map<Square, Text> {
-  var remarks = Map<Square, Text>()
-  list = text.cut_text("\n{heading}\n").1 else return remarks
-  for line in list.cut_text("\n\n").0.lines() {
-    (place, some(remark)) = line.cut_text(": ") else panic("no remark")
-    numbers = numbers_in(place)
-    for column in numbers[1]..=numbers[numbers.size - 1] {
-      remarks[at(column, numbers[0])] = remark
-    }
-  }
-
-  remarks
 }
 
 test "each numbered line names the square that it gets to, which has that number on the map" (
   seed: u64,
 ) {
   for route in hilly_routes(seed) {
-    text = page_for(route)
-    cells = read_map(text)
+    printout = Printout.of(page_for(route))
+    cells = printout.whole_job.cells
     var here = cells.keys().first_where(square => cells[square] == "H") else panic("no heap")
     var number = 0, cut_count = 0
-    for line in text.split_text("\n\n").list()[3].lines() {
+    for line in printout.directions() {
       (going, cutting) = line.cut_text(", and cut ")
       for direction in obey(going) { here = here.next(direction) }
       if line.contains("to the heap") { expect cells[here] == "H" }
@@ -133,7 +151,7 @@ test "each numbered line names the square that it gets to, which has that number
       steps = obey(cutting else continue)
       number += 1
       cut_count += steps.size + 1
-      expect line.trim().starts_with("{number}. ")
+      expect line.starts_with("{number}. ")
       expect cells[here].trim_suffix("/") == "{number}{arrow(steps.first())}"
       for direction in steps {
         here = here.next(direction)
@@ -147,11 +165,9 @@ test "each numbered line names the square that it gets to, which has that number
 
 test "the page marks and lists just the grass that isn't cut, and every slope's rule" (seed: u64) {
   for route in hilly_routes(seed) {
-    text = page_for(route)
+    Part { cells, slopes, not_cut, .. } = Printout.of(page_for(route)).whole_job
     reach = survey(route.grounds)
-    not_cut = read_list(text, "Not cut:")
-    slopes = read_list(text, "Slopes:")
-    for place, cell in read_map(text) {
+    for place, cell in cells {
       square = at(place.x - 3, place.y - 2)
       ground = route.grounds.squares.get(square)
       expect cell.starts_with("#") == (ground == :bed)

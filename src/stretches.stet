@@ -2,8 +2,9 @@
 import ./route { Route }
 import ./square { Direction, Square }
 
-// `first` and `last` are positions in the route's trail. A single square has no direction.
-pub data Stretch { first: Size, last: Size, direction: Direction? }
+// Stretches are numbered from 1. `first` and `last` are positions in the route's trail. A single
+// square has no direction.
+pub data Stretch { number: Int, first: Size, last: Size, direction: Direction? }
 
 // Every square that's cut is in one stretch, at the mower's first pass over it.
 pub fn stretches_of(route: Route) -> List<Stretch> {
@@ -18,7 +19,8 @@ pub fn stretches_of(route: Route) -> List<Stretch> {
       stretch.last = position
       stretch.direction = direction
     } else {
-      stretches.push(Stretch { first: position, last: position, direction: none })
+      number = stretches.size + 1
+      stretches.push(Stretch { number, first: position, last: position, direction: none })
     }
   }
 
