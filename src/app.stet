@@ -249,6 +249,7 @@ pub fn App.take_next_stretch(edit self) {
 pub fn App.list_out_of_reach(edit self) {
   lines = numbered_map.list_squares(
     @lawn.plan.grounds.bounds(),
+    @lawn.plan.grounds.squares.keys(),
     square => @lawn.reach.reason(square)?.text,
   )
   if lines.is_empty() { return @tell("All of the grass can be reached.") }

@@ -1,6 +1,7 @@
-// The page that's handed to the helper: a route as a numbered map, with directions. It's plain
-// ASCII, so that it prints anywhere.
-import ./directions { direction_lines, instructions_for }
+// What's handed to the helper: the whole job, and then a numbered map and directions for each bag
+// load. It's plain ASCII, so that it prints anywhere.
+import ./directions { Instruction, direction_lines, instructions_for }
+import ./grid { Grid }
 import ./loads { Load, loads_of }
 import ./reach { Reach }
 import ./route { Route }
@@ -9,53 +10,61 @@ import ./square { Area, Square }
 import ./stretches { Stretch, arrow, stretches_of }
 
 const key = """
-  North is up. Start at H, the compost heap. Cut from each number along its arrows.
+  North is up. Start at H, the compost heap.
+  Cut from each number along its arrows.
   * a single square   / slope   # bed   = path   x not cut
+  . cut by an earlier load   " left for a later load
   """
 
-pub fn page(title: Str, route: Route, reach: Reach) -> Text {
+const overview_title = "Overview, with the last digit of the load that cuts each square:"
+
+// A route, split into loads.
+type Job {
+  route: read Route,
+  bounds: Area,
+  stretches: List<Stretch>,
+  loads: List<Load>,
+  // For each square that's cut, the position of its load.
+  cut_by: Map<Square, Size>,
+}
+
+fn Job.new(route: Route) -> Job {
   stretches = stretches_of(route)
-  var sections: List<Text> = [
-    "{title}\n{summary(route)}",
-    map_lines(route, stretches).join("\n"),
-    key,
-  ]
-
-  bounds = route.grounds.bounds()
-  slopes = list_squares(bounds, square => slope_warning(route, square))
-  if not slopes.is_empty() { sections.push("Slopes:\n{slopes.join("\n")}") }
-
-  uncut = list_squares(bounds, square => why_uncut(route, reach, square))
-
-  if not uncut.is_empty() { sections.push("Not cut:\n{uncut.join("\n")}") }
-
   loads = loads_of(route)
-  width = "{stretches.size}".size
-  for index, instructions in instructions_for(route, loads, stretches) {
-    is_last = index == loads.size - 1
-    sections.push(heading("Load {index + 1} of {loads.size}", loads[index]))
-    sections.push(direction_lines(route, bounds, instructions, width, is_last).join("\n"))
+  var cut_by = Map<Square, Size>()
+  for index, load in loads {
+    for stretch in load.share_of(stretches) {
+      for square in route.trail[stretch.first..=stretch.last] { cut_by[square] = index }
+    }
+  }
+
+  Job { route, bounds: route.grounds.bounds(), stretches, loads, cut_by }
+}
+
+pub fn page(title: Str, route: Route, reach: Reach) -> Text {
+  job = Job.new(route)
+  var sections = job.whole_job(title, reach)
+  for index, instructions in instructions_for(route, job.loads, job.stretches) {
+    sections.append(job.one_load(index, instructions))
   }
 
   "{sections.join("\n\n")}\n"
 }
 
-fn heading(name: Str, load: Load) -> Text {
-  warning = if load.squares > 0 and not load.has_trip { ", and the bag isn't emptied" } else { "" }
-  "{name}: cuts {load.squares.with_noun("square", "squares")}, "
-    + "time {clock_time(load.seconds)}{warning}"
-}
+// ## The whole job
 
-// The directions keep to the slopes' rules, but a helper who strays from them needs to know.
-fn slope_warning(route: Route, square: Square) -> Text? {
-  some(:slope(forbidden)) = route.grounds.squares.get(square) else return none
-  names = forbidden.directions().map(direction => direction.name)
-  if names.is_empty() { none } else { "never go {names.join(" or ")}" }
-}
+fn Job.whole_job(self, title: Str, reach: Reach) -> List<Text> {
+  var sections: List<Text> = [
+    "{title}\n{summary(@route)}",
+    key,
+    "{overview_title}\n{@overview().join("\n")}",
+  ]
 
-fn why_uncut(route: Route, reach: Reach, square: Square) -> Text? {
-  if not route.is_uncut(square) { return none }
-  reach.reason(square)?.text else "not on this route"
+  squares = @route.grounds.squares.keys()
+  sections.append(@slope_list(squares))
+  uncut = list_squares(@bounds, squares, square => why_uncut(@route, reach, square))
+  if not uncut.is_empty() { sections.push("Not cut:\n{uncut.join("\n")}") }
+  sections
 }
 
 fn summary(route: Route) -> Text {
@@ -65,28 +74,49 @@ fn summary(route: Route) -> Text {
     + "The bag holds the clippings of {route.grounds.bag_size.with_noun("square", "squares")}."
 }
 
-// A line for each run of squares in a row that have the same remark.
-pub fn list_squares(bounds: Area, remark_for: fn(Square) -> Text?) -> List<Text> {
-  var lines = List<Text>()
-  for y in bounds.top..=bounds.bottom {
-    var x = bounds.left
-    while x <= bounds.right {
-      first = Square { x, y }
-      x += 1
-      remark = remark_for(first) else continue
-      while x <= bounds.right and remark_for(Square { x, y }) == remark { x += 1 }
-
-      from = bounds.column_of(first)
-      to = bounds.column_of(Square { x: x - 1, y })
-      columns = if from == to { "column {from}" } else { "columns {from} to {to}" }
-      lines.push("Row {bounds.row_of(first)}, {columns}: {remark}")
-    }
-  }
-
-  lines
+fn Job.overview(self) -> List<Text> {
+  // A digit needs just one character, but then the rows' numbers would look like squares.
+  grid = Grid.new(@bounds, @bounds, longest_label: 2)
+  grid.lines(@route.grounds, square => {
+    if @cut_by.get(square) is some(index) { "{(index + 1) % 10}" } else { "x" }
+  })
 }
 
-fn map_lines(route: Route, stretches: [Stretch]) -> List<Text> {
+fn why_uncut(route: Route, reach: Reach, square: Square) -> Text? {
+  if not route.is_uncut(square) { return none }
+  reach.reason(square)?.text else "not on this route"
+}
+
+// ## One load
+
+fn Job.one_load(self, index: Size, instructions: [Instruction]) -> List<Text> {
+  load = @loads[index]
+  var sections: List<Text> = [heading("Load {index + 1} of {@loads.size}", load)]
+
+  // He may be carrying only this load, so it has the slopes that he'll see or go over.
+  var in_view = copy @route.trail[load.first..=load.last]
+  labels = labels_of(@route, load.share_of(@stretches))
+  if area_around(labels.keys(), @bounds) is some(area) {
+    grid = Grid.new(@bounds, area, labels.values().map(label => label.size).max() else 0)
+    lines = grid.lines(@route.grounds, square => labels.get(square) else @mark_for(square, index))
+    sections.push(lines.join("\n"))
+    in_view.append(area.squares())
+  }
+
+  sections.append(@slope_list(in_view))
+  width = "{@stretches.size}".size
+  is_last = index == @loads.size - 1
+  sections.push(direction_lines(@route, @bounds, instructions, width, is_last).join("\n"))
+  sections
+}
+
+fn heading(name: Str, load: Load) -> Text {
+  warning = if load.squares > 0 and not load.has_trip { ", and the bag isn't emptied" } else { "" }
+  "{name}: cuts {load.squares.with_noun("square", "squares")}, "
+    + "time {clock_time(load.seconds)}{warning}"
+}
+
+fn labels_of(route: Route, stretches: [Stretch]) -> Map<Square, Text> {
   var labels = Map<Square, Text>()
   for stretch in stretches {
     for square in route.trail[stretch.first..=stretch.last] {
@@ -96,36 +126,65 @@ fn map_lines(route: Route, stretches: [Stretch]) -> List<Text> {
     labels[route.trail[stretch.first]] = "{stretch.number}{arrow(stretch.direction)}"
   }
 
-  bounds = route.grounds.bounds()
-  far_corner = Square { x: bounds.right, y: bounds.bottom }
-  margin = "{bounds.row_of(far_corner)}".size
-  width = max("{stretches.size}".size + 1, "{bounds.column_of(far_corner)}".size)
+  labels
+}
 
-  var ruler = " ".repeat(margin + 1)
-  for column in 1..=bounds.column_of(far_corner) { ruler.add("{"{column}".pad_start(width)} ") }
+// What the map of one load shows on grass that isn't its own.
+fn Job.mark_for(self, square: Square, index: Size) -> Text {
+  other = @cut_by.get(square) else return "x"
+  if other < index { "." } else { `"` }
+}
 
-  var lines: List<Text> = [ruler.trim_end()]
-  for y in bounds.top..=bounds.bottom {
-    var line = "{"{bounds.row_of(Square { x: bounds.left, y })}".pad_start(margin)} "
-    for x in bounds.left..=bounds.right {
-      square = Square { x, y }
-      line.add(cell(route, square, labels.get(square) else "x", width))
+// The smallest rectangle that holds `squares`, and one more on each side that's within `bounds`.
+fn area_around(squares: [Square], bounds: Area) -> Area? {
+  first = try squares.first()
+  var area = Area.between(first, first)
+  for square in squares { area = area.including(square) }
+  Area {
+    left: max(area.left - 1, bounds.left),
+    top: max(area.top - 1, bounds.top),
+    right: min(area.right + 1, bounds.right),
+    bottom: min(area.bottom + 1, bounds.bottom),
+  }
+}
+
+// ## Lists of squares
+
+// The directions keep to the slopes' rules, but a helper who strays from them needs to know.
+fn Job.slope_list(self, squares: [Square]) -> List<Text> {
+  lines = list_squares(@bounds, squares, square => slope_warning(@route, square))
+  if lines.is_empty() { [] } else { ["Slopes:\n{lines.join("\n")}"] }
+}
+
+fn slope_warning(route: Route, square: Square) -> Text? {
+  some(:slope(forbidden)) = route.grounds.squares.get(square) else return none
+  names = forbidden.directions().map(direction => direction.name)
+  if names.is_empty() { none } else { "never go {names.join(" or ")}" }
+}
+
+// A line for each run of squares in a row that have the same remark. `squares` may be in any order,
+// and may have repeats.
+pub fn list_squares(
+  bounds: Area,
+  squares: [Square],
+  remark_for: fn(Square) -> Text?,
+) -> List<Text> {
+  var remarks = squares.filter_map(square => remark_for(square).map(remark => (square, remark)))
+  remarks.sort_by(((square, _)) => (square.y, square.x))
+  remarks.dedup()
+
+  var lines = List<Text>(), start: Size = 0
+  for i, (last, remark) in remarks {
+    if remarks.get(i + 1) is some(next) and next.0 == last.next(:east) and next.1 == remark {
+      continue
     }
 
-    lines.push(line.trim_end())
+    from = bounds.column_of(remarks[start].0)
+    to = bounds.column_of(last)
+    columns = if from == to { "column {from}" } else { "columns {from} to {to}" }
+    lines.push("Row {bounds.row_of(last)}, {columns}: {remark}")
+    start = i + 1
   }
 
   lines
-}
-
-// A cell is one character wider than `width`, which leaves room to mark a slope.
-fn cell(route: Route, square: Square, label: Str, width: Size) -> Text {
-  if square == route.grounds.heap { return "{"H".pad_start(width)} " }
-  ground = route.grounds.squares.get(square) else return " ".repeat(width + 1)
-  match ground {
-    :grass => "{label.pad_start(width)} "
-    :slope(_) => "{label.pad_start(width)}/"
-    :bed => "{"#".repeat(width)} "
-    :path => "{"=".pad_start(width)} "
-  }
 }

@@ -15,13 +15,16 @@ test "a page has the map, the directions and what isn't cut" {
     Time 2:17, turns 11, repeated squares 2, trips to empty the bag 2.
     The bag holds the clippings of 6 squares.
 
-       1  2  3  4  5  6  7
-    1  H 1>  >  > ##  x  x
-    2  =  <  </2</##
-    3    3*       ##
-
-    North is up. Start at H, the compost heap. Cut from each number along its arrows.
+    North is up. Start at H, the compost heap.
+    Cut from each number along its arrows.
     * a single square   / slope   # bed   = path   x not cut
+    . cut by an earlier load   " left for a later load
+
+    Overview, with the last digit of the load that cuts each square:
+       1  2  3  4  5  6  7
+    1  H  1  1  1 ##  x  x
+    2  =  1  1/ 1/##
+    3     2       ##
 
     Slopes:
     Row 2, columns 3 to 4: never go east
@@ -31,11 +34,26 @@ test "a page has the map, the directions and what isn't cut" {
 
     Load 1 of 2: cuts 6 squares, time 1:02
 
+       1  2  3  4  5
+    1  H 1>  >  > ##
+    2  =  <  </2</##
+    3     "       ##
+
+    Slopes:
+    Row 2, columns 3 to 4: never go east
+
     1. Go east 1 to column 2, row 1, and cut east 2.
     2. Go south 1 to column 4, row 2, and cut west 2.
        Go west 1, north 1 to the heap, and empty the bag.
 
     Load 2 of 2: cuts 1 square, time 1:15
+
+       1  2  3
+    2  =  .  ./
+    3    3*
+
+    Slopes:
+    Row 2, column 3: never go east
 
     3. Go south 1, east 1, south 1 to column 2, row 3, and cut that square.
        Go north 1, west 1, north 1 to the heap, and empty the bag.
@@ -57,6 +75,31 @@ fn printout_for(rows: [Str], letters: Str, bag_size: BagSize = 4) -> Printout {
 fn Printout.headings(self) -> List<Text> { @loads.map(load => copy load.heading) }
 
 const two_rows: List<Str> = ["H...", "...."]
+
+// The cells of a map in one row, with a space between each and the next.
+fn Part.row(self, row: Int) -> Text {
+  @cells.keys().filter(square => square.y == row).map(square => copy @cells[square]).join(" ")
+}
+
+fn Part.columns(self) -> List<Int> { Set.of(@cells.keys().map(square => square.x)).keys() }
+
+test "each load has a map of its own, and the overview shows which load cuts what" {
+  printout = printout_for(two_rows, "EEEWWWSEEEWWWN")
+  expect printout.headings()
+    == ["Load 1 of 2: cuts 3 squares, time 0:57", "Load 2 of 2: cuts 4 squares, time 1:08"]
+  expect printout.whole_job.row(1) == "H 1 1 1" and printout.whole_job.row(2) == "2 2 2 2"
+  expect printout.loads[0].row(1) == "H 1> > >" and printout.loads[0].row(2) == `" " " "`
+  expect printout.loads[1].row(1) == "H . . ." and printout.loads[1].row(2) == "2> > > >"
+}
+
+test "a load warns of a slope on the way, though its map doesn't show it" {
+  loads = printout_for(["H-....."], "EEEWWWEEEEEEWWWWWW", bag_size: 3).loads
+  expect loads[1].heading == "Load 2 of 2: cuts 3 squares, time 1:09"
+  expect loads[1].columns() == [4, 5, 6, 7]
+  for load in loads {
+    expect load.slopes == Map.of_pairs([(at(2, 1), "never go north or south")])
+  }
+}
 
 test "a last load with no trip says that the bag isn't emptied" {
   printout = printout_for(two_rows, "EEEWWWSE")
@@ -134,33 +177,105 @@ test "each load's heading has the squares and the time of its directions" (seed:
   }
 }
 
-test "each numbered line names the square that it gets to, which has that number on the map" (
-  seed: u64,
-) {
-  for route in hilly_routes(seed) {
-    printout = Printout.of(page_for(route))
-    cells = printout.whole_job.cells
-    var here = cells.keys().first_where(square => cells[square] == "H") else panic("no heap")
-    var number = 0, cut_count = 0
-    for line in printout.directions() {
+// Follows the directions, and returns what each load's map should have on the squares that it cuts.
+fn labels_by_directions(printout: Printout) -> List<Map<Square, Text>> {
+  overview = printout.whole_job.cells
+  var here = overview.keys().first_where(square => overview[square] == "H") else panic("no heap")
+  var number = 0, all_labels = List<Map<Square, Text>>()
+  for load in printout.loads {
+    var labels = Map<Square, Text>()
+    for line in load.directions {
       (going, cutting) = line.cut_text(", and cut ")
       for direction in obey(going) { here = here.next(direction) }
-      if line.contains("to the heap") { expect cells[here] == "H" }
+      if line.contains("to the heap") { expect overview[here] == "H" }
       if line.contains("to column") { expect going.contains("to column {here.x}, row {here.y}") }
 
       steps = obey(cutting else continue)
       number += 1
-      cut_count += steps.size + 1
       expect line.starts_with("{number}. ")
-      expect cells[here].trim_suffix("/") == "{number}{arrow(steps.first())}"
+      labels[here] = "{number}{arrow(steps.first())}"
       for direction in steps {
         here = here.next(direction)
-        expect cells[here].trim_suffix("/") == arrow(direction)
+        labels[here] = arrow(direction)
       }
     }
 
-    expect cut_count == route.cut.size
+    all_labels.push(labels)
   }
+
+  all_labels
+}
+
+// What any map shows on a square, where `label` is what it has for grass.
+fn expected_cell(route: Route, square: Square, label: Str) -> Text {
+  if square == route.grounds.heap { return "H" }
+  match route.grounds.squares.get(square) else return "" {
+    :grass => label
+    :slope(_) => "{label}/"
+    :bed => "#"
+    :path => "="
+  }
+}
+
+// A bed is as wide as its cell.
+fn Part.cell(self, place: Square) -> Text {
+  if @cells[place].starts_with("#") { "#" } else { @cells[place] }
+}
+
+// Checks every map and every load's slopes against the directions, and the route's own grounds.
+fn check_maps(route: Route, printout: Printout) {
+  bounds = route.grounds.bounds()
+  square_at = Map.of(bounds.squares(), square => {
+    (at(square.x - bounds.left + 1, square.y - bounds.top + 1), square)
+  })
+
+  all_labels = labels_by_directions(printout)
+  expect all_labels.sum(labels => labels.size) == route.cut.size
+  expect Set.of(all_labels.flat_map(labels => labels.keys()).map(place => square_at[place]))
+    == route.cut
+
+  expect printout.whole_job.cells.size == square_at.size
+  for place, square in square_at {
+    cutter = all_labels.find_where(labels => labels.has(place))
+    digit = if cutter is some(index) { "{index + 1}".last_bytes(1) } else { "x" }
+    expect printout.whole_job.cell(place) == expected_cell(route, square, digit)
+  }
+
+  var mower = Route.new(route.grounds)
+  for index, load in printout.loads {
+    own = all_labels[index].keys()
+    for place, _ in square_at {
+      is_in_map = own.any(cut => cut.x <= place.x + 1)
+        and own.any(cut => cut.x >= place.x - 1)
+        and own.any(cut => cut.y <= place.y + 1)
+        and own.any(cut => cut.y >= place.y - 1)
+      expect load.cells.has(place) == is_in_map
+    }
+
+    for place, _ in load.cells {
+      label = match all_labels.find_where(labels => labels.has(place)) {
+        none => "x"
+        some(other) if other < index => "."
+        some(other) if other > index => `"`
+        else => all_labels[index][place]
+      }
+
+      expect load.cell(place) == expected_cell(route, square_at[place], label)
+    }
+
+    start = mower.step_count()
+    mower.follow(obey(load.directions.join(" ")))
+    gone_over = Set.of(mower.trail[start..])
+    for place, square in square_at {
+      is_needed = load.cells.has(place) or gone_over.has(square)
+      expect load.slopes.get(place)
+        == if is_needed { printout.whole_job.slopes.get(place) } else { none }
+    }
+  }
+}
+
+test "each load's map and slopes, and the overview, agree with the directions" (seed: u64) {
+  for route in hilly_routes(seed) { check_maps(route, Printout.of(page_for(route))) }
 }
 
 test "the page marks and lists just the grass that isn't cut, and every slope's rule" (seed: u64) {

@@ -60,6 +60,15 @@ pub fn Area.has(self, square: Square) -> Bool {
   @left <= square.x <= @right and @top <= square.y <= @bottom
 }
 
+pub fn Area.squares(self) -> List<Square> {
+  var squares = List<Square>()
+  for y in @top..=@bottom {
+    for x in @left..=@right { squares.push(Square { x, y }) }
+  }
+
+  squares
+}
+
 // People count columns and rows from 1, starting at the top left of the map.
 pub fn Area.column_of(self, square: Square) -> Int { square.x - @left + 1 }
 pub fn Area.row_of(self, square: Square) -> Int { square.y - @top + 1 }
