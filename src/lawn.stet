@@ -173,15 +173,19 @@ pub fn Lawn.numbered_map(self) -> Text {
     is_best(@plan, best)
       and @kept[best] is :fits(walk)
       and is_walk_of(walk, @plan.grounds, @plan.kept[best])
-      and result
-        == numbered_map.page(page_title(best, @plan.best_by), walk.route, survey(@plan.grounds))
+      and result == numbered_map.page(
+        page_title(best, @plan.best_by),
+        walk.route,
+        survey(@plan.grounds),
+        @plan.paper,
+      )
   } else {
     none_fits(@plan) and result == no_route_page
   }
 
   best = @best() else return no_route_page
   :fits(walk) = @kept[best] else panic("only a route that fits can be the best")
-  numbered_map.page(page_title(best, @plan.best_by), walk.route, @reach)
+  numbered_map.page(page_title(best, @plan.best_by), walk.route, @reach, @plan.paper)
 }
 
 fn page_title(position: Size, best_by: Measure) -> Text {

@@ -3,6 +3,8 @@
 import ./directions { Instruction, direction_lines, instructions_for }
 import ./grid { Grid }
 import ./loads { Load, loads_of }
+import ./pages { body_height }
+import ./paper { Paper }
 import ./reach { Reach }
 import ./route { Route }
 import ./score { Score, clock_time }
@@ -18,9 +20,10 @@ const key = """
 
 const overview_title = "Overview, with the last digit of the load that cuts each square:"
 
-// A route, split into loads.
+// A route, split into loads, and the paper that it's for.
 type Job {
   route: read Route,
+  paper: Paper,
   bounds: Area,
   stretches: List<Stretch>,
   loads: List<Load>,
@@ -28,7 +31,7 @@ type Job {
   cut_by: Map<Square, Size>,
 }
 
-fn Job.new(route: Route) -> Job {
+fn Job.new(route: Route, paper: Paper) -> Job {
   stretches = stretches_of(route)
   loads = loads_of(route)
   var cut_by = Map<Square, Size>()
@@ -38,11 +41,11 @@ fn Job.new(route: Route) -> Job {
     }
   }
 
-  Job { route, bounds: route.grounds.bounds(), stretches, loads, cut_by }
+  Job { route, paper, bounds: route.grounds.bounds(), stretches, loads, cut_by }
 }
 
-pub fn page(title: Str, route: Route, reach: Reach) -> Text {
-  job = Job.new(route)
+pub fn page(title: Str, route: Route, reach: Reach, paper: Paper) -> Text {
+  job = Job.new(route, paper)
   var sections = job.whole_job(title, reach)
   for index, instructions in instructions_for(route, job.loads, job.stretches) {
     sections.append(job.one_load(index, instructions))
@@ -51,13 +54,18 @@ pub fn page(title: Str, route: Route, reach: Reach) -> Text {
   "{sections.join("\n\n")}\n"
 }
 
+// A panel leaves room on its page for a heading, and a blank line after that.
+fn Job.panels_of(self, grid: Grid) -> List<Area> {
+  grid.panels(@paper.columns, body_height(@paper) - 2)
+}
+
 // ## The whole job
 
 fn Job.whole_job(self, title: Str, reach: Reach) -> List<Text> {
   var sections: List<Text> = [
     "{title}\n{summary(@route)}",
     key,
-    "{overview_title}\n{@overview().join("\n")}",
+    "{overview_title}\n{@overview().join("\n\n")}",
   ]
 
   squares = @route.grounds.squares.keys()
@@ -77,9 +85,13 @@ fn summary(route: Route) -> Text {
 fn Job.overview(self) -> List<Text> {
   // A digit needs just one character, but then the rows' numbers would look like squares.
   grid = Grid.new(@bounds, @bounds, longest_label: 2)
-  grid.lines(@route.grounds, square => {
-    if @cut_by.get(square) is some(index) { "{(index + 1) % 10}" } else { "x" }
-  })
+  @panels_of(grid)
+    .map(panel => grid.lines(panel, @route.grounds, square => @digit_for(square)).join("\n"))
+}
+
+fn Job.digit_for(self, square: Square) -> Text {
+  index = @cut_by.get(square) else return "x"
+  "{(index + 1) % 10}"
 }
 
 fn why_uncut(route: Route, reach: Reach, square: Square) -> Text? {
@@ -96,11 +108,19 @@ fn Job.one_load(self, index: Size, instructions: [Instruction]) -> List<Text> {
   // He may be carrying only this load, so it has the slopes that he'll see or go over.
   var in_view = copy @route.trail[load.first..=load.last]
   labels = labels_of(@route, load.share_of(@stretches))
-  if area_around(labels.keys(), @bounds) is some(area) {
+  own = labels.keys()
+  if area_around(own, @bounds) is some(area) {
     grid = Grid.new(@bounds, area, labels.values().map(label => label.size).max() else 0)
-    lines = grid.lines(@route.grounds, square => labels.get(square) else @mark_for(square, index))
-    sections.push(lines.join("\n"))
-    in_view.append(area.squares())
+    for panel in @panels_of(grid) {
+      if not own.any(square => panel.has(square)) { continue }
+      lines = grid.lines(
+        panel,
+        @route.grounds,
+        square => labels.get(square) else @mark_for(square, index),
+      )
+      sections.push(lines.join("\n"))
+      in_view.append(panel.squares())
+    }
   }
 
   sections.append(@slope_list(in_view))

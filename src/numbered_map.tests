@@ -6,7 +6,9 @@ import ./reach { survey }
 import ./square { Direction }
 import ./way_back { has_way_back }
 
-fn page_for(route: Route) -> Text { page("Route 1", route, survey(route.grounds)) }
+fn page_for(route: Route, paper: Paper = :upright) -> Text {
+  page("Route 1", route, survey(route.grounds), paper)
+}
 
 test "a page has the map, the directions and what isn't cut" {
   route = walked(drawn(["H...#..", "=.<<#", " .  #"], bag_size: 6), "EEESWWWNSESNWN")
@@ -99,6 +101,29 @@ test "a load warns of a slope on the way, though its map doesn't show it" {
   for load in loads {
     expect load.slopes == Map.of_pairs([(at(2, 1), "never go north or south")])
   }
+}
+
+test "a map that's too wide or too tall is in panels, which show each square once" {
+  wide = printout_for(["H{".".repeat(119)}"], "E".repeat(119) + "W".repeat(119), bag_size: 200)
+  expect wide.headings() == ["Load 1 of 1: cuts 119 squares, time 4:49"]
+  expect wide.loads[0].panel_count == 7 and wide.whole_job.panel_count == 7
+  expect wide.loads[0].columns() == List.filled_by(120, i => i + 1)
+  expect wide.loads[0].row(1) == "H 1>{" >".repeat(118)}"
+
+  rows = "H{" .".repeat(79)}"
+  tall = printout_for(rows.words().list(), "S".repeat(79) + "N".repeat(79), bag_size: 200)
+  expect tall.loads[0].panel_count == 2 and tall.whole_job.panel_count == 2
+  expect tall.loads[0].cells.keys() == List.filled_by(80, i => at(1, i + 1))
+  expect tall.loads[0].cells.values().join(" ") == "H 1v{" v".repeat(78)}"
+}
+
+test "a panel in which the load cuts nothing is left out, and so are its slopes" {
+  rows = ["H.{"=".repeat(72)}.", "{" ".repeat(37)}-{" ".repeat(35)}-"]
+  printout = printout_for(rows.map(row => row[..]), "E".repeat(74) + "W".repeat(74))
+  load = printout.loads[0]
+  expect load.panel_count == 2 and load.columns().filter(column => 25 < column <= 50).is_empty()
+  expect load.slopes.keys() == [at(74, 2)]
+  expect printout.whole_job.columns().size == 75 and printout.whole_job.slopes.size == 2
 }
 
 test "a last load with no trip says that the bag isn't emptied" {

@@ -6,6 +6,8 @@ import ./square { Direction, Square }
 // The whole job, or one load.
 pub data Part {
   heading: Text = "",
+  panel_count: Size = 0,
+  // Those of all its panels, none of which may repeat a square.
   cells: Map<Square, Text> = Map(),
   slopes: Map<Square, Text> = Map(),
   not_cut: Map<Square, Text> = Map(),
@@ -30,6 +32,7 @@ pub fn Printout.of(text: Str) -> Printout {
       read_row(edit part.cells, columns, line)
     } else if line.words().all(word => word.to_int() is not none) {
       ruler = line
+      part.panel_count += 1
     } else if line == "Slopes:" or line == "Not cut:" {
       list = line
     } else if line.starts_with("Row ") {
