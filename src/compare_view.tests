@@ -22,7 +22,8 @@ test "kept routes are compared, and the measure decides which is best" {
   expect line_with(screen, "Route 3") == "> Route 3 0:02 0 0 0 3 partial"
 
   expect press(edit app, "→→").contains("Route 2 is best")
-  expect app.lawn.numbered_map().starts_with("Route 2, chosen for the least repeated ground")
+  expect app.lawn.numbered_map()
+    .starts_with("Route 2, page 1 of 1\n\nRoute 2, chosen for the least repeated ground")
   expect press(edit app, "←←←").contains("[Trips]") and app.lawn.best() == 0
 }
 

@@ -7,7 +7,7 @@ import ./plan { Plan }
 import ./reach { Reach, survey }
 import ./route { Refusal, Route, is_true_of }
 import ./rules
-import ./score { Measure, Score, beats, find_best, is_score_of }
+import ./score { Score, beats, find_best, is_score_of }
 import ./square { Direction }
 import ./track { Track }
 import ./way_back { has_way_back }
@@ -173,8 +173,9 @@ pub fn Lawn.numbered_map(self) -> Text {
     is_best(@plan, best)
       and @kept[best] is :fits(walk)
       and is_walk_of(walk, @plan.grounds, @plan.kept[best])
-      and result == numbered_map.page(
-        page_title(best, @plan.best_by),
+      and result == numbered_map.text(
+        route_name(best),
+        @plan.best_by,
         walk.route,
         survey(@plan.grounds),
         @plan.paper,
@@ -185,11 +186,7 @@ pub fn Lawn.numbered_map(self) -> Text {
 
   best = @best() else return no_route_page
   :fits(walk) = @kept[best] else panic("only a route that fits can be the best")
-  numbered_map.page(page_title(best, @plan.best_by), walk.route, @reach, @plan.paper)
-}
-
-fn page_title(position: Size, best_by: Measure) -> Text {
-  "{route_name(position)}, chosen for the {best_by.superlative}"
+  numbered_map.text(route_name(best), @plan.best_by, walk.route, @reach, @plan.paper)
 }
 
 pub fn route_name(position: Size) -> Text { "Route {position + 1}" }

@@ -26,7 +26,8 @@ test "a walk is cut back to the last place with a way back" {
 test "the numbered map follows the grounds" {
   var lawn = lawn_with(drawn(["H.", ".."]), kept: ["ESWN", "SENWEW"])
   original = lawn.plan
-  expect lawn.numbered_map().starts_with("Route 1, chosen for the shortest time\n")
+  expect lawn.numbered_map()
+    .starts_with("Route 1, page 1 of 1\n\nRoute 1, chosen for the shortest time\n")
 
   // Route 1 goes south from the square that becomes a slope.
   lawn.change_to(Plan { ..original, grounds: Frozen.of(drawn(["H^", ".."])) })

@@ -3,20 +3,20 @@
 import ./directions { Instruction, direction_lines, instructions_for }
 import ./grid { Grid }
 import ./loads { Load, loads_of }
-import ./pages { body_height }
+import ./pages { Block, Pages, Section, body_height }
 import ./paper { Paper }
 import ./reach { Reach }
 import ./route { Route }
-import ./score { Score, clock_time }
+import ./score { Measure, Score, clock_time }
 import ./square { Area, Square }
 import ./stretches { Stretch, arrow, stretches_of }
 
-const key = """
-  North is up. Start at H, the compost heap.
-  Cut from each number along its arrows.
-  * a single square   / slope   # bed   = path   x not cut
-  . cut by an earlier load   " left for a later load
-  """
+const key: List<Text> = [
+  "North is up. Start at H, the compost heap.",
+  "Cut from each number along its arrows.",
+  "* a single square   / slope   # bed   = path   x not cut",
+  `. cut by an earlier load   " left for a later load`,
+]
 
 const overview_title = "Overview, with the last digit of the load that cuts each square:"
 
@@ -44,14 +44,39 @@ fn Job.new(route: Route, paper: Paper) -> Job {
   Job { route, paper, bounds: route.grounds.bounds(), stretches, loads, cut_by }
 }
 
-pub fn page(title: Str, route: Route, reach: Reach, paper: Paper) -> Text {
+// `name` is the route's, and `best_by` is what it was chosen for.
+pub fn text(name: Str, best_by: Measure, route: Route, reach: Reach, paper: Paper) -> Text {
   job = Job.new(route, paper)
-  var sections = job.whole_job(title, reach)
+  title = "{name}, chosen for the {best_by.superlative}"
+  var sections: List<Section> = [job.whole_job(title, reach, job.loads.map(_ => 0))]
   for index, instructions in instructions_for(route, job.loads, job.stretches) {
-    sections.append(job.one_load(index, instructions))
+    sections.push(job.one_load(index, instructions))
   }
 
-  "{sections.join("\n\n")}\n"
+  // The whole job says where each load starts, which takes a trial to find out. It's the same
+  // length whatever those numbers are.
+  trial = Pages.new(paper, sections)
+  sections[0] = job.whole_job(title, reach, trial.starts[1..])
+  Pages.new(paper, sections).text(name)
+}
+
+fn paragraph(take lines: List<Text>) -> Block { Block { lines, is_spaced: true } }
+
+// A page may end between any two of these lines.
+fn loose_lines(take lines: List<Text>, indent: Size = 0) -> List<Block> {
+  var blocks = List<Block>()
+  for line in take lines {
+    blocks.push(Block { lines: [line], is_spaced: blocks.is_empty(), indent })
+  }
+
+  blocks
+}
+
+// The heading stays with the first line. An empty list has none.
+fn headed_list(heading: Str, take lines: List<Text>) -> List<Block> {
+  var blocks = loose_lines(lines)
+  if edit blocks.first() is some(first) { first.lines.insert(0, heading) }
+  blocks
 }
 
 // A panel leaves room on its page for a heading, and a blank line after that.
@@ -61,32 +86,38 @@ fn Job.panels_of(self, grid: Grid) -> List<Area> {
 
 // ## The whole job
 
-fn Job.whole_job(self, title: Str, reach: Reach) -> List<Text> {
-  var sections: List<Text> = [
-    "{title}\n{summary(@route)}",
-    key,
-    "{overview_title}\n{@overview().join("\n\n")}",
-  ]
-
+// `starts` has the page where each load starts.
+fn Job.whole_job(self, title: Str, reach: Reach, starts: [Size]) -> Section {
+  contents = List.filled_by(starts.size, i => "Load {i + 1} starts on page {starts[i]}.")
   squares = @route.grounds.squares.keys()
-  sections.append(@slope_list(squares))
   uncut = list_squares(@bounds, squares, square => why_uncut(@route, reach, square))
-  if not uncut.is_empty() { sections.push("Not cut:\n{uncut.join("\n")}") }
-  sections
+  var blocks: List<Block> = [paragraph(summary(title, @route)), paragraph(key)]
+  blocks.append(loose_lines(contents))
+  blocks.append(@overview())
+  blocks.append(@slope_list(squares))
+  blocks.append(headed_list("Not cut:", uncut))
+  Section { name: "The whole job", blocks }
 }
 
-fn summary(route: Route) -> Text {
+fn summary(title: Str, route: Route) -> List<Text> {
   score = Score.of(route)
-  "Time {clock_time(score.seconds)}, turns {score.turns}, repeated squares {score.repeats}, "
-    + "trips to empty the bag {score.trips}.\n"
-    + "The bag holds the clippings of {route.grounds.bag_size.with_noun("square", "squares")}."
+  [
+    title,
+    "Time {clock_time(score.seconds)}, turns {score.turns}, repeated squares {score.repeats}, "
+      + "trips to empty the bag {score.trips}.",
+    "The bag holds the clippings of {route.grounds.bag_size.with_noun("square", "squares")}.",
+  ]
 }
 
-fn Job.overview(self) -> List<Text> {
+fn Job.overview(self) -> List<Block> {
   // A digit needs just one character, but then the rows' numbers would look like squares.
   grid = Grid.new(@bounds, @bounds, longest_label: 2)
-  @panels_of(grid)
-    .map(panel => grid.lines(panel, @route.grounds, square => @digit_for(square)).join("\n"))
+  var blocks = @panels_of(grid).map(panel => {
+    paragraph(grid.lines(panel, @route.grounds, square => @digit_for(square)))
+  })
+
+  blocks[0].lines.insert(0, overview_title)
+  blocks
 }
 
 fn Job.digit_for(self, square: Square) -> Text {
@@ -101,9 +132,10 @@ fn why_uncut(route: Route, reach: Reach, square: Square) -> Text? {
 
 // ## One load
 
-fn Job.one_load(self, index: Size, instructions: [Instruction]) -> List<Text> {
+fn Job.one_load(self, index: Size, instructions: [Instruction]) -> Section {
   load = @loads[index]
-  var sections: List<Text> = [heading("Load {index + 1} of {@loads.size}", load)]
+  name = "Load {index + 1} of {@loads.size}"
+  var blocks: List<Block> = [paragraph([heading(name, load)])]
 
   // He may be carrying only this load, so it has the slopes that he'll see or go over.
   var in_view = copy @route.trail[load.first..=load.last]
@@ -118,16 +150,19 @@ fn Job.one_load(self, index: Size, instructions: [Instruction]) -> List<Text> {
         @route.grounds,
         square => labels.get(square) else @mark_for(square, index),
       )
-      sections.push(lines.join("\n"))
+      blocks.push(paragraph(lines))
       in_view.append(panel.squares())
     }
   }
 
-  sections.append(@slope_list(in_view))
+  blocks.append(@slope_list(in_view))
   width = "{@stretches.size}".size
   is_last = index == @loads.size - 1
-  sections.push(direction_lines(@route, @bounds, instructions, width, is_last).join("\n"))
-  sections
+  directions = direction_lines(@route, @bounds, instructions, width, is_last)
+
+  // The rest of a long line is set further in than the start of any.
+  blocks.append(loose_lines(directions, indent: width + 4))
+  Section { name, blocks }
 }
 
 fn heading(name: Str, load: Load) -> Text {
@@ -171,9 +206,8 @@ fn area_around(squares: [Square], bounds: Area) -> Area? {
 // ## Lists of squares
 
 // The directions keep to the slopes' rules, but a helper who strays from them needs to know.
-fn Job.slope_list(self, squares: [Square]) -> List<Text> {
-  lines = list_squares(@bounds, squares, square => slope_warning(@route, square))
-  if lines.is_empty() { [] } else { ["Slopes:\n{lines.join("\n")}"] }
+fn Job.slope_list(self, squares: [Square]) -> List<Block> {
+  headed_list("Slopes:", list_squares(@bounds, squares, square => slope_warning(@route, square)))
 }
 
 fn slope_warning(route: Route, square: Square) -> Text? {

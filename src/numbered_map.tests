@@ -1,19 +1,21 @@
 import ./finish { suggest }
 import ./grounds { BagSize }
-import ./helpers { SmallLawn, at, drawn, hilly_routes, walked }
+import ./helpers { SmallLawn, at, drawn, hilly_routes, steps, walked }
 import ./printout { Part, Printout, obey }
 import ./reach { survey }
 import ./square { Direction }
 import ./way_back { has_way_back }
 
 fn page_for(route: Route, paper: Paper = :upright) -> Text {
-  page("Route 1", route, survey(route.grounds), paper)
+  text("Route 1", :time, route, survey(route.grounds), paper)
 }
 
 test "a page has the map, the directions and what isn't cut" {
   route = walked(drawn(["H...#..", "=.<<#", " .  #"], bag_size: 6), "EEESWWWNSESNWN")
   expect page_for(route) == """
-    Route 1
+    Route 1, page 1 of 1
+
+    Route 1, chosen for the shortest time
     Time 2:17, turns 11, repeated squares 2, trips to empty the bag 2.
     The bag holds the clippings of 6 squares.
 
@@ -21,6 +23,9 @@ test "a page has the map, the directions and what isn't cut" {
     Cut from each number along its arrows.
     * a single square   / slope   # bed   = path   x not cut
     . cut by an earlier load   " left for a later load
+
+    Load 1 starts on page 1.
+    Load 2 starts on page 1.
 
     Overview, with the last digit of the load that cuts each square:
        1  2  3  4  5  6  7
@@ -65,9 +70,9 @@ test "a page has the map, the directions and what isn't cut" {
 }
 
 test "a route that stops short says so" {
-  text = page_for(walked(drawn(["H..."]), "EEW"))
-  expect text.contains("   Go west 1 to column 2, row 1.\n")
-  expect text.contains("Not cut:\nRow 1, column 4: not on this route\n\n")
+  page = page_for(walked(drawn(["H..."]), "EEW"))
+  expect page.contains("   Go west 1 to column 2, row 1.\n")
+  expect page.contains("Not cut:\nRow 1, column 4: not on this route\n\n")
 }
 
 fn printout_for(rows: [Str], letters: Str, bag_size: BagSize = 4) -> Printout {
@@ -89,6 +94,7 @@ test "each load has a map of its own, and the overview shows which load cuts wha
   printout = printout_for(two_rows, "EEEWWWSEEEWWWN")
   expect printout.headings()
     == ["Load 1 of 2: cuts 3 squares, time 0:57", "Load 2 of 2: cuts 4 squares, time 1:08"]
+  expect printout.page_count == 1
   expect printout.whole_job.row(1) == "H 1 1 1" and printout.whole_job.row(2) == "2 2 2 2"
   expect printout.loads[0].row(1) == "H 1> > >" and printout.loads[0].row(2) == `" " " "`
   expect printout.loads[1].row(1) == "H . . ." and printout.loads[1].row(2) == "2> > > >"
@@ -124,6 +130,39 @@ test "a panel in which the load cuts nothing is left out, and so are its slopes"
   expect load.panel_count == 2 and load.columns().filter(column => 25 < column <= 50).is_empty()
   expect load.slopes.keys() == [at(74, 2)]
   expect printout.whole_job.columns().size == 75 and printout.whole_job.slopes.size == 2
+}
+
+test "long lines of directions wrap, and no number is parted from its word" {
+  var rows = List.filled(21, "=".repeat(21))
+  rows[0] = "H{"=".repeat(20)}"
+  rows[20] = "{"=".repeat(20)}."
+  letters = "ES".repeat(20) + "NW".repeat(20)
+  page = page_for(walked(drawn(rows.map(row => row[..]), bag_size: 10), letters))
+  directions = Printout.of(page).directions()
+  expect obey(directions.join(" ")) == steps(letters)
+  expect directions[0].size > 80 and directions[1].size > 80
+  for word in ["north", "east", "south", "west", "row", "column"] {
+    expect not page.contains("{word}\n")
+  }
+}
+
+test "a line of directions moves whole to the next page, unless no page could hold it" {
+  for (wanders, is_whole) in [(220, true), (300, false)] {
+    letters = "WE".repeat(wanders) + "EW"
+    page = page_for(walked(drawn(["=H."]), letters))
+    expect obey(Printout.of(page).directions().join(" ")) == steps(letters)
+    expect page.split('\x0c').filter(each => each.contains("west 1, east 1")).size
+      == if is_whole { 1 } else { 2 }
+  }
+}
+
+test "a map is split just when it can't go on a page under its heading" {
+  for (height, panel_count) in [(55, 1), (56, 2), (110, 2)] {
+    rows = "H{" .".repeat(height - 1)}"
+    page = page_for(walked(drawn(rows.words().list(), bag_size: 200), "S".repeat(height - 1)))
+    expect Printout.of(page).loads[0].panel_count == panel_count
+    expect page.split('\x0c').any(each => each.contains("Load 1 of 1: ") and each.contains(" 1v"))
+  }
 }
 
 test "a last load with no trip says that the bag isn't emptied" {
@@ -169,9 +208,9 @@ test "the directions give the route step for step, with every trip" (
   }
 
   for shown in [route, suggest(route, :time)?.route else route] {
-    text = Printout.of(page_for(shown)).directions().join(" ")
-    expect obey(text) == shown.steps()
-    expect text.count("and empty the bag") == shown.trips
+    directions = Printout.of(page_for(shown)).directions().join(" ")
+    expect obey(directions) == shown.steps()
+    expect directions.count("and empty the bag") == shown.trips
   }
 }
 
@@ -215,11 +254,11 @@ fn labels_by_directions(printout: Printout) -> List<Map<Square, Text>> {
       if line.contains("to the heap") { expect overview[here] == "H" }
       if line.contains("to column") { expect going.contains("to column {here.x}, row {here.y}") }
 
-      steps = obey(cutting else continue)
+      cuts = obey(cutting else continue)
       number += 1
       expect line.starts_with("{number}. ")
-      labels[here] = "{number}{arrow(steps.first())}"
-      for direction in steps {
+      labels[here] = "{number}{arrow(cuts.first())}"
+      for direction in cuts {
         here = here.next(direction)
         labels[here] = arrow(direction)
       }
@@ -299,8 +338,13 @@ fn check_maps(route: Route, printout: Printout) {
   }
 }
 
-test "each load's map and slopes, and the overview, agree with the directions" (seed: u64) {
-  for route in hilly_routes(seed) { check_maps(route, Printout.of(page_for(route))) }
+test "each load's map and slopes, and the overview, agree with the directions" (
+  seed: u64,
+  paper: Paper,
+) {
+  for route in hilly_routes(seed) {
+    check_maps(route, Printout.of(page_for(route, paper), paper))
+  }
 }
 
 test "the page marks and lists just the grass that isn't cut, and every slope's rule" (seed: u64) {

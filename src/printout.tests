@@ -1,26 +1,74 @@
 // Reads a numbered map back, as a helper would who had nothing else. Squares are given by their
 // column and row.
 import ./helpers { at }
+import ./paper { Paper }
 import ./square { Direction, Square }
 
 // The whole job, or one load.
 pub data Part {
   heading: Text = "",
+  first_page: Int = 1,
   panel_count: Size = 0,
   // Those of all its panels, none of which may repeat a square.
   cells: Map<Square, Text> = Map(),
   slopes: Map<Square, Text> = Map(),
   not_cut: Map<Square, Text> = Map(),
+  // A line that was wrapped is one line here.
   directions: List<Text> = [],
 }
 
-pub data Printout { whole_job: Part, loads: List<Part> }
+pub data Printout { page_count: Size, whole_job: Part, loads: List<Part> }
 
-pub fn Printout.of(text: Str) -> Printout {
-  var parts: List<Part> = [Part {}], list = "", ruler: Str? = none
-  for line in text.lines() {
-    if line.starts_with("Load ") and line.contains(": cuts ") {
-      parts.push(Part { heading: line })
+// This also checks what has to be true of every numbered map's pages.
+pub fn Printout.of(text: Str, paper: Paper = :upright) -> Printout {
+  expect text.is_ascii()
+  pages = text.split('\x0c').map(page => page.lines())
+  route_name = text.cut(',').0
+  var parts: List<Part> = [Part {}], list = ""
+  for index, lines in pages {
+    expect lines.size <= paper.lines and lines.all(line => line.size <= paper.columns)
+    expect lines[0] == "{route_name}, page {index + 1} of {pages.size}"
+    if index == 0 {
+      expect lines[1] == ""
+    } else if is_heading(lines[2]) {
+      // It didn't fit on the page before, after a blank line.
+      height = lines[3..].find_where(is_heading) else lines.size - 2
+      is_carried_on = pages.get(index + 1)?.get(1)?.is_empty() == false
+      expect lines[1] == ""
+      expect is_carried_on or pages[index - 1].size + 1 + height > paper.lines
+    } else {
+      // Only a part that started a page is carried on.
+      expect not pages[index - 1][3..].any(is_heading)
+      name = if parts.size == 1 {
+        "The whole job"
+      } else {
+        parts[parts.size - 1].heading.cut(':').0
+      }
+
+      expect lines[1] == "{name}, continued"
+    }
+
+    read_page(edit parts, edit list, lines[2..], index + 1)
+  }
+
+  whole_job = parts.remove(0)
+  contents = pages.flat_map(lines => lines.filter(line => line.contains(" starts on page ")))
+  expect contents.size == parts.size
+  for i, load in parts {
+    expect contents[i] == "Load {i + 1} starts on page {load.first_page}."
+  }
+
+  Printout { page_count: pages.size, whole_job, loads: parts }
+}
+
+fn is_heading(line: Str) -> Bool { line.starts_with("Load ") and line.contains(": cuts ") }
+
+// `list` is the heading of the latest list. A panel's ruler is forgotten at the end of a page.
+fn read_page(edit parts: List<Part>, edit list: Text, lines: [Str], number: Int) {
+  var ruler: Str? = none
+  for line in lines {
+    if is_heading(line) {
+      parts.push(Part { heading: line, first_page: number })
       continue
     }
 
@@ -35,19 +83,17 @@ pub fn Printout.of(text: Str) -> Printout {
       part.panel_count += 1
     } else if line == "Slopes:" or line == "Not cut:" {
       list = line
+    } else if line.starts_with("Row ") and list == "Slopes:" {
+      read_remark(edit part.slopes, line)
     } else if line.starts_with("Row ") {
-      if list == "Slopes:" {
-        read_remark(edit part.slopes, line)
-      } else {
-        read_remark(edit part.not_cut, line)
-      }
-    } else if is_load {
+      read_remark(edit part.not_cut, line)
+    } else if is_load and (line.contains("Go ") or line.contains("That's the end")) {
       part.directions.push(line.trim())
+    } else if is_load {
+      expect not line.trim()[0].is_digit()
+      part.directions[part.directions.size - 1].add(" {line.trim()}")
     }
   }
-
-  whole_job = parts.remove(0)
-  Printout { whole_job, loads: parts }
 }
 
 pub fn Printout.directions(self) -> List<Text> { @loads.flat_map(load => copy load.directions) }
@@ -64,7 +110,7 @@ pub fn obey(text: Str) -> List<Direction> {
   steps
 }
 
-pub fn numbers_in(text: Str) -> List<Int> {
+fn numbers_in(text: Str) -> List<Int> {
   text.words().filter_map(word => word.trim_chars(ascii_set(",.:")).to_int())
 }
 

@@ -198,7 +198,9 @@ test "whatever fails during a save, the lawn opens again and its map matches" wi
     again.type_text("q")
     expect again.wait_for_exit(1m) == 0
     expect read_file("front/lawn.json")?.contains("EEWW") == true
-    expect read_file("front/numbered-map.txt")?.starts_with("Route 1, chosen") == not was_saved
+    expect read_file("front/numbered-map.txt")
+        ?.starts_with("Route 1, page 1 of 1\n\nRoute 1, chosen")
+      == not was_saved
   })
 }
 

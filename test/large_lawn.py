@@ -56,4 +56,4 @@ park.wait_for_exit()
 page = park.read("numbered-map.txt")
 grass = {(x, y) for y, row in enumerate(rows) for x, mark in enumerate(row) if mark not in "#H"}
 assert grass - mow(rows, page) == {(4, 4)}
-assert "Not cut:\nRow 5, column 5: no way in\n\nLoad 1 " in page
+assert re.search(r"Not cut:\nRow 5, column 5: no way in\n(\f.*\n)?\nLoad 1 ", page)
