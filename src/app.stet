@@ -4,6 +4,7 @@ import ./grounds { BagSize, Forbidden, Ground, Grounds, ground_at }
 import ./lawn { Lawn, explain, is_longest_fit, keeps_all_of, route_name }
 import ./lemmas
 import ./numbered_map
+import ./pages
 import ./paper { turned }
 import ./plan { Plan }
 import ./rules
@@ -40,11 +41,16 @@ pub type App {
   pub listing: Frozen<List<Text>>? = none,
   // A position among the kept routes.
   pub selected: Size = 0,
+  // The numbered map's pages, if they've been counted since the plan last changed.
+  counted_pages: Int? = none,
 }
   // A suggestion that's on show is never out of date.
   claim if @suggestion is some(suggestion) {
     suggestion.finishes(@lawn.plan.grounds, @lawn.plan.walk)
   }
+
+  // Nor is the number of pages.
+  claim if @counted_pages is some(count) { count == pages.count_in(@lawn.numbered_map()) }
 
   // Saving waits for a new revision, so no change can go without one.
   claim every method {
@@ -68,6 +74,7 @@ fn App.set_plan(edit self, take plan: Plan) {
 
   @lawn.change_to(plan)
   @suggestion = none
+  @counted_pages = none
   @revision += 1
 }
 
@@ -280,6 +287,15 @@ pub fn App.change_measure(edit self, by: Int) {
   best_by = Measure.all[(Int(@lawn.plan.best_by) + by).floor_mod(Measure.all.size)]
   @change_to(Plan { ..@lawn.plan, best_by })
   @tell(@verdict())
+}
+
+// Counting means laying the pages out, which is too slow to do whenever the screen is drawn.
+pub fn App.page_count(edit self) -> Int {
+  claim result == pages.count_in(@lawn.numbered_map())
+
+  count = @counted_pages else pages.count_in(@lawn.numbered_map())
+  @counted_pages = count
+  count
 }
 
 pub fn App.turn_paper(edit self) {

@@ -20,8 +20,9 @@ const name_width = 12
 const number_width = 11
 
 pub fn show(edit app: App) {
+  page_count = app.page_count()
   lawn = app.lawn
-  ui.label("Paper: {lawn.plan.paper.name}")
+  ui.label("Paper: {lawn.plan.paper.name}, {page_count.with_noun("page", "pages")}")
   ui.label(heading(lawn.plan.best_by), style: Style { bold: true })
   if lawn.kept.is_empty() {
     ui.text("No route is kept yet. Walk one, or take a suggestion, and then press k.")

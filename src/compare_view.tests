@@ -84,8 +84,15 @@ test "she's told if only part of a route can be opened" {
 
 test "p turns the paper, even with no route, and u turns it back" {
   var app = app_on(drawn(["H."]))
-  expect press(edit app, "3").contains("Paper: upright")
+  expect press(edit app, "3").contains("Paper: upright, 1 page")
   expect press(edit app, "p").contains("Paper: sideways")
   expect press(edit app, "p").contains("Paper: upright")
   expect press(edit app, "1u").contains("Paper: sideways")
+}
+
+test "the pages are counted again when the paper turns" {
+  rows = "H{" .".repeat(14)}"
+  var app = app_on(drawn(rows.words().list()))
+  expect press(edit app, "2f\rk3").contains("Paper: upright, 1 page")
+  expect press(edit app, "p").contains("Paper: sideways, 2 pages")
 }

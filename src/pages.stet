@@ -16,6 +16,8 @@ pub data Section { name: Text, blocks: List<Block> }
 // Every page has its number, and then a line that's blank or names the section that it carries on.
 const top_lines = 2
 
+const form_feed = "\x0c"
+
 pub fn body_height(paper: Paper) -> Size { paper.lines - top_lines }
 
 data Page { continued: Text = "", body: List<Text> = [] }
@@ -45,8 +47,10 @@ pub fn Pages.lines(self, title: Str) -> List<List<Text>> {
 }
 
 pub fn Pages.text(self, title: Str) -> Text {
-  @lines(title).map(lines => "{lines.join("\n")}\n").join("\x0c")
+  @lines(title).map(lines => "{lines.join("\n")}\n").join(form_feed)
 }
+
+pub fn count_in(text: Str) -> Int { text.count(form_feed) + 1 }
 
 fn Pages.add_section(edit self, section: Section) {
   blocks = section.blocks.map(block => wrapped(block, @paper.columns))

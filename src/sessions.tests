@@ -51,6 +51,19 @@ test "a route that's kept is on the numbered map after a power cut" with scenari
   })
 }
 
+test "the paper is still sideways when she reopens the lawn" with scenarios {
+  scenarios.run(main.main, autostart: false, () => {
+    write_file("front/lawn.json", `{"bag_size": 2, "map": ["H.."], "routes": ["EEWW"]}`)
+    first = open_lawn()
+    first.type_text("3pq")
+    expect first.wait_for_exit(1m) == 0
+
+    again = open_lawn()
+    again.type_text("3")
+    expect shows(again, "Paper: sideways, 1 page")
+  })
+}
+
 test "a slope that the heap stood on all week is still a slope" with scenarios {
   scenarios.run(main.main, autostart: false, () => {
     write_file("front/lawn.json", `{"bag_size": 10, "map": ["H5.", ".5."]}`)

@@ -40,6 +40,18 @@ test "whatever she does, next week's lawn has the same walk and numbered map" (s
   }
 }
 
+test "whatever she does, the Compare screen counts the pages that are printed" (seed: u64) {
+  var rng = random.new(seed)
+  var app = app_on(drawn(["..>...", ".H#...", "..<..."], bag_size: 2))
+  _ = press(edit app, "2f\r\rk")
+  for _ in 0..15 {
+    _ = press(edit app, any_move(edit rng))
+    app.listing = none
+    count = app.lawn.numbered_map().split('\x0c').count()
+    expect press(edit app, "3").contains("Paper: {app.lawn.plan.paper.name}, {count} page")
+  }
+}
+
 test "moving the heap anywhere and back gives the same grounds and numbered map" (
   lawn: SmallLawn,
   wandering: List<Direction>,
