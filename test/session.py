@@ -11,12 +11,13 @@ import termios
 
 
 class Session:
-    def __init__(self, folder, rows, bag_size):
-        """Opens a new lawn with this map, and waits for the first screen."""
+    def __init__(self, folder, rows=None, bag_size=None):
+        """Opens a new lawn with this map, or else the folder's, and waits for the first screen."""
         self.folder = folder
-        os.mkdir(folder)
-        with open(f"{folder}/lawn.json", "w") as file:
-            json.dump({"bag_size": bag_size, "map": rows}, file)
+        if rows is not None:
+            os.mkdir(folder)
+            with open(f"{folder}/lawn.json", "w") as file:
+                json.dump({"bag_size": bag_size, "map": rows}, file)
 
         self.keyboard, terminal = pty.openpty()
         fcntl.ioctl(terminal, termios.TIOCSWINSZ, struct.pack("4H", 24, 80, 0, 0))
