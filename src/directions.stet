@@ -1,5 +1,5 @@
 // Tells a route in words, a load and a stretch at a time.
-import ./loads { Load }
+import ./loads { Load, are_all_of }
 import ./route { Route }
 import ./rules
 import ./square { Area, Direction, Square }
@@ -29,10 +29,23 @@ pub fn instructions_for(
   loads: [Load],
   stretches: [Stretch],
 ) -> List<List<Instruction>> {
+  proved require are_all_of(loads, route)
   claim rules.trail_of(route.grounds, result.flat_map(each => obeyed(each))) == route.trail
+  claim result.size == loads.size
+    and every i, load in loads { obeyed(result[i]) == route.steps()[load.first..load.last] }
 
   steps = route.steps()
-  loads.map(load => load_instructions(route, steps, load, load.share_of(stretches)))
+  var all = List<List<Instruction>>()
+  for i, load in loads {
+    invariant all.size == i
+    invariant all.flat_map(each => obeyed(each))
+      == steps[..if i == 0 { 0 } else { loads[i - 1].last }]
+    invariant every j in 0..i { obeyed(all[j]) == steps[loads[j].first..loads[j].last] }
+
+    all.push(load_instructions(route, steps, load, load.share_of(stretches)))
+  }
+
+  all
 }
 
 fn load_instructions(

@@ -46,6 +46,8 @@ fn Job.new(route: Route, paper: Paper) -> Job {
 
 // `name` is the route's, and `best_by` is what it was chosen for.
 pub fn text(name: Str, best_by: Measure, route: Route, reach: Reach, paper: Paper) -> Text {
+  proved require name.size <= 30
+
   job = Job.new(route, paper)
   title = "{name}, chosen for the {best_by.superlative}"
   var sections: List<Section> = [job.whole_job(title, reach, job.loads.map(_ => 0))]

@@ -10,8 +10,11 @@ pub data Block {
   indent: Size = 0,
 }
 
+// There's room on any paper for a name, and the words that follow it at the top of a page.
+type Name = Text where it.size <= 60
+
 // A section starts on a new page, unless all of it fits on the rest of the current one.
-pub data Section { name: Text, blocks: List<Block> }
+pub data Section { name: Name, blocks: List<Block> }
 
 // Every page has its number, and then a line that's blank or names the section that it carries on.
 const top_lines = 2
@@ -23,14 +26,27 @@ pub fn body_height(paper: Paper) -> Size { paper.lines - top_lines }
 data Page { continued: Text = "", body: List<Text> = [] }
 
 pub type Pages {
-  paper: Paper,
+  pub readonly paper: Paper,
   full: List<Page> = [],
   current: Page = Page {},
   // For each section, the number of the page where it starts.
   pub readonly starts: List<Size> = [],
 }
+  claim has_room_for(@paper, @current) and every page in @full { has_room_for(@paper, page) }
+
+spec fn are_within(lines: [Text], width: Int) -> Bool {
+  every line in lines { line.size <= width }
+}
+
+spec fn has_room_for(paper: Paper, page: Page) -> Bool {
+  page.continued.size <= paper.columns
+    and are_within(page.body, paper.columns)
+    and top_lines + page.body.size <= paper.lines
+}
 
 pub fn Pages.new(paper: Paper, sections: [Section]) -> Pages {
+  claim result.paper == paper
+
   var pages = Pages { paper }
   for section in sections { pages.add_section(section) }
   pages
@@ -38,6 +54,16 @@ pub fn Pages.new(paper: Paper, sections: [Section]) -> Pages {
 
 // Every page's lines.
 pub fn Pages.lines(self, title: Str) -> List<List<Text>> {
+  proved require title.size <= 30
+
+  // No page is wider or longer than its paper.
+  claim every lines in result {
+    match @paper {
+      :upright => lines.size <= 60 and are_within(lines, 80)
+      :sideways => lines.size <= 40 and are_within(lines, 120)
+    }
+  }
+
   count = @full.size + 1
   List.filled_by(count, index => {
     page = @full.get(index) else @current
@@ -47,6 +73,8 @@ pub fn Pages.lines(self, title: Str) -> List<List<Text>> {
 }
 
 pub fn Pages.text(self, title: Str) -> Text {
+  proved require title.size <= 30
+
   @lines(title).map(lines => "{lines.join("\n")}\n").join(form_feed)
 }
 
@@ -60,6 +88,8 @@ fn Pages.add_section(edit self, section: Section) {
 }
 
 fn Pages.add_block(edit self, take block: Block, continued: Str) {
+  proved require continued.size <= @paper.columns and are_within(block.lines, @paper.columns)
+
   if not @current.body.is_empty() {
     // A block that's too long for any page starts here, if a line of it can.
     is_too_long = block.lines.size > body_height(@paper)
@@ -78,10 +108,14 @@ fn height_of(block: Block) -> Int { Int(block.is_spaced) + block.lines.size }
 fn Pages.room(self) -> Int { body_height(@paper) - @current.body.size }
 
 fn Pages.turn_page(edit self, continued: Str) {
+  proved require continued.size <= @paper.columns
+
   @full.push(replace(edit @current, Page { continued }))
 }
 
 fn wrapped(block: Block, width: Size) -> Block {
+  claim are_within(result.lines, width)
+
   var lines = List<Text>()
   for line in block.lines {
     var start: Size = 0, indent: Size = 0
