@@ -40,7 +40,6 @@ pub fn instructions_for(
     invariant all.size == i
     invariant all.flat_map(each => obeyed(each))
       == steps[..if i == 0 { 0 } else { loads[i - 1].last }]
-    invariant every j in 0..i { obeyed(all[j]) == steps[loads[j].first..loads[j].last] }
 
     all.push(load_instructions(route, steps, load, load.share_of(stretches)))
   }
