@@ -1,3 +1,4 @@
+import random
 import ./finish { suggest }
 import ./grounds { BagSize }
 import ./helpers { SmallLawn, at, drawn, hilly_routes, steps, walked }
@@ -112,13 +113,13 @@ test "a load warns of a slope on the way, though its map doesn't show it" {
 test "a map that's too wide or too tall is in panels, which show each square once" {
   wide = printout_for(["H{".".repeat(119)}"], "E".repeat(119) + "W".repeat(119), bag_size: 200)
   expect wide.headings() == ["Load 1 of 1: cuts 119 squares, time 4:49"]
-  expect wide.loads[0].panel_count == 7 and wide.whole_job.panel_count == 7
+  expect wide.loads[0].panels.size == 7 and wide.whole_job.panels.size == 7
   expect wide.loads[0].columns() == List.filled_by(120, i => i + 1)
   expect wide.loads[0].row(1) == "H 1>{" >".repeat(118)}"
 
   rows = "H{" .".repeat(79)}"
   tall = printout_for(rows.words().list(), "S".repeat(79) + "N".repeat(79), bag_size: 200)
-  expect tall.loads[0].panel_count == 2 and tall.whole_job.panel_count == 2
+  expect tall.loads[0].panels.size == 2 and tall.whole_job.panels.size == 2
   expect tall.loads[0].cells.keys() == List.filled_by(80, i => at(1, i + 1))
   expect tall.loads[0].cells.values().join(" ") == "H 1v{" v".repeat(78)}"
 }
@@ -127,7 +128,7 @@ test "a panel in which the load cuts nothing is left out, and so are its slopes"
   rows = ["H.{"=".repeat(72)}.", "{" ".repeat(37)}-{" ".repeat(35)}-"]
   printout = printout_for(rows.map(row => row[..]), "E".repeat(74) + "W".repeat(74))
   load = printout.loads[0]
-  expect load.panel_count == 2 and load.columns().filter(column => 25 < column <= 50).is_empty()
+  expect load.panels.size == 2 and load.columns().filter(column => 25 < column <= 50).is_empty()
   expect load.slopes.keys() == [at(74, 2)]
   expect printout.whole_job.columns().size == 75 and printout.whole_job.slopes.size == 2
 }
@@ -160,7 +161,7 @@ test "a map is split just when it can't go on a page under its heading" {
   for (height, panel_count) in [(55, 1), (56, 2), (110, 2)] {
     rows = "H{" .".repeat(height - 1)}"
     page = page_for(walked(drawn(rows.words().list(), bag_size: 200), "S".repeat(height - 1)))
-    expect Printout.of(page).loads[0].panel_count == panel_count
+    expect Printout.of(page).loads[0].panels.size == panel_count
     expect page.split('\x0c').any(each => each.contains("Load 1 of 1: ") and each.contains(" 1v"))
   }
 }
@@ -188,6 +189,12 @@ test "steps that cut nothing go with the next load, or else with the one before"
     == ["Load 1 of 2: cuts 3 squares, time 0:57", "Load 2 of 2: cuts 4 squares, time 1:22"]
   expect between.loads[1].directions[0]
     == "2. Go east 1, west 1, south 1 to column 1, row 2, and cut east 3."
+}
+
+test "a route with no steps, which only a file can have, is one load" {
+  printout = printout_for(["H."], "")
+  expect printout.headings() == ["Load 1 of 1: cuts 0 squares, time 0:00"]
+  expect printout.directions() == ["That's the end of the route."]
 }
 
 test "a load that cuts nothing has directions but no map" {
@@ -286,6 +293,13 @@ fn Part.cell(self, place: Square) -> Text {
   if @cells[place].starts_with("#") { "#" } else { @cells[place] }
 }
 
+// Any smaller rectangle fits on either paper, with numbers of up to three digits.
+fn is_large(rectangle: [Square]) -> Bool {
+  first = rectangle[0]
+  last = rectangle[rectangle.size - 1]
+  last.x - first.x + 1 > 15 or last.y - first.y + 1 > 35
+}
+
 // Checks every map and every load's slopes against the directions, and the route's own grounds.
 fn check_maps(route: Route, printout: Printout) {
   bounds = route.grounds.bounds()
@@ -308,13 +322,18 @@ fn check_maps(route: Route, printout: Printout) {
   var mower = Route.new(route.grounds)
   for index, load in printout.loads {
     own = all_labels[index].keys()
-    for place, _ in square_at {
-      is_in_map = own.any(cut => cut.x <= place.x + 1)
+    in_rectangle = square_at.keys().filter(place => {
+      own.any(cut => cut.x <= place.x + 1)
         and own.any(cut => cut.x >= place.x - 1)
         and own.any(cut => cut.y <= place.y + 1)
         and own.any(cut => cut.y >= place.y - 1)
-      expect load.cells.has(place) == is_in_map
-    }
+    })
+
+    // Only a map that's too large for one panel may have some left out.
+    shown = Set.of(load.cells.keys())
+    expect Set.of(in_rectangle).has_all(shown) and shown.has_all(Set.of(own))
+    expect load.panels.all(panel => panel.any(place => all_labels[index].has(place)))
+    expect shown.size == in_rectangle.size or is_large(in_rectangle)
 
     for place, _ in load.cells {
       label = match all_labels.find_where(labels => labels.has(place)) {
@@ -345,6 +364,20 @@ test "each load's map and slopes, and the overview, agree with the directions" (
   for route in hilly_routes(seed) {
     check_maps(route, Printout.of(page_for(route, paper), paper))
   }
+}
+
+test "they agree on a lawn that needs many panels and pages" (seed: u64, paper: Paper) {
+  var rng = random.new(seed)
+  marks = "{"=".repeat(80)}..#-|>v "
+  var rows = List.filled(58, Text())
+  for edit row in rows {
+    for _ in 0..30 { row.push(marks[rng.below(marks.size)]) }
+  }
+
+  rows[30] = "H{rows[30]}"
+  grounds = drawn(rows.map(row => row[..]), bag_size: 15 + rng.below(30))
+  route = suggest(walked(grounds), :time)?.route else panic("it's at the heap")
+  check_maps(route, Printout.of(page_for(route, paper), paper))
 }
 
 test "the page marks and lists just the grass that isn't cut, and every slope's rule" (seed: u64) {

@@ -8,7 +8,8 @@ import ./square { Direction, Square }
 pub data Part {
   heading: Text = "",
   first_page: Int = 1,
-  panel_count: Size = 0,
+  // The squares in each panel.
+  panels: List<List<Square>> = [],
   // Those of all its panels, none of which may repeat a square.
   cells: Map<Square, Text> = Map(),
   slopes: Map<Square, Text> = Map(),
@@ -77,10 +78,10 @@ fn read_page(edit parts: List<Part>, edit list: Text, lines: [Str], number: Int)
     if line.is_empty() {
       ruler = none
     } else if ruler is some(columns) {
-      read_row(edit part.cells, columns, line)
+      read_row(edit part, columns, line)
     } else if line.words().all(word => word.to_int() is not none) {
       ruler = line
-      part.panel_count += 1
+      part.panels.push([])
     } else if line == "Slopes:" or line == "Not cut:" {
       list = line
     } else if line.starts_with("Row ") and list == "Slopes:" {
@@ -115,15 +116,16 @@ fn numbers_in(text: Str) -> List<Int> {
 }
 
 // Cuts a row of a map into cells, by where the ruler's numbers end.
-fn read_row(edit cells: Map<Square, Text>, ruler: Str, line: Str) {
+fn read_row(edit part: Part, ruler: Str, line: Str) {
   row = line.words().first() else panic("the row has no number")
   padded = line.pad_end(ruler.size + 1)
   var start = line.size - line.trim_start().size + row.size + 1
   for column in ruler.words() {
     end = ruler.size - ruler[start..].trim_start().size + column.size + 1
     square = at(numbers_in(column)[0], numbers_in(row)[0])
-    expect not cells.has(square)
-    cells[square] = padded[start..end].trim()
+    expect not part.cells.has(square)
+    part.cells[square] = padded[start..end].trim()
+    part.panels[part.panels.size - 1].push(square)
     start = end
   }
 
