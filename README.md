@@ -1,6 +1,6 @@
 # One Pass over the Lawn
 
-Draw your grounds, walk a mower over them, and compare routes by turns, repeated ground and trips to empty the bag. The program can finish a route from any point, and saves the best one as a numbered map to hand to a helper.
+Draw your grounds, walk a mower over them, and compare routes by turns, repeated ground and trips to empty the bag. The program can finish a route from any point, and saves the best one as a numbered map to hand to a helper, in pages that print, one bag load at a time.
 
     stet build                      # writes tmp/main
     tmp/main tmp/front-lawn         # starts a new lawn in that folder, or reopens it
@@ -18,7 +18,7 @@ Each screen lists its keys, and fits in 80 by 24. `1`, `2` and `3` change screen
 |-|-|
 | 1 Draw | The arrows move, and Space marks the corner of a rectangle. `g` paints grass, `b` a bed, `p` a path and `s` a slope, for which you choose the forbidden directions. `x` erases and `h` moves the compost heap, which only covers its square. `+` and `-` change the bag by 1 square, and `>` and `<` by 10. |
 | 2 Walk | The arrows step, and Space mows straight on. `h` goes to the heap, `k` keeps the route and `n` starts a new one. `f` suggests a finish, in lettered patches: Enter takes it, Space follows it a stretch at a time, and Esc drops it. |
-| 3 Compare | Up and Down select a kept route. Left and Right choose what makes a route best, which suggestions aim for too. Enter walks on from a route, and `d` deletes it. |
+| 3 Compare | Up and Down select a kept route. Left and Right choose what makes a route best, which suggestions aim for too. Enter walks on from a route, and `d` deletes it. `p` turns the paper between upright and sideways, and the screen shows how many pages that makes. |
 
 A slope shows the ways that it may be crossed, as in `·↔`. If it's out of reach, that follows an `x`, as in `x↔`, and if it's left behind, a `!`. There the ways are one sign, so `↗` is north and east, and `┬` is every way but north.
 
@@ -31,9 +31,9 @@ Suggestions are sensible, but not always the best possible. On a lawn of 60 by 4
 Undo keeps a copy of the grounds for each change to them, until you quit. That's about 0.2 MB on a lawn of 60 by 60, and 2 MB on one of 200 by 200.
 
 ## The lawn's folder
-Changes are saved within a second, and always before a suggestion is worked out.
-- `numbered-map.txt` is the best kept route, with directions. It's rewritten whenever the lawn changes. No map is better than a wrong one, so after a failed save or a crash it may be missing, until the next save that succeeds. If an old map can't be removed, the failure's message says that it may be out of date.
-- `lawn.json` has the grounds and the routes. In its map, `.` is grass, `#` a bed, `=` a path and `H` the heap. A slope is a hexadecimal digit, the sum of the directions that it forbids: north 1, east 2, south 4 and west 8. `under_heap` is the mark of the ground that the heap covers, or a space if that's outside the grounds. If it's left out, the heap stands on grass.
+Changes are saved within a second, and always before a suggestion is worked out. On 120 by 80 that took about 0.55 seconds with a bag of 60, and 0.9 with a bag of 1 on a lawn that's all slope.
+- `numbered-map.txt` is the best kept route, as plain ASCII pages with form feeds between them. Upright paper holds 60 lines of 80 characters, and sideways paper 40 lines of 120. The whole job comes first, with an overview and the page where each bag load starts. Then each load has its own map, slopes and directions, so the helper can carry just that one. A map that's too large for a page is in panels. The file is rewritten whenever the lawn changes. No map is better than a wrong one, so after a failed save or a crash it may be missing, until the next save that succeeds. If an old map can't be removed, the failure's message says that it may be out of date.
+- `lawn.json` has the grounds and the routes. In its map, `.` is grass, `#` a bed, `=` a path and `H` the heap. A slope is a hexadecimal digit, the sum of the directions that it forbids: north 1, east 2, south 4 and west 8. `under_heap` is the mark of the ground that the heap covers, or a space if that's outside the grounds. If it's left out, the heap stands on grass. `paper` is `upright` or `sideways`, and is upright if it's left out.
 
 ## What's proved
 The proofs are about calls that return. None says that the program can't panic or hang.
@@ -42,9 +42,11 @@ The proofs are about calls that return. None says that the program can't panic o
 - **The heap.** Moving it changes no square's ground, including the one that it covers. Painting a rectangle changes exactly its squares, including the one under the heap, and leaves the heap where it is.
 - **Scores.** A route's turns, repeats, trips, time and uncut grass are those of the squares that it went over.
 - **The best route.** Among the kept routes that fit the grounds as they're drawn now, it leaves the least grass, then ends at the heap, then wins on the chosen measure, then on time, and then is the earliest. There's none only if none fits.
-- **The numbered map** is made from that route on those grounds, and the legs of its directions add up to that route, step for step. Where they say to empty the bag, putting them into words, and drawing the map, are only tested.
+- **The numbered map** is made from that route on those grounds, for the paper that you chose. The legs of each load's directions are just that load's steps, and the loads in order are the route, step for step. Where they say to empty the bag, putting them into words, and drawing the maps, are only tested.
+- **Loads.** Each load's squares and time are those of its own steps, and they add up to the route's. Every load but the last has one trip and ends at the heap. None is more than a bagful, and none is empty unless it's the only one. Writing those numbers in its heading is only tested.
+- **Pages.** No page that's laid out has more lines than its paper holds, or a line that's wider. Joining those lines into the file is only tested. The number of pages that's worked out for the Compare screen is never out of date. Turning the paper changes nothing else in the lawn.
 - **Suggestions.** You're never stranded, so a suggestion is never refused. One that's on show carries on from your present walk with the score and the squares left out that it gives, and taking it all gives you just that route.
-- **Saving.** What's written for `lawn.json` reads back with the same grounds, ground under the heap, bag, walk, kept routes and measure. A save that succeeds has written that and the numbered map. Opening a folder gives a new lawn only if it has no `lawn.json`. Every change marks the lawn as unsaved, and a save that fails leaves it so. A save writes nothing until the old map has been removed, or found to be right, or its removal has failed, and writes the new map only after `lawn.json`. A save that fails is marked as leaving a doubtful map just if that removal failed. Showing you that, when saves happen, and what the disk does with them, are only tested.
+- **Saving.** What's written for `lawn.json` reads back with the same grounds, ground under the heap, bag, walk, kept routes, measure and paper. A save that succeeds has written that and the numbered map. Opening a folder gives a new lawn only if it has no `lawn.json`. Every change marks the lawn as unsaved, and a save that fails leaves it so. A save writes nothing until the old map has been removed, or found to be right, or its removal has failed, and writes the new map only after `lawn.json`. A save that fails is marked as leaving a doubtful map just if that removal failed. Showing you that, when saves happen, and what the disk does with them, are only tested.
 
 ## What's checked as it runs
 It's proved that an answer which passes these checks is right. One that failed would be a panic, and that none does is only tested, in part against a search of every legal walk on small lawns.
@@ -60,4 +62,5 @@ So a square that's wrongly missing from the list would only be caught when a fin
 - Which rectangle and ground her keys pick, keeping and deleting routes, undo, and the reason that's given for a kept route that no longer fits.
 - The screens and their keys, including the warnings that routes moved with the heap or no longer fit, and turning the squares that are out of reach into the list that you see.
 - Saving within a second, before a suggestion and while a key is held down, and through crashes, power cuts and a full disk, including which map they leave. That next week's numbered map is the same, word for word.
-- The numbered map's text, whose numbers, places and lists are read back on generated lawns. A separate mower follows its directions over a lawn of 150 by 150.
+- That every square that's cut has its arrow or star just once, in its own load's map. That, the overview, the panels, the lists of slopes and the rest of the numbered map's text are read back on generated lawns, and in part on one of 120 by 80. A separate mower follows the directions over a lawn of 150 by 150.
+- Where lines wrap and pages break, and that each load starts on the page that's given for it.

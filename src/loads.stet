@@ -48,7 +48,7 @@ pub fn loads_of(route: Route) -> List<Load> {
   claim result.sum(load => load.squares) == route.cut.size
   claim result.sum(load => load.seconds) == time_of(route.grounds, route.trail)
 
-  // The helper is never given more than a bagful, or a load that's only an errand.
+  // No load is more than a bagful, and only a route that cuts nothing has an empty one.
   claim every load in result { load.squares <= route.grounds.bag_size }
   claim result.size == 1 or every load in result { load.squares > 0 }
 
