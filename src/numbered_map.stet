@@ -48,8 +48,14 @@ fn Job.new(route: Route, paper: Paper) -> Job {
 pub fn text(name: Str, best_by: Measure, route: Route, reach: Reach, paper: Paper) -> Text {
   proved require name.size <= 30
 
+  lay_out("{name}, chosen for the {best_by.superlative}", route, reach, paper).text(name)
+}
+
+fn lay_out(title: Str, route: Route, reach: Reach, paper: Paper) -> Pages {
+  // Pages fit their own paper, so it has to be hers.
+  claim result.paper == paper
+
   job = Job.new(route, paper)
-  title = "{name}, chosen for the {best_by.superlative}"
   var sections: List<Section> = [job.whole_job(title, reach, job.loads.map(_ => 0))]
   for index, instructions in instructions_for(route, job.loads, job.stretches) {
     sections.push(job.one_load(index, instructions))
@@ -59,7 +65,7 @@ pub fn text(name: Str, best_by: Measure, route: Route, reach: Reach, paper: Pape
   // length whatever those numbers are.
   trial = Pages.new(paper, sections)
   sections[0] = job.whole_job(title, reach, trial.starts[1..])
-  Pages.new(paper, sections).text(name)
+  Pages.new(paper, sections)
 }
 
 fn paragraph(take lines: List<Text>) -> Block { Block { lines, is_spaced: true } }
