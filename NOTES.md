@@ -1,7 +1,8 @@
 # Notes
 
 ## Open questions about the spec
-- **Should each load repeat the key?** The helper may be carrying only one load, but the ticket puts the key with the whole job, and doesn't list it among a load's parts. Here it's printed once, on page 1.
+- **What should `r` do with a route that crosses a one-way slope?** Walked backwards, it may cross the slope in a forbidden direction, and the ticket doesn't list that among the refusals. Rule 2 comes first, so nothing changes and the screen says why. The other choice is to reverse just the outings that can be.
+- **What should `r` do with a route that a hand-edited lawn.json has twice?** A second `r` would be refused as already kept, which breaks rule 13. So the first is refused, until she deletes one of the two.
 
 ## Rules that must always hold
 1. No route overfills the bag.
@@ -15,6 +16,8 @@
 9. No page is ever wider or longer than its paper.
 10. Every square that's cut has its arrow or star just once, in its own load's map.
 11. The loads' directions, in order, are the best route step for step, and their squares and times add up to the route's.
+12. After a route is reversed, each of its loads cuts just the squares that it cut before.
+13. Pressing `r` twice gives me the same route and the same numbered map as I had.
 
 ## Other rules
 - Reachable means there and back: the mower can get to the square, and back to the heap, within the rules. A square that would strand it is listed with the reason, and isn't cut.
@@ -31,6 +34,9 @@
 - A square is left behind if it can be reached, has cut grass on one side and nothing within reach to cut on the opposite side, and isn't right in front of the mower. Such squares that touch are one strip.
 - An unfinished route can be kept. The best route leaves the least grass, then ends at the heap, then wins on the chosen measure, then on time. A tie goes to the earlier route.
 - Kept routes are numbered by their position, so deleting one renumbers those after it. The same route isn't kept twice.
+- An outing is the steps from leaving the heap to next arriving there, even if it cuts nothing. Reversing a kept route walks each outing backwards over the same squares. The outings stay in their order, and any steps after the last arrival stay as they are.
+- A reversed route takes the old one's place and number, stays selected, and is scored afresh. She's told that it's reversed, and which route is best. It's one change to undo.
+- Reversing is refused, with nothing to undo, for the first of these reasons that applies: the route doesn't fit now; it would give the very same steps; the result is already kept, as a route that's named; the result would cross a slope in a forbidden direction; the route is itself kept twice. With no kept route, `r` does nothing.
 - Redrawing cuts the current walk back to the part that still fits. A kept route that no longer fits stays in the list, and can't be the best. If none fits, the numbered map says so in place of the old route.
 - Opening a kept route or a lawn.json whose walk doesn't fit gives the part that does. She's warned whenever a walk is cut back, or redrawing spoils a kept route.
 - Undo goes back to when the program was started.
@@ -40,7 +46,7 @@
 ### The numbered map's pages
 - They're plain ASCII, with form feeds between them, and each begins with a line like "Route 1, page 2 of 4". If no kept route fits, the file is just the line that says so, which counts as one page.
 - Upright paper holds 60 lines of 80 characters, and sideways paper 40 lines of 120. The choice is saved with the lawn and can be undone. New and old lawns start upright.
-- The whole job comes first: the summary, the key, the page where each load starts, an overview, the slopes and what's not cut. The overview maps all the grounds, and a square that's cut shows the last digit of its load's number.
+- The whole job comes first: the summary, the key, the page where each load starts, an overview, the slopes and what's not cut. The overview maps all the grounds, and a square that's cut shows the last digit of its load's number. The key is printed just once, on page 1.
 - A load ends with each trip. Steps after the last trip are one more load if they cut anything, and else belong to the load before. A route with no trip is one load. A turn belongs to the step that follows it.
 - A load has a heading with its squares and time, then its map, its slopes and its directions. If it cuts something and has no trip, the heading says that the bag isn't emptied.
 - A load's map is the smallest rectangle that holds what it cuts, and one square more on each side, within the overview's edges. A load that cuts nothing has none. Stretches' numbers run on from load to load. Grass that an earlier load cut is `.`, grass for a later one is `"`, and grass that's never cut is `x`.
