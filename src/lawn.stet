@@ -3,7 +3,8 @@
 import ./grounds { Grounds }
 import ./lemmas
 import ./numbered_map
-import ./plan { Plan }
+import ./outings { reversed_steps }
+import ./plan { Plan, Steps }
 import ./reach { Reach, survey }
 import ./route { Refusal, Route, is_true_of }
 import ./rules
@@ -28,6 +29,14 @@ pub data Walk { route: Route, score: Score, track: Track }
 
 // Redrawing the grounds can spoil a kept route. It stays in the plan, in case they're put back.
 pub type Fit = fits(Frozen<Walk>) | stops(Stop)
+
+// Why a kept route can't be reversed. The positions are those of other kept routes.
+pub type Irreversible =
+  | does_not_fit
+  | no_difference
+  | already_kept(Size)
+  | would_not_fit(Stop)
+  | kept_twice(Size)
 
 pub type Lawn {
   pub readonly plan: Plan,
@@ -130,6 +139,27 @@ pub fn Lawn.stop_for(self, direction: Direction) -> Stop? {
   var trial = copy @walk.route
   trial.step(direction) catch refusal { return :refused(refusal) }
   if has_way_back(trial) { none } else { :no_way_back }
+}
+
+// The steps that would take this kept route's place if it were reversed.
+pub fn Lawn.reversal(self, position: Size) -> Steps fails Irreversible {
+  require position < @kept.size
+
+  steps = @plan.kept[position]
+  :fits(walk) = @kept[position] else fail Irreversible.does_not_fit
+  reversed = Frozen.of(reversed_steps(walk.route))
+  if reversed == steps { fail Irreversible.no_difference }
+  if @plan.kept.find(reversed) is some(other) { fail Irreversible.already_kept(other) }
+
+  // A slope may allow a step and forbid the step back.
+  if fit(@plan.grounds, @reach, reversed) is :stops(stop) { fail Irreversible.would_not_fit(stop) }
+
+  // Only an edited lawn.json has a route twice. The twin would stop her from reversing it back.
+  for other, twin in @plan.kept {
+    if other != position and twin == steps { fail Irreversible.kept_twice(other) }
+  }
+
+  reversed
 }
 
 spec fn none_fits(plan: Plan) -> Bool {
