@@ -1,7 +1,7 @@
 // The state of the interface, and what the groundskeeper can do to it. There are no ports here.
 import ./folder { map_file }
 import ./grounds { BagSize, Forbidden, Ground, Grounds, ground_at }
-import ./lawn { Lawn, explain, is_longest_fit, keeps_all_of, route_name }
+import ./lawn { Irreversible, Lawn, explain, is_longest_fit, keeps_all_of, route_name }
 import ./lemmas
 import ./numbered_map
 import ./pages
@@ -312,6 +312,28 @@ pub fn App.open_selected(edit self) {
   @change_to(Plan { ..@lawn.plan, walk })
   @warn_if_cut_back(walk.size)
   @screen = :walk
+}
+
+pub fn App.reverse_selected(edit self) {
+  var plan = @lawn.plan
+  if @selected >= plan.kept.size { return }
+  name = route_name(@selected)
+  plan.kept[@selected] = @lawn.reversal(@selected) catch reason {
+    return @tell(why_not_reversed(name, reason))
+  }
+
+  @change_to(plan)
+  @tell("Reversed {name}. {@verdict()}")
+}
+
+fn why_not_reversed(name: Str, reason: Irreversible) -> Text {
+  match reason {
+    :does_not_fit => "{name} doesn't fit the grounds now, so it can't be reversed."
+    :no_difference => "Reversing {name} makes no difference."
+    :already_kept(other) => "The reverse of {name} is already kept as {route_name(other)}."
+    :would_not_fit(stop) => "{name} can't be reversed: {explain(stop)}."
+    :kept_twice(other) => "{name} is also kept as {route_name(other)}. Delete one of them first."
+  }
 }
 
 pub fn App.delete_selected(edit self) {

@@ -11,6 +11,7 @@ pub const keys: List<(Str, Str)> = [
   ("up/down", "select"),
   ("left/right", "choose what's best"),
   ("enter", "walk on from it"),
+  ("r", "reverse"),
   ("d", "delete"),
   ("p", "turn the paper"),
 ]
@@ -44,6 +45,7 @@ pub fn show(edit app: App) {
   if ui.is_pressed(:left) { app.change_measure(-1) }
   if ui.is_pressed(:right) { app.change_measure(1) }
   if ui.is_pressed(:enter) { app.open_selected() }
+  if ui.is_pressed(:char('r')) { app.reverse_selected() }
   if ui.is_pressed(:char('d')) { app.delete_selected() }
   if ui.is_pressed(:char('p')) { app.turn_paper() }
 }

@@ -30,7 +30,7 @@ pub fn shows_fact(screen: Str, name: Str, value: Str) -> Bool {
 const moves: List<Text> = [
   "1→", "1←", "1↑", "1↓", "1 →↓g", "1 ←←g", "1b", "1p", "1x", "1s\r", "1s↑\r", "1s→\r", "1h", "1+",
   "1-", "1<", "2→", "2←", "2↑", "2↓", "2 ", "2h", "2k", "2n", "2f", "2f ", "2f\r", "2f\r\rk", "3↑",
-  "3↓", "3→", "3←", "3\r", "3d", "3p", "u", "l", "\r", "\x1b",
+  "3↓", "3→", "3←", "3\r", "3d", "3p", "3r", "u", "l", "\r", "\x1b",
 ]
 
 pub fn any_move(edit rng: random.Rng) -> Text { moves[rng.below(moves.size)] }

@@ -3,7 +3,7 @@ import io
 import random
 import extra/tui
 import server/scenarios { HostProcess, becomes_true, read_file, start_command, wait, write_file }
-import ./helpers { drawn }
+import ./helpers { drawn, steps }
 import ./keyboard { any_move, app_on, press, typed }
 import ./main
 import ./plan { Plan }
@@ -61,6 +61,26 @@ test "the paper is still sideways when she reopens the lawn" with scenarios {
     again = open_lawn()
     again.type_text("3")
     expect shows(again, "Paper: sideways, 1 page")
+  })
+}
+
+test "a reversed route is still reversed when she reopens the lawn" with scenarios {
+  scenarios.run(main.main, autostart: false, () => {
+    write_file(
+      "front/lawn.json",
+      `{"bag_size": 5, "map": ["H..", "...", "..."], "walk": "ESWNEESS",`
+        + ` "routes": ["ESWNEESS", "SENWSSEE"]}`,
+    )
+    first = open_lawn()
+    first.type_text("3rq")
+    expect first.wait_for_exit(1m) == 0
+    expect saved_plan().kept.map(kept => kept.value) == [steps("SENWEESS"), steps("SENWSSEE")]
+    expect saved_plan().walk.value == steps("ESWNEESS")
+    expect read_file("front/numbered-map.txt")?.starts_with("Route 2, page 1") == true
+
+    again = open_lawn()
+    again.type_text("3")
+    expect shows(again, "1:11")
   })
 }
 

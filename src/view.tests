@@ -5,7 +5,7 @@ import ./lawn { Lawn }
 import ./plan { Plan, Steps }
 import ./square { Direction }
 
-const every_key = "↑↓←→↑↓←→123 \r\x1bgbspxh+-<>ufknld".char_list()
+const every_key = "↑↓←→↑↓←→123 \r\x1bgbspxh+-<>ufknldr".char_list()
 
 test "no keys break the program, and undo takes them all back" (
   lawn: SmallLawn,

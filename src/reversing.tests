@@ -1,0 +1,156 @@
+// Reversing a route with r, from the key to the helper's pages.
+import ./app { App }
+import ./grounds { Grounds }
+import ./helpers { drawn, steps }
+import ./keyboard { press }
+import ./plan { Plan }
+import ./printout { Printout }
+
+const oblong = drawn(["H...", "...."], bag_size: 8)
+const three_by_three = drawn(["H..", "...", "..."], bag_size: 5)
+
+// Opens the Compare screen, with Route 1 selected.
+fn comparing(take grounds: Grounds, routes: [Str], walk: Str = "") -> App {
+  var app = App.new(Plan {
+    grounds: Frozen.of(grounds),
+    walk: Frozen.of(steps(walk)),
+    kept: routes.map(letters => Frozen.of(steps(letters))),
+  })
+
+  _ = press(edit app, "3")
+  app
+}
+
+fn routes_in(app: App) -> List<Text> {
+  app.lawn.plan.kept.map(kept => kept.map(direction => "{direction.letter}").join(""))
+}
+
+fn selected_row(screen: Str) -> Text {
+  row = screen.lines().first_where(line => line.starts_with("> ")) else panic("none is selected")
+  row.words().list().join(" ")
+}
+
+fn load_headings(app: App) -> List<Text> {
+  Printout.of(app.lawn.numbered_map()).loads.map(load => copy load.heading)
+}
+
+fn expect_refusal(take app: App, reason: Str) {
+  before = app.lawn
+  expect press(edit app, "r").contains(reason) and app.lawn == before
+  expect press(edit app, "u").contains("There's nothing to undo.")
+}
+
+test "r reverses the route and its numbered map, and r again puts both back" {
+  var app = comparing(oblong, ["EEESWWWN"])
+  map = app.lawn.numbered_map()
+  expect selected_row(press(edit app, "")).starts_with("> Route 1 1:02 ")
+
+  screen = press(edit app, "r")
+  expect screen.contains("Reversed Route 1. Route 1 is best, and is the one in numbered-map.txt.")
+  expect routes_in(app) == ["SEEENWWW"] and selected_row(screen).starts_with("> Route 1 1:02 ")
+  expect Printout.of(app.lawn.numbered_map()).directions()[0]
+    == "1. Go south 1 to column 1, row 2, and cut east 3."
+
+  _ = press(edit app, "r")
+  expect routes_in(app) == ["EEESWWWN"] and app.lawn.numbered_map() == map
+}
+
+test "the loads stay in their order" {
+  var app = comparing(three_by_three, ["ESWNEESSWWNN"])
+  headings: List<Text> = [
+    "Load 1 of 2: cuts 3 squares, time 0:58",
+    "Load 2 of 2: cuts 5 squares, time 1:05",
+  ]
+
+  expect load_headings(app) == headings
+  _ = press(edit app, "r")
+  expect routes_in(app) == ["SENWSSEENNWW"] and load_headings(app) == headings
+}
+
+test "a reversed route has its own scores" {
+  var app = comparing(three_by_three, ["ESWNEWSSEENNWW"])
+  expect selected_row(press(edit app, "")).starts_with("> Route 1 2:14 ")
+  expect selected_row(press(edit app, "r")).starts_with("> Route 1 2:20 12 ")
+  expect routes_in(app) == ["SENWEWEESSWWNN"]
+  _ = press(edit app, "r")
+  expect routes_in(app) == ["ESWNEWSSEENNWW"]
+}
+
+test "reversing can change which route is best, and one u undoes it" {
+  var app = comparing(three_by_three, ["ESWNEESS", "SENWSSEE"], walk: "ESWNEESS")
+  before = app.lawn
+  expect press(edit app, "").count(" 1:08 ") == 2 and before.best() == 0
+
+  screen = press(edit app, "r")
+  expect routes_in(app) == ["SENWEESS", "SENWSSEE"]
+  expect selected_row(screen).starts_with("> Route 1 1:11 ")
+  expect screen.contains("Reversed Route 1. Route 2 is best")
+  expect app.lawn.numbered_map().starts_with("Route 2, page 1")
+  expect app.lawn.plan.walk.value == steps("ESWNEESS")
+
+  _ = press(edit app, "u")
+  expect app.lawn == before and app.lawn.numbered_map() == before.numbered_map()
+}
+
+test "r reverses whichever route is selected, and the screen still fits in 80 by 24" {
+  var app = comparing(oblong, ["E", "EE", "EEE", "S", "SE", "SEE", "ESWN", "SEEE"])
+  screen = press(edit app, "↓↓↓↓↓↓r")
+  expect routes_in(app) == ["E", "EE", "EEE", "S", "SE", "SEE", "SENW", "SEEE"]
+  expect selected_row(screen).starts_with("> Route 7 ")
+  for text in ["[3 Compare]", "Reversed Route 7. Route 8 is best", "r reverse", "q quit"] {
+    expect screen.contains(text)
+  }
+}
+
+test "she's told if reversing makes no difference" {
+  expect_refusal(
+    comparing(oblong, [each("EEEWWW", "EES")]),
+    "Reversing Route 1 makes no difference.",
+  )
+}
+
+test "she's told which route the reverse is already kept as" {
+  expect_refusal(
+    comparing(oblong, ["EEESWWWN", "SEEENWWW"]),
+    "The reverse of Route 1 is already kept as Route 2.",
+  )
+}
+
+test "she's told if the route doesn't fit, and with no route r does nothing" {
+  var app = comparing(drawn(["H..#", "...."], bag_size: 8), ["EEESWWWN"])
+  expect_refusal(app, "Route 1 doesn't fit the grounds now, so it can't be reversed.")
+
+  _ = press(edit app, "d")
+  expect press(edit app, "r") == press(edit app, "3") and routes_in(app).is_empty()
+  _ = press(edit app, "u")
+  expect routes_in(app) == ["EEESWWWN"]
+}
+
+test "she's told if a slope forbids the reverse" {
+  expect_refusal(
+    comparing(drawn(["H>..", "...."]), ["EEESWWWN"]),
+    "Route 1 can't be reversed: a slope forbids that direction.",
+  )
+}
+
+test "she's told if the route is kept twice" {
+  expect_refusal(
+    comparing(oblong, ["EEESWWWN", "EEESWWWN"]),
+    "Route 1 is also kept as Route 2. Delete one of them first.",
+  )
+}
+
+test "a new lawn's suggestion has the same overview when it's reversed" {
+  var app = App.new(Plan.starter())
+  expect selected_row(press(edit app, "2f\rk3")).starts_with("> Route 1 7:12 ")
+  overview = Printout.of(app.lawn.numbered_map()).whole_job.cells
+
+  expect selected_row(press(edit app, "r")).starts_with("> Route 1 7:18 ")
+  expect load_headings(app) == [
+    "Load 1 of 3: cuts 60 squares, time 2:15",
+    "Load 2 of 3: cuts 60 squares, time 2:48",
+    "Load 3 of 3: cuts 39 squares, time 2:15",
+  ]
+
+  expect overview.size == 160 and Printout.of(app.lawn.numbered_map()).whole_job.cells == overview
+}
