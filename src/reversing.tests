@@ -1,10 +1,13 @@
 // Reversing a route with r, from the key to the helper's pages.
+import random
 import ./app { App }
 import ./grounds { Grounds }
-import ./helpers { drawn, steps }
+import ./helpers { any_direction, drawn, hilly_routes, steps, walked }
 import ./keyboard { press }
 import ./plan { Plan }
 import ./printout { Printout }
+import ./route { Route }
+import ./square { Square }
 
 const oblong = drawn(["H...", "...."], bag_size: 8)
 const three_by_three = drawn(["H..", "...", "..."], bag_size: 5)
@@ -153,4 +156,42 @@ test "a new lawn's suggestion has the same overview when it's reversed" {
   ]
 
   expect overview.size == 160 and Printout.of(app.lawn.numbered_map()).whole_job.cells == overview
+}
+
+// For each load, the squares that have an arrow or a star on its own map.
+fn squares_by_load(app: App) -> List<Set<Square>> {
+  Printout.of(app.lawn.numbered_map()).loads.map(load => {
+    Set.of(load.cells.keys().filter(square => load.cells[square].bytes.any(c => "<>^v*".has(c))))
+  })
+}
+
+// Returns whether r changed the route.
+fn check_reversing(route: Route) -> Bool {
+  var app = App.new(Plan { grounds: route.grounds, kept: [Frozen.of(route.steps())] })
+  before = app
+  screen = press(edit app, "3r")
+  is_changed = app.lawn != before.lawn
+  expect screen.contains("Reversed Route 1.") == is_changed
+  expect (app.lawn.kept[0] is :fits(_)) == (before.lawn.kept[0] is :fits(_))
+  if is_changed { expect squares_by_load(app) == squares_by_load(before) }
+
+  _ = press(edit app, "r")
+  expect app.lawn == before.lawn and app.lawn.numbered_map() == before.lawn.numbered_map()
+  is_changed
+}
+
+test "on any slopes, the route still fits, its loads cut the same, and r twice is no change" (
+  seed: u64,
+) {
+  for route in hilly_routes(seed) { _ = check_reversing(route) }
+}
+
+test "with no one-way slope, a route that sets off on a loop is always reversed" (seed: u64) {
+  var rng = random.new(seed)
+  var route = walked(drawn([".-..", "=H..", "|..#"], bag_size: 3 + rng.below(4)), "ESWN")
+  for _ in 0..rng.below(80) {
+    route.step(any_direction(edit rng)) catch _ {}
+  }
+
+  expect check_reversing(route)
 }

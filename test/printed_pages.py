@@ -1,5 +1,5 @@
 #!/usr/bin/env python3
-"""Has the built program print a lawn of 120 by 80 on both papers, and reads the pages back."""
+"""Has the built program print a lawn of 120 by 80 on both papers and reversed, and reads it back."""
 import json
 import re
 
@@ -23,6 +23,7 @@ def arrows_in(load):
 
 
 def check(text, route, width, height):
+    """Returns the squares that each load cuts."""
     pages = [page.splitlines() for page in text.split("\f")]
     for number, lines in enumerate(pages, 1):
         assert lines[0] == f"Route 1, page {number} of {len(pages)}"
@@ -33,6 +34,7 @@ def check(text, route, width, height):
 
     x = y = 1
     steps, seen, squares, seconds = "", {(x, y)}, 0, 0
+    cuts = []
     for load in re.split(r"^Load \d+ of \d+: cuts ", text, flags=re.M)[1:]:
         count, minutes, rest = map(int, re.match(r"(\d+) squares?, time (\d+):(\d+)", load).groups())
         legs = re.findall(r"(north|east|south|west) (\d+)", load)
@@ -44,10 +46,12 @@ def check(text, route, width, height):
                 seen.add((x, y))
                 cut.append((x, y))
         assert sorted(arrows_in(load)) == sorted(cut) and len(cut) == count <= BAG
+        cuts.append(set(cut))
         steps, squares, seconds = steps + letters, squares + count, seconds + 60 * minutes + rest
 
     assert steps == route and squares == 9599
     assert f"\nTime {seconds // 60}:{seconds % 60:02}," in text
+    return cuts
 
 
 def after(keys):
@@ -65,7 +69,14 @@ check(park.read("numbered-map.txt"), best, 80, 60)
 
 time_taken, sideways = after(b"3p")
 assert time_taken < MAX_SECONDS, f"{time_taken:.2f} s to turn the paper and save"
-check(sideways, best, 120, 40)
+cuts = check(sideways, best, 120, 40)
+
+time_taken, backwards = after(b"3r")
+assert time_taken < MAX_SECONDS, f"{time_taken:.2f} s to reverse the route and save"
+[reverse] = json.loads(park.read("lawn.json"))["routes"]
+assert reverse != best and check(backwards, reverse, 120, 40) == cuts
+_, forwards = after(b"3r")
+assert forwards == sideways and json.loads(park.read("lawn.json"))["routes"] == [best]
 
 _, no_route = after(RIGHT * (COLUMNS - 1) + DOWN * (ROWS - 1) + b"h")
 assert no_route == "There's no kept route that fits the grounds.\n"
