@@ -66,24 +66,32 @@ pub fn App.new(take plan: Plan) -> App {
 }
 
 // Every change to the plan goes through here.
+fn App.set_lawn(edit self, take lawn: Lawn) {
+  @lawn = lawn
+  @suggestion = none
+  @counted_pages = none
+  @revision += 1
+}
+
 fn App.set_plan(edit self, take plan: Plan) {
   has_routes = not plan.walk.is_empty() or not plan.kept.is_empty()
   if has_routes and plan.grounds.heap != @lawn.plan.grounds.heap {
     @tell("Routes moved with the heap. ")
   }
 
-  @lawn.change_to(plan)
-  @suggestion = none
-  @counted_pages = none
-  @revision += 1
+  var lawn = @lawn
+  lawn.change_to(plan)
+  @set_lawn(lawn)
 }
+
+fn App.remember_for_undo(edit self) { @history.push((Frozen.of(@lawn.plan), @screen)) }
 
 fn App.change_to(edit self, take plan: Plan) {
   claim keeps_all_of(@lawn.plan, old plan)
 
   proof lemmas.fewer_steps_fit(@lawn.plan.grounds, @lawn.plan.walk)
   if plan == @lawn.plan { return }
-  @history.push((Frozen.of(@lawn.plan), @screen))
+  @remember_for_undo()
   @set_plan(plan)
 }
 
@@ -315,14 +323,12 @@ pub fn App.open_selected(edit self) {
 }
 
 pub fn App.reverse_selected(edit self) {
-  var plan = @lawn.plan
-  if @selected >= plan.kept.size { return }
+  if @selected >= @lawn.kept.size { return }
   name = route_name(@selected)
-  plan.kept[@selected] = @lawn.reversal(@selected) catch reason {
-    return @tell(why_not_reversed(name, reason))
-  }
-
-  @change_to(plan)
+  var lawn = @lawn
+  lawn.reverse(@selected) catch reason { return @tell(why_not_reversed(name, reason)) }
+  @remember_for_undo()
+  @set_lawn(lawn)
   @tell("Reversed {name}. {@verdict()}")
 }
 

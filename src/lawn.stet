@@ -4,7 +4,7 @@ import ./grounds { Grounds }
 import ./lemmas
 import ./numbered_map
 import ./outings { reversed_steps }
-import ./plan { Plan, Steps }
+import ./plan { Plan }
 import ./reach { Reach, survey }
 import ./route { Refusal, Route, is_true_of }
 import ./rules
@@ -141,8 +141,8 @@ pub fn Lawn.stop_for(self, direction: Direction) -> Stop? {
   if has_way_back(trial) { none } else { :no_way_back }
 }
 
-// The steps that would take this kept route's place if it were reversed.
-pub fn Lawn.reversal(self, position: Size) -> Steps fails Irreversible {
+// Puts a kept route's reverse in its place.
+pub fn Lawn.reverse(edit self, position: Size) fails Irreversible {
   require position < @kept.size
 
   steps = @plan.kept[position]
@@ -152,14 +152,16 @@ pub fn Lawn.reversal(self, position: Size) -> Steps fails Irreversible {
   if @plan.kept.find(reversed) is some(other) { fail Irreversible.already_kept(other) }
 
   // A slope may allow a step and forbid the step back.
-  if fit(@plan.grounds, @reach, reversed) is :stops(stop) { fail Irreversible.would_not_fit(stop) }
+  kept = fit(@plan.grounds, @reach, reversed)
+  if kept is :stops(stop) { fail Irreversible.would_not_fit(stop) }
 
   // Only an edited lawn.json has a route twice. The twin would stop her from reversing it back.
   for other, twin in @plan.kept {
     if other != position and twin == steps { fail Irreversible.kept_twice(other) }
   }
 
-  reversed
+  @plan.kept[position] = reversed
+  @kept[position] = kept
 }
 
 spec fn none_fits(plan: Plan) -> Bool {

@@ -1,4 +1,5 @@
 import ./helpers { SmallLawn, at, drawn, steps }
+import ./plan { Steps }
 
 fn route_of(letters: Str) -> Steps { Frozen.of(steps(letters)) }
 
@@ -44,6 +45,12 @@ test "the track shows where the mower came and went" {
   marks = lawn_with(drawn(["H.", ".."]), walk: "ESN").walk.track.marks[at(1, 0)]
   expect marks.passes == 2
   expect Direction.all.filter(side => marks.has_side(side)) == [:south, :west]
+}
+
+fn Lawn.reversal(take self, position: Size) -> Steps {
+  @reverse(position)
+  expect self == Lawn.new(@plan)
+  @plan.kept[position]
 }
 
 test "a route isn't reversed if it doesn't fit, or if that would add nothing" {
