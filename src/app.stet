@@ -1,7 +1,9 @@
 // The state of the interface, and what the groundskeeper can do to it. There are no ports here.
 import ./folder { map_file }
 import ./grounds { BagSize, Forbidden, Ground, Grounds, ground_at }
-import ./lawn { Irreversible, Lawn, explain, is_longest_fit, keeps_all_of, route_name }
+import ./lawn {
+  Irreversible, Lawn, can_reverse, explain, has_reversed, is_longest_fit, keeps_all_of, route_name,
+}
 import ./lemmas
 import ./numbered_map
 import ./pages
@@ -323,6 +325,13 @@ pub fn App.open_selected(edit self) {
 }
 
 pub fn App.reverse_selected(edit self) {
+  claim @selected == old @selected
+  claim if can_reverse(old @lawn.plan, @selected) {
+    has_reversed(@lawn.plan, old @lawn.plan, @selected) and @history.size == old @history.size + 1
+  } else {
+    identical(@lawn, old @lawn) and identical(@history, old @history)
+  }
+
   if @selected >= @lawn.kept.size { return }
   name = route_name(@selected)
   var lawn = @lawn
