@@ -94,30 +94,17 @@ proof fn mirrors_outing(heap: Square, trail: [Square], first: Int, last: Int) {
   claim every i in first..=last { reversed_trail(heap, trail)[i] == trail[first + last - i] }
 }
 
-proof fn mirrors_back(heap: Square, trail: [Square], i: Int) {
-  require 0 <= i < trail.size
-  claim mirror(heap, trail, mirror(heap, trail, i)) == i
-  claim (trail[mirror(heap, trail, i)] == heap) == (trail[i] == heap)
-}
-
 pub proof fn reversing_cuts_alike(heap: Square, trail: [Square]) {
   claim cut_alike(heap, trail, reversed_trail(heap, trail))
 
   prove every i in 0..trail.size {
     mirror(heap, trail, mirror(heap, trail, i)) == i
       and (reversed_trail(heap, trail)[i] == heap) == (trail[i] == heap)
-  } by {
-    mirrors_back(heap, trail, i)
   }
 }
 
 pub proof fn reversing_twice(heap: Square, trail: [Square]) {
   claim reversed_trail(heap, reversed_trail(heap, trail)) == trail
 
-  reversed = reversed_trail(heap, trail)
   reversing_cuts_alike(heap, trail)
-  prove every i in 0..trail.size { mirror(heap, reversed, i) == mirror(heap, trail, i) }
-  prove every i in 0..trail.size { reversed[mirror(heap, trail, i)] == trail[i] } by {
-    mirrors_back(heap, trail, i)
-  }
 }
