@@ -18,11 +18,13 @@ Each screen lists its keys, and fits in 80 by 24. `1`, `2` and `3` change screen
 |-|-|
 | 1 Draw | The arrows move, and Space marks the corner of a rectangle. `g` paints grass, `b` a bed, `p` a path and `s` a slope, for which you choose the forbidden directions. `x` erases and `h` moves the compost heap, which only covers its square. `+` and `-` change the bag by 1 square, and `>` and `<` by 10. |
 | 2 Walk | The arrows step, and Space mows straight on. `h` goes to the heap, `k` keeps the route and `n` starts a new one. `f` suggests a finish, in lettered patches: Enter takes it, Space follows it a stretch at a time, and Esc drops it. |
-| 3 Compare | Up and Down select a kept route. Left and Right choose what makes a route best, which suggestions aim for too. Enter walks on from a route, and `d` deletes it. `p` turns the paper between upright and sideways, and the screen shows how many pages that makes. |
+| 3 Compare | Up and Down select a kept route. Left and Right choose what makes a route best, which suggestions aim for too. Enter walks on from a route, `r` reverses it, and `d` deletes it. `p` turns the paper between upright and sideways, and the screen shows how many pages that makes. |
 
 A slope shows the ways that it may be crossed, as in `·↔`. If it's out of reach, that follows an `x`, as in `x↔`, and if it's left behind, a `!`. There the ways are one sign, so `↗` is north and east, and `┬` is every way but north.
 
 A square is one cutting width. Routes start at the heap, and stepping onto it empties the bag. The blade is always turning, so with a full bag you go back over ground that's already cut. Time is an estimate: 1 second for a step, 3 for a quarter turn and 45 to empty the bag.
+
+Reversing a route changes the way that the grass is cut, for next week. Each outing, from the heap and back to it, is walked backwards, and the outings stay in their order. A route that goes with a one-way slope can't be reversed, since it would then go against it. Whenever `r` is refused, the screen says why.
 
 The program is meant for lawns of up to 120 by 80 squares. Larger ones still open and work, and may be slow.
 
@@ -42,6 +44,7 @@ The proofs are about calls that return. None says that the program can't panic o
 - **The heap.** Moving it changes no square's ground, including the one that it covers. Painting a rectangle changes exactly its squares, including the one under the heap, and leaves the heap where it is.
 - **Scores.** A route's turns, repeats, trips, time and uncut grass are those of the squares that it went over.
 - **The best route.** Among the kept routes that fit the grounds as they're drawn now, it leaves the least grass, then ends at the heap, then wins on the chosen measure, then on time, and then is the earliest. There's none only if none fits.
+- **Reversing.** The selected route's outings are each walked backwards, in their old order, and any steps after the last stay as they are. Nothing else in the lawn changes. It's refused, with no change and nothing new to undo, just if the route or its reverse doesn't fit, the reverse is the same route or is already kept, or the route is kept twice. A reversed route is at the heap at the same moments as before, and by each of those and by its end has been over just the same squares, so each outing cuts what it did. Reversing twice leaves the lawn as it was.
 - **The numbered map** is made from that route on those grounds, for the paper that you chose. The legs of each load's directions are just that load's steps, and the loads in order are the route, step for step. Where they say to empty the bag, putting them into words, and drawing the maps, are only tested.
 - **Loads.** Each load's squares and time are those of its own steps, and they add up to the route's. Every load but the last has one trip and ends at the heap. None is more than a bagful, and none is empty unless it's the only one. Writing those numbers in its heading is only tested.
 - **Pages.** No page that's laid out has more lines than its paper holds, or a line that's wider. Joining those lines into the file is only tested. The number of pages that's worked out for the Compare screen is never out of date. Turning the paper changes nothing else in the lawn.
@@ -59,6 +62,7 @@ So a square that's wrongly missing from the list would only be caught when a fin
 - That the planner finds a finish, and that `h` finds the way to the heap. Their searches are tested against the proved one.
 - How good a suggestion is and how long it takes, the shapes of its patches, and the strips left behind.
 - That moving the heap and moving it back gives the same numbered map.
+- That after a reversal each load's printed map has the same squares, and that reversing twice gives the same numbered map. The reason that's given for a refusal, and that only a slope can keep a fitting route's reverse from fitting.
 - Which rectangle and ground her keys pick, keeping and deleting routes, undo, and the reason that's given for a kept route that no longer fits.
 - The screens and their keys, including the warnings that routes moved with the heap or no longer fit, and turning the squares that are out of reach into the list that you see.
 - Saving within a second, before a suggestion and while a key is held down, and through crashes, power cuts and a full disk, including which map they leave. That next week's numbered map is the same, word for word.
