@@ -38,22 +38,26 @@ Changes are saved within a second, and always before a suggestion is worked out.
 - `lawn.json` has the grounds and the routes. In its map, `.` is grass, `#` a bed, `=` a path and `H` the heap. A slope is a hexadecimal digit, the sum of the directions that it forbids: north 1, east 2, south 4 and west 8. `under_heap` is the mark of the ground that the heap covers, or a space if that's outside the grounds. If it's left out, the heap stands on grass. `paper` is `upright` or `sideways`, and is upright if it's left out.
 
 ## What's proved
-The proofs are about calls that return. None says that the program can't panic or hang.
-- **Routes.** No route, whether walked, suggested or read from a file, overfills the bag, crosses a slope in a forbidden direction, or goes over a bed or off the grounds. Only the first pass over a square adds clippings.
-- **Steps.** Your step is refused just if it would break one of those rules or leave no way back to the heap, and the reason that's picked is true. Redrawing cuts your walk back to exactly the part that still fits, and loses no kept route.
-- **The heap.** Moving it changes no square's ground, including the one that it covers. Painting a rectangle changes exactly its squares, including the one under the heap, and leaves the heap where it is.
+No proof says that the program can't crash or hang. The proofs also stop short of what you see. The screens and keys are only tested, and so is the numbered map's text: its words, numbers and drawings, and that every load and line gets onto a page.
+- **Routes.** No route that's walked, suggested or chosen as the best overfills the bag, crosses a slope in a forbidden direction, or goes over a bed or off the grounds. That includes routes read from a file. Only the first pass over a square adds clippings.
+- **Steps.** Your step is refused if it would break one of those rules or leave no way back to the heap, and never otherwise. The reason is a true one. So you're never stranded.
+- **Drawing.** Painting a rectangle changes exactly its squares, including the one under the heap, and leaves the heap where it is. Moving the heap changes no square's ground. Redrawing loses no kept route, and cuts your walk back to exactly the part that still fits.
 - **Scores.** A route's turns, repeats, trips, time and uncut grass are those of the squares that it went over.
-- **The best route.** Among the kept routes that fit the grounds as they're drawn now, it leaves the least grass, then ends at the heap, then wins on the chosen measure, then on time, and then is the earliest. There's none only if none fits.
-- **Reversing.** The selected route's outings are each walked backwards, in their old order, and any steps after the last stay as they are. Nothing else in the lawn changes. It's refused, with no change and nothing new to undo, just if the route or its reverse doesn't fit, the reverse is the same route or is already kept, or the route is kept twice. A reversed route is at the heap at the same moments as before, and by each of those and by its end has been over just the same squares, so each outing cuts what it did. Reversing twice leaves the lawn as it was.
-- **The numbered map** is made from that route on those grounds, for the paper that you chose. The legs of each load's directions are just that load's steps, and the loads in order are the route, step for step. Where they say to empty the bag, putting them into words, and drawing the maps, are only tested.
-- **Loads.** Each load's squares and time are those of its own steps, and they add up to the route's. Every load but the last has one trip and ends at the heap. None is more than a bagful, and none is empty unless it's the only one. Writing those numbers in its heading is only tested.
-- **Pages.** No page that's laid out has more lines than its paper holds, or a line that's wider. Joining those lines into the file is only tested. The number of pages that's worked out for the Compare screen is never out of date. Turning the paper changes nothing else in the lawn.
-- **Suggestions.** You're never stranded, so a suggestion is never refused. One that's on show carries on from your present walk with the score and the squares left out that it gives, and taking it all gives you just that route.
-- **Saving.** What's written for `lawn.json` reads back with the same grounds, ground under the heap, bag, walk, kept routes, measure and paper. A save that succeeds has written that and the numbered map. Opening a folder gives a new lawn only if it has no `lawn.json`. Every change marks the lawn as unsaved, and a save that fails leaves it so. A save writes nothing until the old map has been removed, or found to be right, or its removal has failed, and writes the new map only after `lawn.json`. A save that fails is marked as leaving a doubtful map just if that removal failed. Showing you that, when saves happen, and what the disk does with them, are only tested.
+- **The best route.** Among the kept routes that fit the grounds as they're drawn now, it leaves the least grass, then ends at the heap, then wins on the chosen measure, then on time, and then is the earliest. If any route fits, there's a best one.
+- **Reversing.** The selected route's outings are each walked backwards, in their old order, and any steps after the last stay as they are. Each outing cuts the same squares as before. Nothing else in the lawn changes, and reversing twice leaves it as it was.
+- **Refusing to reverse.** It's refused if the route or its reverse doesn't fit, the reverse is the same route or is already kept, or the route is kept twice, and never otherwise. A refusal changes nothing, and adds nothing to undo.
+- **The numbered map** is made from the best route, on the grounds as they're drawn now. The moves that are worked out for each load's directions are that load's steps, and the loads in order are the whole route. Where the directions say to empty the bag is only tested.
+- **Loads.** Each load's squares and time are those of its own steps, and they add up to the route's. Every load but the last has one trip and ends at the heap. None is more than a bagful, and none is empty unless it's the only one.
+- **Pages.** No page is laid out wider or longer than its paper. That the file has just those pages, for the paper that you chose, is only tested. The count of pages is never out of date, and turning the paper changes nothing else in the lawn.
+- **Suggestions.** One that's on show carries on from your present walk, and has the right score and the right squares left out. Taking it all gives you just that route. That it finishes the job is checked each time, as the next section says.
+- **Saving.** What's written for `lawn.json` reads back with the same grounds, ground under the heap, bag, walk, kept routes, measure and paper. A change counts as unsaved until both that and the numbered map have been written. Opening a folder starts a new lawn only if it has no `lawn.json`.
+- **The order of a save.** It first tries to remove the old map, unless that's still right. Then it writes `lawn.json`, and then the new map. If it fails, it knows whether a wrong map may be left. Telling you so, when saves happen, and what the disk does with them, are only tested.
+
+Nothing proves or checks that the folder still holds the lawn that you opened. If you move or replace the folder or `lawn.json` while it's open, the next save writes over whatever is there. So quit first.
 
 ## What's checked as it runs
-It's proved that an answer which passes these checks is right. One that failed would be a panic, and that none does is only tested, in part against a search of every legal walk on small lawns.
-- **On every suggestion:** it ends at the heap, and the grass that it doesn't cut is exactly the grass that's listed as out of reach.
+The planner isn't proved, and nor is the search for grass that's out of reach. Their answers are checked each time, and the checks are proved. A failed check would stop the program. That none fails is only tested, in part against a search of every legal walk on small lawns.
+- **On every suggestion:** it keeps the rules and ends at the heap, and the grass that it doesn't cut is exactly the grass that's listed as out of reach.
 - **Whenever the grounds change:** no route that keeps the rules and gets back to the heap could cut anything on that list. Given that, it's proved that each square's reason is the true one: no way in, or else no way back, or else the bag.
 
 So a square that's wrongly missing from the list would only be caught when a finish is suggested.
@@ -63,7 +67,7 @@ So a square that's wrongly missing from the list would only be caught when a fin
 - How good a suggestion is and how long it takes, the shapes of its patches, and the strips left behind.
 - That moving the heap and moving it back gives the same numbered map.
 - That after a reversal each load's printed map has the same squares, and that reversing twice gives the same numbered map. The reason that's given for a refusal, and that only a slope can keep a fitting route's reverse from fitting.
-- Which rectangle and ground her keys pick, keeping and deleting routes, undo, and the reason that's given for a kept route that no longer fits.
+- Which rectangle and ground your keys pick, keeping and deleting routes, undo, and the reason that's given for a kept route that no longer fits.
 - The screens and their keys, including the warnings that routes moved with the heap or no longer fit, and turning the squares that are out of reach into the list that you see.
 - Saving within a second, before a suggestion and while a key is held down, and through crashes, power cuts and a full disk, including which map they leave. That next week's numbered map is the same, word for word.
 - That every square that's cut has its arrow or star just once, in its own load's map. That, the overview, the panels, the lists of slopes and the rest of the numbered map's text are read back on generated lawns, and in part on one of 120 by 80. A separate mower follows the directions over a lawn of 150 by 150.
