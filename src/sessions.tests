@@ -1,28 +1,11 @@
 // Whole runs of the real main on a simulated machine, which can be killed or lose its power.
 import io
 import random
-import extra/tui
-import server/scenarios { HostProcess, becomes_true, read_file, start_command, wait, write_file }
+import server/scenarios { HostProcess, read_file, wait, write_file }
 import ./helpers { drawn, steps }
 import ./keyboard { any_move, app_on, press, typed }
 import ./main
-import ./plan { Plan }
-
-fn screen(program: HostProcess) -> Text {
-  var pane = tui.Pane.new(80, 24, 0)
-  _ = pane.push(program.terminal_output().bytes)
-  pane.frame(0).text()
-}
-
-fn shows(program: HostProcess, text: Str) -> Bool {
-  becomes_true(2s, () => screen(program).contains(text))
-}
-
-fn open_lawn() -> HostProcess { start_command("front", has_terminal: true) }
-
-fn saved_plan() -> Plan {
-  Plan.decode(read_file("front/lawn.json") else panic("there's no lawn"))
-}
+import ./windows { open_lawn, saved_plan, screen, shows }
 
 test "a change is saved within a second, with no need to quit" with scenarios {
   scenarios.run(main.main, autostart: false, () => {
