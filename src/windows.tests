@@ -1,6 +1,7 @@
 // Opens the real main in a terminal window of a simulated machine, and reads what it shows.
 import extra/tui
-import server/scenarios { HostProcess, becomes_true, read_file, start_command }
+import server/scenarios { HostProcess, becomes_true, read_file, start_command, wait, write_file }
+import ./keyboard { typed }
 import ./plan { Plan }
 
 pub fn screen(program: HostProcess) -> Text {
@@ -17,4 +18,27 @@ pub fn open_lawn() -> HostProcess { start_command("front", has_terminal: true) }
 
 pub fn saved_plan() -> Plan {
   Plan.decode(read_file("front/lawn.json") else panic("there's no lawn"))
+}
+
+pub const front_lawn = `{"bag_size": 8, "map": ["H...", "...."], "routes": ["EEESWWWN"]}`
+
+pub const restored_lawn =
+  `{"bag_size": 8, "map": ["H...", "...."], "routes": ["EEESWWWN", "ESWN", "EESWWN"]}`
+
+// Opens `front_lawn`, and waits until its map has been written.
+pub fn open_front_lawn() -> HostProcess {
+  write_file("front/lawn.json", front_lawn)
+  program = open_lawn()
+  wait(1s)
+  program
+}
+
+pub fn quit_after(program: HostProcess, keys: Str) -> Int? {
+  program.type_text("{typed(keys)}q")
+  program.wait_for_exit(1m)
+}
+
+// What lawn.json and the numbered map hold.
+pub fn saved_files() -> (Text?, Text?) {
+  (read_file("front/lawn.json"), read_file("front/numbered-map.txt"))
 }
