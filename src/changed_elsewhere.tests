@@ -1,11 +1,15 @@
 // Something else changes the saved lawn while a window has it open.
 import io
+import random
 import server/scenarios { HostProcess, read_file, wait, write_file }
+import ./app { App }
 import ./helpers { steps }
-import ./keyboard { typed }
+import ./keyboard { press, typed }
 import ./main
+import ./plan { Plan }
 import ./windows {
-  open_front_lawn, open_lawn, quit_after, restored_lawn, saved_files, saved_plan, screen,
+  front_lawn, open_front_lawn, open_lawn, quit_after, restored_lawn, saved_files, saved_plan,
+  screen,
 }
 
 fn is_warning(program: HostProcess) -> Bool {
@@ -59,5 +63,66 @@ test "a restored lawn isn't saved over, and saving resumes once the old one is b
     expect not screen(program).contains("Not saved")
     expect saved_plan().grounds.bag_size == 9 and saved_plan().kept.size == 1
     expect quit_after(program, "") == 0
+  })
+}
+
+type Takeover = overwritten | one_letter_edited | renamed_over | damaged | removed | new_folder
+
+// Leaves something in `front` that the window hasn't seen, and the window's lawn in `old`.
+fn take_over(how: Takeover) {
+  saved = read_file("front/lawn.json") else panic("it was opened")
+  write_file("old/lawn.json", saved)
+  match how {
+    :overwritten => write_file("front/lawn.json", restored_lawn)
+    :one_letter_edited => write_file("front/lawn.json", saved.replace(`"...."`, `"..=."`))
+    :renamed_over => io.save("front/lawn.json", restored_lawn)
+    :damaged => write_file("front/lawn.json", saved.first_bytes(saved.size / 2))
+    :removed => io.remove("front/lawn.json")
+    :new_folder => {
+      io.remove_tree("old")
+      io.rename("front", "old")
+      write_file("front/lawn.json", restored_lawn)
+      write_file("front/numbered-map.txt", "The other lawn's map")
+    }
+  }
+}
+
+fn put_back() { io.copy_file("old/lawn.json", "front/lawn.json") }
+
+// Each of these changes the lawn. Some change the map too, and the last saves before its timer.
+const changes: List<Text> = ["1+", "3p", "3→", "1+2f\x1b"]
+
+test "whatever takes its lawn's place, and whenever, a window saves only over its own" (seed: u64)
+    with scenarios {
+  scenarios.run(main.main, autostart: false, () => {
+    var rng = random.new(seed), model = App.new(Plan.decode(front_lawn))
+    program = open_front_lawn()
+    var theirs: (Text?, Text?)? = none
+    for _ in 0..6 {
+      keys = changes[rng.below(changes.size)]
+      _ = press(edit model, keys)
+      program.type_text(typed(keys))
+
+      // The change may or may not have been saved by now.
+      wait(Duration.from_ms(rng.below(700)))
+      if theirs is none and rng.below(2) == 0 {
+        take_over(Takeover.all[rng.below(Takeover.all.size)])
+        theirs = saved_files()
+      } else if theirs is not none and rng.below(2) == 0 {
+        put_back()
+        theirs = none
+      }
+
+      _ = press(edit model, "1>")
+      program.type_text("1>")
+      wait(1s)
+      hers: (Text?, Text?) = (model.lawn.plan.encode(), model.lawn.numbered_map())
+      expect saved_files() == (theirs else hers)
+      expect is_warning(program) == (theirs is not none)
+    }
+
+    before_quitting = saved_files()
+    expect quit_after(program, "") == if theirs is none { 0 } else { 1 }
+    expect saved_files() == before_quitting
   })
 }
