@@ -1,8 +1,7 @@
 # Notes
 
 ## Open questions about the spec
-- **What should `r` do with a route that crosses a one-way slope?** Walked backwards, it may cross the slope in a forbidden direction, and the ticket doesn't list that among the refusals. Rule 2 comes first, so nothing changes and the screen says why. The other choice is to reverse just the outings that can be.
-- **What should `r` do with a route that a hand-edited lawn.json has twice?** A second `r` would be refused as already kept, which breaks rule 13. So the first is refused, until she deletes one of the two.
+- **Has a lawn been "changed elsewhere" if its lawn.json is just gone?** It's no longer what the window last read or wrote, so I took it that it has: nothing is written until it's put back, and quitting prints the lawn. It may be halfway through a restore, or the folder may be a new lawn's. The other choice is to write it again.
 
 ## Rules that must always hold
 1. No route overfills the bag.
@@ -18,6 +17,7 @@
 11. The loads' directions, in order, are the best route step for step, and their squares and times add up to the route's.
 12. After a route is reversed, each of its loads cuts just the squares that it cut before.
 13. Pressing `r` twice gives me the same route and the same numbered map as I had.
+14. A save never destroys a lawn that this window hasn't seen.
 
 ## Other rules
 - Reachable means there and back: the mower can get to the square, and back to the heap, within the rules. A square that would strand it is listed with the reason, and isn't cut.
@@ -40,8 +40,9 @@
 - Redrawing cuts the current walk back to the part that still fits. A kept route that no longer fits stays in the list, and can't be the best. If none fits, the numbered map says so in place of the old route.
 - Opening a kept route or a lawn.json whose walk doesn't fit gives the part that does. She's warned whenever a walk is cut back, or redrawing spoils a kept route.
 - Undo goes back to when the program was started.
-- A map that's no longer right for what she has drawn is removed before anything is saved, even if lawn.json then can't be. So a map that changes is a new file, and doesn't keep the old one's permissions.
-- Only one copy of the program can have a lawn open. A damaged lawn.json is reported and left alone. If the lawn can't be saved at exit, it's printed.
+- A map that's no longer right for what she has drawn is removed before anything is saved, even if lawn.json then can't be written. So a map that changes is a new file, and doesn't keep the old one's permissions.
+- Only one copy of the program can have a folder open. A damaged lawn.json is reported and left alone. If the lawn can't be saved at exit, it's printed.
+- A change made elsewhere is noticed when there's next something to save. Lawns are compared by what's in them, so a copy or another layout of the same lawn is no change, and nor is the very lawn that's being saved. A lawn.json that's damaged or gone is a change. If it can't be read, it and its map are left alone too.
 
 ### The numbered map's pages
 - They're plain ASCII, with form feeds between them, and each begins with a line like "Route 1, page 2 of 4". If no kept route fits, the file is just the line that says so, which counts as one page.

@@ -37,6 +37,10 @@ Changes are saved within a second, and always before a suggestion is worked out.
 - `numbered-map.txt` is the best kept route, as plain ASCII pages with form feeds between them. Upright paper holds 60 lines of 80 characters, and sideways paper 40 lines of 120. The whole job comes first, with an overview and the page where each bag load starts. Then each load has its own map, slopes and directions, so the helper can carry just that one. A map that's too large for a page is in panels. The file is rewritten whenever the lawn changes. No map is better than a wrong one, so after a failed save or a crash it may be missing, until the next save that succeeds. If an old map can't be removed, the failure's message says that it may be out of date.
 - `lawn.json` has the grounds and the routes. In its map, `.` is grass, `#` a bed, `=` a path and `H` the heap. A slope is a hexadecimal digit, the sum of the directions that it forbids: north 1, east 2, south 4 and west 8. `under_heap` is the mark of the ground that the heap covers, or a space if that's outside the grounds. If it's left out, the heap stands on grass. `paper` is `upright` or `sideways`, and is upright if it's left out.
 
+If the saved lawn is changed, replaced or removed while you have it open, it and its map are left alone. The screen says that your work isn't saved because the lawn was changed elsewhere. You can carry on, and saving resumes if the old one is put back. Otherwise quitting prints your lawn and exits with 1. Nothing is merged.
+
+Two saves at the same instant can still clash. A save checks the lawn as it begins, and again just before it replaces `lawn.json`, so what another program writes in the instant after that is lost. Two windows of this program take turns there, and don't lose each other's lawns. But if the lawn changes in the few milliseconds that a save takes, whoever changes it, the map may be missing or wrong until it's next saved or opened.
+
 ## What's proved
 No proof says that the program can't crash or hang. The proofs also stop short of what you see. The screens and keys are only tested, and so is the numbered map's text: its words, numbers and drawings, and that every load and line gets onto a page.
 - **Routes.** No route that's walked, suggested or chosen as the best overfills the bag, crosses a slope in a forbidden direction, or goes over a bed or off the grounds. That includes routes read from a file. Only the first pass over a square adds clippings.
@@ -52,8 +56,7 @@ No proof says that the program can't crash or hang. The proofs also stop short o
 - **Suggestions.** One that's on show carries on from your present walk, and has the right score and the right squares left out. Taking it all gives you just that route. That it finishes the job is checked each time, as the next section says.
 - **Saving.** What's written for `lawn.json` reads back with the same grounds, ground under the heap, bag, walk, kept routes, measure and paper. A change counts as unsaved until both that and the numbered map have been written. Opening a folder starts a new lawn only if it has no `lawn.json`.
 - **The order of a save.** It first tries to remove the old map, unless that's still right. Then it writes `lawn.json`, and then the new map. If it fails, it knows whether a wrong map may be left. Telling you so, when saves happen, and what the disk does with them, are only tested.
-
-Nothing proves or checks that the folder still holds the lawn that you opened. If you move or replace the folder or `lawn.json` while it's open, the next save writes over whatever is there. So quit first.
+- **Other lawns.** A save removes and writes nothing until it has read `lawn.json` and found a lawn that this window read or tried to write, or the one that it's saving. After a save that succeeds, it remembers only that lawn. The warning, and that saving resumes, are only tested.
 
 ## What's checked as it runs
 The planner isn't proved, and nor is the search for grass that's out of reach. Their answers are checked each time, and the checks are proved. A failed check would stop the program. That none fails is only tested, in part against a search of every legal walk on small lawns.

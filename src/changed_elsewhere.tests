@@ -1,6 +1,7 @@
 // Something else changes the saved lawn while a window has it open.
 import io
 import random
+import sim
 import server/scenarios { HostProcess, read_file, wait, write_file }
 import ./app { App }
 import ./helpers { steps }
@@ -32,13 +33,17 @@ test "a new lawn under the old name isn't saved over" with scenarios {
   })
 }
 
+// The lock stays with the old folder, so a second window can open the copy.
+fn swap_for_copy() {
+  io.rename("front", "old")
+  io.make_folders("front")
+  for name in io.list_names("old") { io.copy_file("old/{name}", "front/{name}") }
+}
+
 test "of two windows on a copied folder, the one that changes it first keeps it" with scenarios {
   scenarios.run(main.main, autostart: false, () => {
     first = open_front_lawn()
-    io.rename("front", "old")
-    io.make_folders("front")
-    for name in io.list_names("old") { io.copy_file("old/{name}", "front/{name}") }
-
+    swap_for_copy()
     second = open_lawn()
     second.type_text(typed("2→↓k"))
     wait(1s)
@@ -124,5 +129,47 @@ test "whatever takes its lawn's place, and whenever, a window saves only over it
     before_quitting = saved_files()
     expect quit_after(program, "") == if theirs is none { 0 } else { 1 }
     expect saved_files() == before_quitting
+  })
+}
+
+// A save makes fewer calls to the disk than this.
+const file_operations = 60
+
+test "if two windows save at once, each one's change is in the lawn or she's told" with scenarios {
+  scenarios.run(main.main, autostart: false, () => {
+    first = open_front_lawn()
+    swap_for_copy()
+    operation = each(1..=file_operations)
+    (first_code, second_code) = sim.pause_at_file_operation(
+      operation,
+      5s,
+      () => quit_after(first, "+"),
+      _ => quit_after(open_lawn(), "3r"),
+    )
+
+    if operation == file_operations { expect second_code is none }
+    expect first_code == if saved_plan().grounds.bag_size == 9 { 0 } else { 1 }
+    if second_code is some(code) {
+      expect code == if saved_plan().kept[0].value == steps("SEEENWWW") { 0 } else { 1 }
+    }
+  })
+}
+
+test "a signal in the middle of a save doesn't make the lawn look changed" with scenarios {
+  scenarios.run(main.main, autostart: false, () => {
+    program = open_front_lawn()
+    _ = sim.pause_at_file_operation(
+      each(1..=file_operations),
+      5s,
+      () => {
+        program.type_text("+f+")
+        wait(1s)
+      },
+      _ => program.signal(:term),
+    )
+
+    _ = quit_after(program, "")
+    expect saved_plan().grounds.bag_size >= 9
+      and not program.terminal_output().contains("elsewhere")
   })
 }

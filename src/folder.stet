@@ -1,4 +1,5 @@
 // A lawn's folder, which holds its plan and the numbered map of its best route.
+import file_changes { Snapshot }
 import io
 import ./lawn { Lawn }
 import ./plan { Damaged, Plan }
@@ -11,8 +12,8 @@ fn map_path(folder: Path) -> Path { "{folder}/{map_file}" }
 
 pub data Problem { message: Text }
 
-// Makes the folder if it's new, and keeps out other copies of the program, which would save over
-// this one's work.
+// Makes the folder if it's new, and keeps other copies of the program out of it. The lock goes with
+// the folder if that's renamed, and other programs ignore it, so a save can't rely on it.
 pub fn lock(folder: Path) -> io.Lock fails Problem {
   {
     io.make_folders(folder)
@@ -28,29 +29,77 @@ pub fn lock(folder: Path) -> io.Lock fails Problem {
   }
 }
 
-pub fn load(folder: Path) -> Plan fails Problem {
+// What a window remembers of its folder from one save to the next.
+pub type Memory {
+  // The lawn that it last read or wrote, as `encode` gives it, or none if there was no file. After
+  // a write that failed there are two, since that may have gone through all the same.
+  lawns: Frozen<List<Text?>>,
+}
+
+pub fn load(folder: Path) -> (Plan, Memory) fails Problem {
   // What's loaded is saved over the file, so a new lawn is started only if there's no file.
   claim if succeeds {
     (any io.read(path) returned contents {
-      path == plan_path(folder) and identical(result, Plan.decode(contents))
-    }) or any io.read(path) failed e { path == plan_path(folder) and e.reason is :missing }
+      path == plan_path(folder)
+        and identical(result.0, Plan.decode(contents))
+        and result.1.lawns.value == [some(result.0.encode())]
+    })
+      or any io.read(path) failed e {
+        path == plan_path(folder) and e.reason is :missing and result.1.lawns.value == [none]
+      }
   }
 
   contents = io.read(plan_path(folder)) catch e {
-    if e.reason is :missing { return Plan.starter() }
+    if e.reason is :missing { return (Plan.starter(), Memory { lawns: Frozen.of([none]) }) }
     fail Problem { message: "can't read the lawn: {e}" }
   }
 
-  Plan.decode(contents) catch Damaged { reason } {
+  plan = Plan.decode(contents) catch Damaged { reason } {
     fail Problem { message: "{plan_file} is damaged: {reason}" }
   }
+
+  memory = Memory { lawns: Frozen.of([plan.encode()]) }
+  (plan, memory)
+}
+
+// Says whether a file holds this lawn, however it's laid out. A missing file holds none.
+spec fn holds(file: Snapshot, lawn: Text?) -> Bool {
+  contents = file.bytes else return lawn is none
+  text = lawn else return false
+  contents == text.bytes or ((Plan.decode(contents).encode() == text) catch _ { false })
+}
+
+// Returns the lawn that a file holds. Decoding is slow, so that's spared if the text is known.
+fn Memory.lawn_in(self, file: Snapshot) -> Text? fails Damaged {
+  claim if succeeds { holds(file, result) }
+
+  contents = try file.bytes
+  if contents.utf8() is some(text) and @lawns.has(text) { return text }
+  Plan.decode(contents).encode()
+}
+
+// Reads lawn.json, and fails unless it's a lawn that this window remembers, or the one to be saved.
+fn Memory.check(self, folder: Path, wanted: Text) -> (Snapshot, Text?) fails io.Error {
+  claim if succeeds {
+    (file, found) = result
+    holds(file, found)
+      and (found == wanted or @lawns.has(found))
+      and any file_changes.snapshot(path) returned latest {
+        path == plan_path(folder) and identical(latest, file)
+      }
+  }
+
+  file = file_changes.snapshot(plan_path(folder))
+  found = @lawn_in(file) catch _ { fail io.error(plan_path(folder), :changed) }
+  if found != wanted and not @lawns.has(found) { fail io.error(plan_path(folder), :changed) }
+  (file, found)
 }
 
 // Says whether the old map has been removed for good, or found to be right for `lawn`.
 spec fn is_map_safe(folder: Path, lawn: Lawn) -> Bool {
   (any io.remove(path, durable) returned _ { path == map_path(folder) and durable })
-    or any io.read(path) returned contents {
-      path == map_path(folder) and contents == lawn.numbered_map()
+    or any has_map(checked, page) returned true {
+      checked == folder and page == lawn.numbered_map()
     }
 }
 
@@ -58,15 +107,19 @@ pub data NotSaved { cause: io.Error, may_leave_old_map: Bool }
 
 pub NotSaved is Shown {
   fn text(self) -> Text {
+    if @cause.reason is :changed {
+      return "the lawn was changed elsewhere, and the map there may be out of date"
+    }
+
     if @may_leave_old_map { "the numbered map may be out of date ({@cause})" } else { "{@cause}" }
   }
 }
 
 // The old map goes first and the new one comes last, so a failure or a crash leaves no wrong map.
 // If the old one can't be removed, the plan is saved all the same, or her work would be lost.
-pub fn save(folder: Path, lawn: Lawn) fails NotSaved {
+pub fn save(folder: Path, lawn: Lawn, edit memory: Memory) fails NotSaved {
   claim if succeeds {
-    any io.save(path, contents) returned _ {
+    any Snapshot.replace_if_unchanged(_, path, contents) returned _ {
       path == plan_path(folder) and contents == lawn.plan.encode()
     }
   }
@@ -77,37 +130,65 @@ pub fn save(folder: Path, lawn: Lawn) fails NotSaved {
     }
   }
 
+  // Only a lawn that she has seen is replaced, and nothing is done to the map of any other.
+  claim before Snapshot.replace_if_unchanged(file, path, _) {
+    path == plan_path(folder)
+      and any Memory.check(earlier, checked, wanted) returned (found, _) {
+        identical(earlier, old memory)
+          and checked == folder
+          and wanted == lawn.plan.encode()
+          and identical(found, file)
+      }
+  }
+
+  claim before io.remove(path, _) { path == map_path(folder) and Memory.check returned _ }
+  claim never uses files except [files.read, io.remove, Snapshot.replace_if_unchanged, io.save]
+
+  // A lawn that's refused isn't remembered, so it's refused again.
+  claim every known in memory.lawns { known == lawn.plan.encode() or (old memory).lawns.has(known) }
+  claim if succeeds { memory.lawns.value == [some(lawn.plan.encode())] }
+
   // Nothing is written beside a map that's wrong for it, unless removing that has failed.
-  claim before io.save(_, _) {
+  claim before Snapshot.replace_if_unchanged(_, _, _) {
     is_map_safe(folder, lawn) or any io.remove(path) failed _ { path == map_path(folder) }
   }
 
   // The new map is never put beside the old plan.
   claim before io.save(path, _) {
-    path == plan_path(folder) or any io.save(earlier, _) returned _ { earlier == plan_path(folder) }
+    path == map_path(folder) and Snapshot.replace_if_unchanged returned _
   }
 
   // A failure warns of the old map just if that may be wrong.
   claim if fails NotSaved(failure) { failure.may_leave_old_map == not is_map_safe(folder, lawn) }
 
   // No trouble with the map costs her the plan.
-  claim before io.remove(path, _) { path == map_path(folder) }
-  claim (any io.save(path, _) returned _ { path == plan_path(folder) })
-    or any io.save(path, _) failed _ { path == plan_path(folder) }
+  claim Snapshot.replace_if_unchanged called or Memory.check failed _
 
-  page = lawn.numbered_map()
+  // The slow work comes first, so that there's little time for the lawn to change after the check.
+  (text, page) = (lawn.plan.encode(), lawn.numbered_map())
+  (file, found) = memory.check(folder, text) catch cause {
+    fail NotSaved { cause, may_leave_old_map: true }
+  }
+
   var may_leave_old_map = false
-  remove_map_unless(folder, page) catch _ { may_leave_old_map = true }
+  if not has_map(folder, page) {
+    io.remove(map_path(folder)) catch _ { may_leave_old_map = true }
+  }
+
   {
-    io.save(plan_path(folder), lawn.plan.encode())
+    memory.lawns = Frozen.of([found, text])
+    file.replace_if_unchanged(plan_path(folder), text)
+    memory.lawns = Frozen.of([text])
     io.save(map_path(folder), page)
   } catch cause {
     fail NotSaved { cause, may_leave_old_map }
   }
 }
 
-// A map that can't be read isn't known to be right, so it's removed too.
-fn remove_map_unless(folder: Path, page: Str) {
-  is_right = (io.read(map_path(folder)) == page.bytes) catch _ { false }
-  if not is_right { io.remove(map_path(folder)) }
+// A map that can't be read isn't known to be right.
+fn has_map(folder: Path, page: Str) -> Bool {
+  claim result
+    == any io.read(path) returned contents { path == map_path(folder) and contents == page.bytes }
+
+  (io.read(map_path(folder)) == page.bytes) catch _ { false }
 }

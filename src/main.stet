@@ -8,7 +8,7 @@ import system
 import terminal
 import extra/term_ui as ui
 import ./app { App }
-import ./folder { Problem }
+import ./folder { Memory, Problem }
 import ./view
 import ./walk_view
 
@@ -23,7 +23,7 @@ Options is cli.Cli { lawn as "FOLDER" }
 const time_to_stop = 5s
 const save_interval = 500ms
 
-type State { app: App, saved_revision: Int? = none, last_autosave: MonotonicTime }
+type State { app: App, memory: Memory, saved_revision: Int? = none, last_autosave: MonotonicTime }
 
 fn State.is_saved(self) -> Bool { @saved_revision == @app.revision }
 
@@ -32,10 +32,10 @@ fn State.save(edit self, path: Path) {
   claim if succeeds {
     @is_saved() and folder.save(path, @app.lawn) returned _
   } else {
-    identical(self, old self)
+    identical(self, State { ..old self, memory: @memory })
   }
 
-  folder.save(path, @app.lawn)
+  folder.save(path, @app.lawn, edit @memory)
   @saved_revision = @app.revision
 }
 
@@ -79,7 +79,8 @@ fn run(path: Path) -> ui.Ending fails Problem {
   claim if succeeds { save_at_exit returned _ }
 
   _lock = folder.lock(path)
-  var state = State { app: App.new(folder.load(path)), last_autosave: Clock.monotonic() }
+  (plan, memory) = folder.load(path)
+  var state = State { app: App.new(plan), memory, last_autosave: Clock.monotonic() }
   ending = run_on_screen(edit state, path) catch e {
     if state.app.revision > 0 { save_at_exit(edit state, path) }
     fail Problem { message: "can't use the terminal: {e}" }

@@ -11,7 +11,7 @@ with Env = FakeEnv { vars: Map(), arguments: ["front"] },
   Stdout, Console = FakeStdout.new(),
   Terminal = FakeTerminal.new()
 
-fn saved_bag_size() -> Int { folder.load("front").grounds.bag_size }
+fn saved_bag_size() -> Int { folder.load("front").0.grounds.bag_size }
 
 test "q quits, and the terminal is put back" {
   // If the q were lost, the program would rightly keep running.
