@@ -1,0 +1,94 @@
+// A simulated program resumes as soon as it's suspended. test/suspending.py uses a real shell.
+import io
+import random
+import server/scenarios { HostProcess, wait, write_file }
+import ./app { App }
+import ./keyboard { any_move, press, typed }
+import ./main
+import ./plan { Plan }
+import ./windows {
+  front_lawn, open_front_lawn, open_lawn, quit_after, restored_lawn, saved_files, screen,
+}
+
+const leave_screen = "\x1b[?1049l"
+
+// Presses Ctrl-Z, and says whether that gave her the shell. It leaves no time for a timer to save.
+fn suspends(program: HostProcess) -> Bool {
+  before = program.terminal_output().count(leave_screen)
+  program.type_text("\x1a")
+  wait(1ms)
+  program.terminal_output().count(leave_screen) > before
+}
+
+test "whatever she has done, and however lately, it's saved when Ctrl-Z gives her the shell" (
+  seed: u64,
+) with scenarios {
+  scenarios.run(main.main, autostart: false, () => {
+    var rng = random.new(seed), model = App.new(Plan.decode(front_lawn))
+    write_file("front/lawn.json", front_lawn)
+    program = open_lawn()
+    wait(10ms)
+    for _ in 0..6 {
+      for _ in 0..rng.below(4) {
+        keys = any_move(edit rng)
+        _ = press(edit model, keys)
+        program.type_text(typed(keys))
+        wait(Duration.from_ms(rng.below(300)))
+      }
+
+      expect suspends(program)
+      expect saved_files().0 == model.lawn.plan.encode()
+      expect saved_files().1 == model.lawn.numbered_map()
+    }
+  })
+}
+
+table Trouble | reason: Str {
+  full_disk   | "space"
+  denied_map  | "the numbered map may be out of date"
+  overwritten | "changed elsewhere"
+}
+
+fn cause(trouble: Trouble) {
+  match trouble {
+    :full_disk => scenarios.main_host().edit_disk(disk => disk.free_bytes = 0)
+    :denied_map => scenarios.main_host().edit_disk(disk => disk.denied = ["front/numbered-map.txt"])
+    :overwritten => write_file("front/lawn.json", restored_lawn)
+  }
+}
+
+test "if a change can't be saved, Ctrl-Z shows why and doesn't suspend, even in a dialog"
+    with scenarios {
+  scenarios.run(main.main, autostart: false, () => {
+    program = open_front_lawn()
+    trouble = each(Trouble.all)
+    cause(trouble)
+    program.type_text(each("+", "+s", "3r"))
+    expect not suspends(program)
+    expect screen(program).contains("Not saved") and screen(program).contains(trouble.reason)
+  })
+}
+
+test "a change that was saved, and has been lost from the folder since, isn't taken as saved"
+    with scenarios {
+  scenarios.run(main.main, autostart: false, () => {
+    program = open_front_lawn()
+    program.type_text("+")
+    wait(1s)
+    hers = saved_files()
+    io.remove("front/numbered-map.txt")
+    expect suspends(program) and saved_files() == hers
+
+    cause(:overwritten)
+    expect not suspends(program) and screen(program).contains("changed elsewhere")
+    expect quit_after(program, "") == 1
+  })
+}
+
+test "if she has changed nothing, no trouble keeps her from the shell" with scenarios {
+  scenarios.run(main.main, autostart: false, () => {
+    program = open_front_lawn()
+    cause(each(Trouble.all))
+    expect suspends(program) and not screen(program).contains("Not saved")
+  })
+}
