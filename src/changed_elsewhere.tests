@@ -97,7 +97,7 @@ fn put_back() { io.copy_file("old/lawn.json", "front/lawn.json") }
 // Each of these changes the lawn. Some change the map too, and the last saves before its timer.
 const changes: List<Text> = ["1+", "3p", "3→", "1+2f\x1b"]
 
-test "whatever takes its lawn's place, and whenever, a window saves only over its own" (seed: u64)
+test "whatever takes its lawn's place, a window saves only over its own" (seed: u64)
     with scenarios {
   scenarios.run(main.main, autostart: false, () => {
     var rng = random.new(seed), model = App.new(Plan.decode(front_lawn))
@@ -108,8 +108,8 @@ test "whatever takes its lawn's place, and whenever, a window saves only over it
       _ = press(edit model, keys)
       program.type_text(typed(keys))
 
-      // The change may or may not have been saved by now.
-      wait(Duration.from_ms(rng.below(700)))
+      // This is before or after the timer's save. The next test has two saves at the same instant.
+      wait([200ms, 800ms][rng.below(2)])
       if theirs is none and rng.below(2) == 0 {
         take_over(Takeover.all[rng.below(Takeover.all.size)])
         theirs = saved_files()
