@@ -18,6 +18,7 @@
 12. After a route is reversed, each of its loads cuts just the squares that it cut before.
 13. Pressing `r` twice gives me the same route and the same numbered map as I had.
 14. A save never destroys a lawn that this window hasn't seen.
+15. When Ctrl-Z gives me the shell, the saved lawn and its map have every change that I've made.
 
 ## Other rules
 - Reachable means there and back: the mower can get to the square, and back to the heap, within the rules. A square that would strand it is listed with the reason, and isn't cut.
@@ -42,7 +43,7 @@
 - Undo goes back to when the program was started.
 - A map that's no longer right for what she has drawn is removed before anything is saved, even if lawn.json then can't be written. So a map that changes is a new file, and doesn't keep the old one's permissions.
 - Only one copy of the program can have a folder open. A damaged lawn.json is reported and left alone. If the lawn can't be saved at exit, it's printed.
-- A change made elsewhere is noticed when there's next something to save. Lawns are compared by what's in them, so a copy or another layout of the same lawn is no change, and nor is the very lawn that's being saved. A lawn.json that's damaged or gone is a change. If it can't be read, it and its map are left alone too.
+- A change made elsewhere is noticed at the next save. Once she has changed anything, every Ctrl-Z is a save. Lawns are compared by what's in them, so a copy or another layout of the same lawn is no change, and nor is the very lawn that's being saved. A lawn.json that's damaged or gone is a change. If it can't be read, it and its map are left alone too.
 
 ### The numbered map's pages
 - They're plain ASCII, with form feeds between them, and each begins with a line like "Route 1, page 2 of 4". If no kept route fits, the file is just the line that says so, which counts as one page.

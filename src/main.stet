@@ -46,11 +46,25 @@ fn State.try_to_save(edit self, path: Path) {
   @last_autosave = Clock.monotonic()
 }
 
+// Returns whether the program may be suspended. She may be about to print the map, so her changes
+// are saved even if they were before, in case the folder has lost them since.
+fn State.save_to_suspend(edit self, path: Path) -> Bool {
+  claim result == @is_saved()
+  claim if result and @app.revision > 0 { folder.save(path, @app.lawn) returned _ }
+
+  if @app.revision > 0 { @saved_revision = none }
+  if not @is_saved() { @try_to_save(path) }
+  @is_saved()
+}
+
 fn autosave(edit state: State, path: Path) {
   if not state.is_saved() and ui.every("save", save_interval) { state.try_to_save(path) }
 
-  // No timer runs while a key is being handled, or while more keys are waiting.
+  // No timer runs while a key is being handled, more keys are waiting or the program is suspended.
   ui.intercept_keys(event => {
+    // Ctrl-Z suspends the program unless it's taken here.
+    if event is :key(:char('z'), :ctrl) { return not state.save_to_suspend(path) }
+
     is_overdue = Clock.monotonic() - state.last_autosave >= save_interval
     if not state.is_saved() and (is_overdue or walk_view.may_be_slow(event)) {
       state.try_to_save(path)

@@ -1,4 +1,4 @@
-// A simulated program resumes as soon as it's suspended. test/suspending.py uses a real shell.
+// Ctrl-Z on the simulated machine. test/suspending.py presses it under a real shell.
 import io
 import random
 import server/scenarios { HostProcess, wait, write_file }
@@ -7,17 +7,27 @@ import ./keyboard { any_move, press, typed }
 import ./main
 import ./plan { Plan }
 import ./windows {
-  front_lawn, open_front_lawn, open_lawn, quit_after, restored_lawn, saved_files, screen,
+  front_lawn, open_front_lawn, open_lawn, quit_after, restored_lawn, saved_files, screen, shows,
 }
 
 const leave_screen = "\x1b[?1049l"
 
-// Presses Ctrl-Z, and says whether that gave her the shell. It leaves no time for a timer to save.
+// Presses Ctrl-Z, and says whether that gave her the shell. If it did, this returns at once, before
+// a timer could save.
 fn suspends(program: HostProcess) -> Bool {
   before = program.terminal_output().count(leave_screen)
   program.type_text("\x1a")
-  wait(1ms)
-  program.terminal_output().count(leave_screen) > before
+  for _ in 0..200 {
+    wait(1ms)
+    if program.terminal_output().count(leave_screen) > before { return true }
+  }
+
+  false
+}
+
+fn resume(program: HostProcess) {
+  program.signal(:cont)
+  expect shows(program, "One Pass over the Lawn")
 }
 
 test "whatever she has done, and however lately, it's saved when Ctrl-Z gives her the shell" (
@@ -39,19 +49,20 @@ test "whatever she has done, and however lately, it's saved when Ctrl-Z gives he
       expect suspends(program)
       expect saved_files().0 == model.lawn.plan.encode()
       expect saved_files().1 == model.lawn.numbered_map()
+      resume(program)
     }
   })
 }
 
 table Trouble | reason: Str {
-  full_disk   | "space"
+  size_limit  | "large"
   denied_map  | "the numbered map may be out of date"
   overwritten | "changed elsewhere"
 }
 
 fn cause(trouble: Trouble) {
   match trouble {
-    :full_disk => scenarios.main_host().edit_disk(disk => disk.free_bytes = 0)
+    :size_limit => scenarios.main_host().edit_disk(disk => disk.max_file_size = 0)
     :denied_map => scenarios.main_host().edit_disk(disk => disk.denied = ["front/numbered-map.txt"])
     :overwritten => write_file("front/lawn.json", restored_lawn)
   }
@@ -78,6 +89,7 @@ test "a change that was saved, and has been lost from the folder since, isn't ta
     hers = saved_files()
     io.remove("front/numbered-map.txt")
     expect suspends(program) and saved_files() == hers
+    resume(program)
 
     cause(:overwritten)
     expect not suspends(program) and screen(program).contains("changed elsewhere")
@@ -89,6 +101,8 @@ test "if she has changed nothing, no trouble keeps her from the shell" with scen
   scenarios.run(main.main, autostart: false, () => {
     program = open_front_lawn()
     cause(each(Trouble.all))
-    expect suspends(program) and not screen(program).contains("Not saved")
+    expect suspends(program)
+    resume(program)
+    expect not screen(program).contains("Not saved")
   })
 }
