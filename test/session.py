@@ -11,7 +11,7 @@ import termios
 
 
 class Session:
-    def __init__(self, folder, rows=None, bag_size=None):
+    def __init__(self, folder, rows=None, bag_size=None, stderr=None):
         """Opens a new lawn with this map, or else the folder's, and waits for the first screen."""
         self.folder = folder
         if rows is not None:
@@ -22,7 +22,7 @@ class Session:
         self.keyboard, terminal = pty.openpty()
         fcntl.ioctl(terminal, termios.TIOCSWINSZ, struct.pack("4H", 24, 80, 0, 0))
         command = [os.environ["PROGRAM"], folder]
-        self.program = subprocess.Popen(command, stdin=terminal, stdout=terminal)
+        self.program = subprocess.Popen(command, stdin=terminal, stdout=terminal, stderr=stderr)
         atexit.register(self.program.kill)
         os.close(terminal)
         screen = b""
