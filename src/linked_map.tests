@@ -1,9 +1,10 @@
 // The numbered map is a link to the copy that her helper prints.
 import file_details
 import io
-import server/scenarios { HostProcess, read_file, wait }
+import server/scenarios { HostProcess, read_file, wait, write_file }
+import ./keyboard { typed }
 import ./main
-import ./windows { open_front_lawn, open_lawn, quit_after, screen }
+import ./windows { open_front_lawn, open_lawn, quit_after, screen, shows }
 
 const map = "front/numbered-map.txt"
 const notice = "The map's link was replaced. The copy it pointed to won't be kept up to date."
@@ -32,5 +33,65 @@ test "she's told that a linked map was replaced, on the screen and after quittin
     again = open_lawn()
     wait(1s)
     expect quit_after(again, "") == 0 and not again.terminal_output().contains("link")
+  })
+}
+
+type Link = outside | inside | to_nothing | to_itself | to_folder | hard
+
+// Puts a link in the map's place, and returns the name of the copy, which has the map as it was.
+fn link_map(link: Link) -> Text {
+  name = if link is :inside { "front/helper.txt" } else { "helper.txt" }
+  write_file(name, read_file(map) else panic("the lawn was opened"))
+  io.remove(map)
+  match link {
+    :outside => file_details.make_symlink("../helper.txt", map)
+    :inside => file_details.make_symlink("helper.txt", map)
+    :to_nothing => file_details.make_symlink("nothing.txt", map)
+    :to_itself => file_details.make_symlink("numbered-map.txt", map)
+    :to_folder => file_details.make_symlink("..", map)
+    :hard => file_details.make_hard_link("helper.txt", map)
+  }
+
+  name
+}
+
+test "any link is replaced, she's told, and its copy is left as it was" with scenarios {
+  scenarios.run(main.main, autostart: false, () => {
+    var program = open_front_lawn()
+    page = read_file(map)
+    copy_name = link_map(each(Link.all))
+    if each(false, true) {
+      expect quit_after(program, "") == 0
+      program = open_lawn()
+    }
+
+    // More keys don't take the notice away before she can read it.
+    program.type_text(typed("→b"))
+    wait(1s)
+    program.type_text(typed("→2"))
+    expect shows(program, "[2 Walk]") and screen(program).contains(notice)
+    expect quit_after(program, "") == 0 and after_screen(program).trim() == "onepass: {notice}"
+    expect not program.terminal_output().contains("Not saved")
+    expect read_file(map) == "There's no kept route that fits the grounds.\n"
+    expect read_file(copy_name) == page and not io.exists("front/nothing.txt")
+  })
+}
+
+test "however the program ends, and whatever fails, she's told just if the link is gone"
+    with scenarios {
+  scenarios.run(main.main, autostart: false, () => {
+    program = open_front_lawn()
+    page = read_file(map)
+    copy_name = link_map(each(Link.outside, :inside))
+    failing_change = each(0..20)
+    scenarios.main_host().edit_disk(disk => disk.failing_changes = [failing_change])
+    program.type_text("+")
+    wait(each(100ms, 1s))
+    if each(false, true) { program.signal(:term) } else { program.type_text("\x03") }
+
+    _ = program.wait_for_exit(1m)
+    is_gone = io.stat_no_follow(map)?.kind != :link
+    expect after_screen(program).contains(notice) == is_gone
+    expect read_file(copy_name) == page
   })
 }
