@@ -34,7 +34,7 @@ Undo keeps a copy of the grounds for each change to them, until you quit. That's
 
 ## The lawn's folder
 Changes are saved within a second, and always before a suggestion is worked out or Ctrl-Z suspends the program. If Ctrl-Z's save fails, the screen shows why, and it doesn't suspend. On 120 by 80 a change was saved in about 0.55 seconds with a bag of 60, and 0.9 with a bag of 1 on a lawn that's all slope.
-- `numbered-map.txt` is the best kept route, as plain ASCII pages with form feeds between them. Upright paper holds 60 lines of 80 characters, and sideways paper 40 lines of 120. The whole job comes first, with an overview and the page where each bag load starts. Then each load has its own map, slopes and directions, so the helper can carry just that one. A map that's too large for a page is in panels. The file is rewritten whenever the lawn changes. No map is better than a wrong one, so after a failed save or a crash it may be missing, until the next save that succeeds. If an old map can't be removed, the failure's message says that it may be out of date.
+- `numbered-map.txt` is the best kept route, as plain ASCII pages with form feeds between them. Upright paper holds 60 lines of 80 characters, and sideways paper 40 lines of 120. The whole job comes first, with an overview and the page where each bag load starts. Then each load has its own map, slopes and directions, so the helper can carry just that one. A map that's too large for a page is in panels. The file is rewritten whenever the lawn changes. No map is better than a wrong one, so after a failed save or a crash it may be missing, until the next save that succeeds. If an old map can't be removed, the failure's message says that it may be out of date. If the map is a link, it's replaced by an ordinary file, and the copy that it pointed to is neither touched nor kept up to date. You're told so on the screen, and again after you quit.
 - `lawn.json` has the grounds and the routes. In its map, `.` is grass, `#` a bed, `=` a path and `H` the heap. A slope is a hexadecimal digit, the sum of the directions that it forbids: north 1, east 2, south 4 and west 8. `under_heap` is the mark of the ground that the heap covers, or a space if that's outside the grounds. If it's left out, the heap stands on grass. `paper` is `upright` or `sideways`, and is upright if it's left out.
 
 If the saved lawn is changed, replaced or removed while you have it open, it and its map are left alone. The screen says that your work isn't saved because the lawn was changed elsewhere. You can carry on, and saving resumes if the old one is put back. Otherwise quitting prints your lawn and exits with 1. Nothing is merged.
@@ -73,5 +73,6 @@ So a square that's wrongly missing from the list would only be caught when a fin
 - Which rectangle and ground your keys pick, keeping and deleting routes, undo, and the reason that's given for a kept route that no longer fits.
 - The screens and their keys, including the warnings that routes moved with the heap or no longer fit, and turning the squares that are out of reach into the list that you see.
 - Saving within a second, before a suggestion, before Ctrl-Z suspends and while a key is held down, and through crashes, power cuts and a full disk, including which map they leave. That next week's numbered map is the same, word for word.
+- That a linked map is replaced, that you're told, and that its copy is left as it was.
 - That every square that's cut has its arrow or star just once, in its own load's map. That, the overview, the panels, the lists of slopes and the rest of the numbered map's text are read back on generated lawns, and in part on one of 120 by 80. A separate mower follows the directions over a lawn of 150 by 150.
 - Where lines wrap and pages break, and that each load starts on the page that's given for it.

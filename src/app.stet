@@ -29,6 +29,7 @@ pub type App {
   // Goes up whenever the plan changes.
   pub readonly revision: Int = 0,
   pub save_problem: Text? = none,
+  pub has_replaced_link: Bool = false,
   // What came of the last key.
   pub notice: Text = "",
   pub cursor: Square,

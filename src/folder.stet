@@ -1,11 +1,15 @@
 // A lawn's folder, which holds its plan and the numbered map of its best route.
 import file_changes { Snapshot }
+import file_details
 import io
 import ./lawn { Lawn }
 import ./plan { Damaged, Plan }
 
 pub const plan_file = "lawn.json"
 pub const map_file = "numbered-map.txt"
+
+pub const link_notice =
+  "The map's link was replaced. The copy it pointed to won't be kept up to date."
 
 fn plan_path(folder: Path) -> Path { "{folder}/{plan_file}" }
 fn map_path(folder: Path) -> Path { "{folder}/{map_file}" }
@@ -34,6 +38,8 @@ pub type Memory {
   // The lawn that it last read or wrote, as `encode` gives it, or none if there was no file. After
   // a write that failed there are two, since that may have gone through all the same.
   lawns: Frozen<List<Text?>>,
+  // Whether it has removed a link in the numbered map's place, even in a save that then failed.
+  pub readonly has_replaced_link: Bool = false,
 }
 
 pub fn load(folder: Path) -> (Plan, Memory) fails Problem {
@@ -148,15 +154,21 @@ pub fn save(folder: Path, lawn: Lawn, edit memory: Memory) fails NotSaved {
   claim every known in memory.lawns { known == lawn.plan.encode() or (old memory).lawns.has(known) }
   claim if succeeds { memory.lawns.value == [some(lawn.plan.encode())] }
 
-  // Nothing is written beside a map that's wrong for it, unless removing that has failed.
+  // Nothing is written beside a map that's wrong for it, unless looking it up or removing it
+  // failed.
   claim before Snapshot.replace_if_unchanged(_, _, _) {
-    is_map_safe(folder, lawn) or any io.remove(path) failed _ { path == map_path(folder) }
+    is_map_safe(folder, lawn)
+      or is_map_linked(folder) failed _
+      or any io.remove(path) failed _ { path == map_path(folder) }
   }
 
   // The new map is never put beside the old plan.
   claim before io.save(path, _) {
     path == map_path(folder) and Snapshot.replace_if_unchanged returned _
   }
+
+  // Nor is it written through a link, or over one.
+  claim before io.save(_, _) { last is_map_linked(folder) returned false }
 
   // A failure warns of the old map just if that may be wrong.
   claim if fails NotSaved(failure) { failure.may_leave_old_map == not is_map_safe(folder, lawn) }
@@ -171,18 +183,30 @@ pub fn save(folder: Path, lawn: Lawn, edit memory: Memory) fails NotSaved {
   }
 
   var may_leave_old_map = false
-  if not has_map(folder, page) {
-    io.remove(map_path(folder)) catch _ { may_leave_old_map = true }
-  }
-
+  memory.remove_map_unless(folder, page) catch _ { may_leave_old_map = true }
   {
     memory.lawns = Frozen.of([found, text])
     file.replace_if_unchanged(plan_path(folder), text)
     memory.lawns = Frozen.of([text])
+    if is_map_linked(folder) { fail io.error(map_path(folder), :link) }
     io.save(map_path(folder), page)
   } catch cause {
     fail NotSaved { cause, may_leave_old_map }
   }
+}
+
+// A link is removed whatever it leads to, and is never followed.
+fn Memory.remove_map_unless(edit self, folder: Path, page: Str) fails io.Error {
+  was_linked = is_map_linked(folder)
+  if not was_linked and has_map(folder, page) { return }
+  io.remove(map_path(folder)) catch e {
+    // A removal can fail after the name has gone, and she has to be told then too.
+    is_linked = is_map_linked(folder) catch _ { false }
+    if was_linked and not is_linked { @has_replaced_link = true }
+    fail e
+  }
+
+  if was_linked { @has_replaced_link = true }
 }
 
 // A map that can't be read isn't known to be right.
@@ -191,4 +215,10 @@ fn has_map(folder: Path, page: Str) -> Bool {
     == any io.read(path) returned contents { path == map_path(folder) and contents == page.bytes }
 
   (io.read(map_path(folder)) == page.bytes) catch _ { false }
+}
+
+// A hard link counts, since a new map leaves its other name out of date in just the same way.
+fn is_map_linked(folder: Path) -> Bool fails io.Error {
+  entry = file_details.metadata(map_path(folder), follow: false) else return false
+  entry.kind is :link or (entry.kind is :file and entry.links > 1)
 }

@@ -82,7 +82,7 @@ test "however the program ends, and whatever fails, she's told just if the link 
   scenarios.run(main.main, autostart: false, () => {
     program = open_front_lawn()
     page = read_file(map)
-    copy_name = link_map(each(Link.outside, :inside))
+    copy_name = link_map(each(Link.outside, :inside, :hard))
     failing_change = each(0..20)
     scenarios.main_host().edit_disk(disk => disk.failing_changes = [failing_change])
     program.type_text("+")
@@ -90,7 +90,8 @@ test "however the program ends, and whatever fails, she's told just if the link 
     if each(false, true) { program.signal(:term) } else { program.type_text("\x03") }
 
     _ = program.wait_for_exit(1m)
-    is_gone = io.stat_no_follow(map)?.kind != :link
+    entry = file_details.metadata(map, follow: false)
+    is_gone = entry is none or (entry?.kind == :file and entry?.links == 1)
     expect after_screen(program).contains(notice) == is_gone
     expect read_file(copy_name) == page
   })

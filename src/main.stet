@@ -8,7 +8,7 @@ import system
 import terminal
 import extra/term_ui as ui
 import ./app { App }
-import ./folder { Memory, Problem }
+import ./folder { Memory, NotSaved, Problem }
 import ./view
 import ./walk_view
 
@@ -43,6 +43,7 @@ fn State.save(edit self, path: Path) {
 fn State.try_to_save(edit self, path: Path) {
   @app.save_problem = none
   @save(path) catch e { @app.save_problem = "Not saved: {e}" }
+  @app.has_replaced_link = @memory.has_replaced_link
   @last_autosave = Clock.monotonic()
 }
 
@@ -107,8 +108,13 @@ fn run(path: Path) -> ui.Ending fails Problem {
 fn save_at_exit(edit state: State, path: Path) fails Problem {
   claim if succeeds { state.is_saved() }
 
-  if state.is_saved() { return }
-  state.save(path) catch e {
+  var failure: NotSaved? = none
+  if not state.is_saved() {
+    state.save(path) catch e { failure = e }
+  }
+
+  if state.memory.has_replaced_link { io.print_error("onepass: {folder.link_notice}") }
+  if failure is some(e) {
     Console.print(state.app.lawn.plan.encode())
     fail Problem { message: "can't save, so {folder.plan_file} is printed above: {e}" }
   }

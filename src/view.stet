@@ -5,6 +5,7 @@ import ./app { App, Screen }
 import ./compare_view
 import ./draw_view
 import ./finish_view
+import ./folder { link_notice }
 import ./walk_view
 import ./widgets
 
@@ -29,6 +30,7 @@ pub fn show(edit app: App) {
     :compare => compare_view.show(edit app)
   }
 
+  if app.has_replaced_link { ui.text(link_notice, style: Style { color: :yellow }) }
   if app.save_problem is some(problem) {
     ui.text(problem, style: Style { color: :red, bold: true })
   }
