@@ -1,18 +1,13 @@
 // The numbered map is a link to the copy that her helper prints.
 import file_details
 import io
-import server/scenarios { HostProcess, read_file, wait, write_file }
+import server/scenarios { read_file, wait, write_file }
 import ./keyboard { typed }
 import ./main
-import ./windows { open_front_lawn, open_lawn, quit_after, screen, shows }
+import ./windows { after_screen, open_front_lawn, open_lawn, quit_after, screen, shows }
 
 const map = "front/numbered-map.txt"
 const notice = "The map's link was replaced. The copy it pointed to won't be kept up to date."
-
-// What was printed after the program's screen had gone.
-fn after_screen(program: HostProcess) -> Text {
-  program.terminal_output().split_text("\x1b[?1049l").last() else panic("a split has a part")
-}
 
 test "she's told that a linked map was replaced, on the screen and after quitting" with scenarios {
   scenarios.run(main.main, autostart: false, () => {

@@ -42,3 +42,8 @@ pub fn quit_after(program: HostProcess, keys: Str) -> Int? {
 pub fn saved_files() -> (Text?, Text?) {
   (read_file("front/lawn.json"), read_file("front/numbered-map.txt"))
 }
+
+// What was printed after the program's screen had gone.
+pub fn after_screen(program: HostProcess) -> Text {
+  program.terminal_output().split_text("\x1b[?1049l").last() else panic("a split has a part")
+}
