@@ -19,6 +19,7 @@
 13. Pressing `r` twice gives me the same route and the same numbered map as I had.
 14. A save never destroys a lawn that this window hasn't seen.
 15. When Ctrl-Z gives me the shell, the saved lawn and its map have every change that I've made.
+16. I'm told "Not saved" only when something isn't.
 
 ## Other rules
 - Reachable means there and back: the mower can get to the square, and back to the heap, within the rules. A square that would strand it is listed with the reason, and isn't cut.
@@ -42,6 +43,7 @@
 - Opening a kept route or a lawn.json whose walk doesn't fit gives the part that does. She's warned whenever a walk is cut back, or redrawing spoils a kept route.
 - Undo goes back to when the program was started.
 - A map that's no longer right for what she has drawn is removed before anything is saved, even if lawn.json then can't be written. So a map that changes is a new file, and doesn't keep the old one's permissions.
+- A map that's already right isn't written again. If the saved lawn is right too, nothing is written, so read-only files are no failure. Otherwise lawn.json has to be written, even if only the map is missing.
 - A numbered map that's a link is replaced at the next save, and opening the lawn is one. That goes for a hard link too. The notice stays on the screen until she quits, and is then printed to standard error, even after Ctrl-C or a failed save.
 - Only one copy of the program can have a folder open. A damaged lawn.json is reported and left alone. If the lawn can't be saved at exit, it's printed.
 - A change made elsewhere is noticed at the next save. Once she has changed anything, every Ctrl-Z is a save. Lawns are compared by what's in them, so a copy or another layout of the same lawn is no change, and nor is the very lawn that's being saved. A lawn.json that's damaged or gone is a change. If it can't be read, it and its map are left alone too.

@@ -34,7 +34,7 @@ Undo keeps a copy of the grounds for each change to them, until you quit. That's
 
 ## The lawn's folder
 Changes are saved within a second, and always before a suggestion is worked out or Ctrl-Z suspends the program. If Ctrl-Z's save fails, the screen shows why, and it doesn't suspend. On 120 by 80 a change was saved in about 0.55 seconds with a bag of 60, and 0.9 with a bag of 1 on a lawn that's all slope.
-- `numbered-map.txt` is the best kept route, as plain ASCII pages with form feeds between them. Upright paper holds 60 lines of 80 characters, and sideways paper 40 lines of 120. The whole job comes first, with an overview and the page where each bag load starts. Then each load has its own map, slopes and directions, so the helper can carry just that one. A map that's too large for a page is in panels. The file is rewritten whenever the lawn changes. No map is better than a wrong one, so after a failed save or a crash it may be missing, until the next save that succeeds. If an old map can't be removed, the failure's message says that it may be out of date. If the map is a link, it's replaced by an ordinary file, and the copy that it pointed to is neither touched nor kept up to date. You're told so on the screen, and again after you quit.
+- `numbered-map.txt` is the best kept route, as plain ASCII pages with form feeds between them. Upright paper holds 60 lines of 80 characters, and sideways paper 40 lines of 120. The whole job comes first, with an overview and the page where each bag load starts. Then each load has its own map, slopes and directions, so the helper can carry just that one. A map that's too large for a page is in panels. The file is replaced whenever it has to change, even if it's read-only, and is left alone if it's already right. No map is better than a wrong one, so after a failed save or a crash it may be missing, until the next save that succeeds. If an old map can't be removed, the failure's message says that it may be out of date. If the map is a link, it's replaced by an ordinary file, and the copy that it pointed to is neither touched nor kept up to date. You're told so on the screen, and again after you quit.
 - `lawn.json` has the grounds and the routes. In its map, `.` is grass, `#` a bed, `=` a path and `H` the heap. A slope is a hexadecimal digit, the sum of the directions that it forbids: north 1, east 2, south 4 and west 8. `under_heap` is the mark of the ground that the heap covers, or a space if that's outside the grounds. If it's left out, the heap stands on grass. `paper` is `upright` or `sideways`, and is upright if it's left out.
 
 If the saved lawn is changed, replaced or removed while you have it open, it and its map are left alone. The screen says that your work isn't saved because the lawn was changed elsewhere. You can carry on, and saving resumes if the old one is put back. Otherwise quitting prints your lawn and exits with 1. Nothing is merged.
@@ -54,8 +54,8 @@ No proof says that the program can't crash or hang. The proofs also stop short o
 - **Loads.** Each load's squares and time are those of its own steps, and they add up to the route's. Every load but the last has one trip and ends at the heap. None is more than a bagful, and none is empty unless it's the only one.
 - **Pages.** No page is laid out wider or longer than its paper. That the file has just those pages, for the paper that you chose, is only tested. The count of pages is never out of date, and turning the paper changes nothing else in the lawn.
 - **Suggestions.** One that's on show carries on from your present walk, and has the right score and the right squares left out. Taking it all gives you just that route. That it finishes the job is checked each time, as the next section says.
-- **Saving.** What's written for `lawn.json` reads back with the same grounds, ground under the heap, bag, walk, kept routes, measure and paper. A change counts as unsaved until both that and the numbered map have been written. Opening a folder starts a new lawn only if it has no `lawn.json`.
-- **The order of a save.** It first tries to remove the old map, unless that's still right. Then it writes `lawn.json`, and then the new map. If it fails, it knows whether a wrong map may be left. Telling you so, when saves happen, and what the disk does with them, are only tested.
+- **Saving.** What's written for `lawn.json` reads back with the same grounds, ground under the heap, bag, walk, kept routes, measure and paper. A change counts as unsaved until both that and the numbered map have been written, or found to be right already. If both are found right, nothing can fail the save but an error in syncing the folder. Opening a folder starts a new lawn only if it has no `lawn.json`.
+- **The order of a save.** It first tries to remove the old map, unless that's still right, and then it's never written. Next it writes `lawn.json`, and last the new map. If it fails, it knows whether a wrong map may be left. Telling you so, when saves happen, and what the disk does with them, are only tested.
 - **Other lawns.** A save removes and writes nothing until it has read `lawn.json` and found a lawn that this window read or tried to write, or the one that it's saving. After a save that succeeds, it remembers only that lawn. The warning, and that saving resumes, are only tested.
 
 ## What's checked as it runs

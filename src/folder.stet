@@ -101,12 +101,20 @@ fn Memory.check(self, folder: Path, wanted: Text) -> (Snapshot, Text?) fails io.
   (file, found)
 }
 
+spec fn was_plan_right(folder: Path, lawn: Lawn) -> Bool {
+  any Memory.check(_, checked, _) returned (_, found) {
+    checked == folder and found == lawn.plan.encode()
+  }
+}
+
+spec fn was_map_right(folder: Path, lawn: Lawn) -> Bool {
+  any has_map(checked, page) returned true { checked == folder and page == lawn.numbered_map() }
+}
+
 // Says whether the old map has been removed for good, or found to be right for `lawn`.
 spec fn is_map_safe(folder: Path, lawn: Lawn) -> Bool {
-  (any io.remove(path, durable) returned _ { path == map_path(folder) and durable })
-    or any has_map(checked, page) returned true {
-      checked == folder and page == lawn.numbered_map()
-    }
+  was_map_right(folder, lawn)
+    or any io.remove(path, durable) returned _ { path == map_path(folder) and durable }
 }
 
 pub data NotSaved { cause: io.Error, may_leave_old_map: Bool }
@@ -125,15 +133,22 @@ pub NotSaved is Shown {
 // If the old one can't be removed, the plan is saved all the same, or her work would be lost.
 pub fn save(folder: Path, lawn: Lawn, edit memory: Memory) fails NotSaved {
   claim if succeeds {
-    any Snapshot.replace_if_unchanged(_, path, contents) returned _ {
-      path == plan_path(folder) and contents == lawn.plan.encode()
-    }
+    was_plan_right(folder, lawn)
+      or any Snapshot.replace_if_unchanged(_, path, contents) returned _ {
+        path == plan_path(folder) and contents == lawn.plan.encode()
+      }
   }
 
   claim if succeeds {
-    any io.save(path, contents) returned _ {
+    was_map_right(folder, lawn) or any io.save(path, contents) returned _ {
       path == map_path(folder) and contents == lawn.numbered_map()
     }
+  }
+
+  // A map that's right isn't written, and if the plan is right too, only a bad disk fails the save.
+  claim before io.save(_, _) { not was_map_right(folder, lawn) }
+  claim if fails {
+    not was_plan_right(folder, lawn) or not was_map_right(folder, lawn) or io.sync_parent failed _
   }
 
   // Only a lawn that she has seen is replaced, and nothing is done to the map of any other.
@@ -148,7 +163,13 @@ pub fn save(folder: Path, lawn: Lawn, edit memory: Memory) fails NotSaved {
   }
 
   claim before io.remove(path, _) { path == map_path(folder) and Memory.check returned _ }
-  claim never uses files except [files.read, io.remove, Snapshot.replace_if_unchanged, io.save]
+  claim never uses files except [
+    files.read,
+    io.remove,
+    Snapshot.replace_if_unchanged,
+    io.save,
+    io.sync_parent,
+  ]
 
   // A lawn that's refused isn't remembered, so it's refused again.
   claim every known in memory.lawns { known == lawn.plan.encode() or (old memory).lawns.has(known) }
@@ -174,7 +195,9 @@ pub fn save(folder: Path, lawn: Lawn, edit memory: Memory) fails NotSaved {
   claim if fails NotSaved(failure) { failure.may_leave_old_map == not is_map_safe(folder, lawn) }
 
   // No trouble with the map costs her the plan.
-  claim Snapshot.replace_if_unchanged called or Memory.check failed _
+  claim Snapshot.replace_if_unchanged called
+    or Memory.check failed _
+    or was_plan_right(folder, lawn)
 
   // The slow work comes first, so that there's little time for the lawn to change after the check.
   (text, page) = (lawn.plan.encode(), lawn.numbered_map())
@@ -183,11 +206,22 @@ pub fn save(folder: Path, lawn: Lawn, edit memory: Memory) fails NotSaved {
   }
 
   var may_leave_old_map = false
-  memory.remove_map_unless(folder, page) catch _ { may_leave_old_map = true }
+  is_map_right = memory.remove_map_unless(folder, page) catch _ {
+    may_leave_old_map = true
+    false
+  }
+
   {
     memory.lawns = Frozen.of([found, text])
-    file.replace_if_unchanged(plan_path(folder), text)
+    if is_map_right and found == text {
+      // There's nothing to write, but an earlier save may have failed at its last sync.
+      io.sync_parent(plan_path(folder))
+    } else {
+      file.replace_if_unchanged(plan_path(folder), text)
+    }
+
     memory.lawns = Frozen.of([text])
+    if is_map_right { return }
     if is_map_linked(folder) { fail io.error(map_path(folder), :link) }
     io.save(map_path(folder), page)
   } catch cause {
@@ -195,10 +229,10 @@ pub fn save(folder: Path, lawn: Lawn, edit memory: Memory) fails NotSaved {
   }
 }
 
-// A link is removed whatever it leads to, and is never followed.
-fn Memory.remove_map_unless(edit self, folder: Path, page: Str) fails io.Error {
+// Returns true if the map is already `page`, and so stays. A link is removed whatever it leads to.
+fn Memory.remove_map_unless(edit self, folder: Path, page: Str) -> Bool fails io.Error {
   was_linked = is_map_linked(folder)
-  if not was_linked and has_map(folder, page) { return }
+  if not was_linked and has_map(folder, page) { return true }
   io.remove(map_path(folder)) catch e {
     // A removal can fail after the name has gone, and she has to be told then too.
     is_linked = is_map_linked(folder) catch _ { false }
@@ -207,6 +241,7 @@ fn Memory.remove_map_unless(edit self, folder: Path, page: Str) fails io.Error {
   }
 
   if was_linked { @has_replaced_link = true }
+  false
 }
 
 // A map that can't be read isn't known to be right.

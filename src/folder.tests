@@ -121,3 +121,12 @@ test "a lawn that can't be read is left alone, and so is its map" {
 
   expect has_map_of(lawn_in(last_week))
 }
+
+test "once a save that failed has been tried again, it survives a power cut" {
+  var memory = save_last_week()
+  lawn = lawn_in(changes[each(0..changes.size)])
+  Fs.failing_changes = [each(0..disk_changes)]
+  save("front", lawn, edit memory) catch _ { save("front", lawn, edit memory) }
+  Disk.restart(each(0..10))
+  expect Fs.files["front/lawn.json"] == lawn.plan.encode() and has_map_of(lawn)
+}

@@ -1,4 +1,5 @@
 // Opens the real main in a terminal window of a simulated machine, and reads what it shows.
+import io
 import extra/tui
 import server/scenarios { HostProcess, becomes_true, read_file, start_command, wait, write_file }
 import ./keyboard { typed }
@@ -16,9 +17,7 @@ pub fn shows(program: HostProcess, text: Str) -> Bool {
 
 pub fn open_lawn() -> HostProcess { start_command("front", has_terminal: true) }
 
-pub fn saved_plan() -> Plan {
-  Plan.decode(read_file("front/lawn.json") else panic("there's no lawn"))
-}
+pub fn saved_plan() -> Plan { Plan.decode(io.read("front/lawn.json")) }
 
 pub const front_lawn = `{"bag_size": 8, "map": ["H...", "...."], "routes": ["EEESWWWN"]}`
 
