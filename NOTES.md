@@ -44,7 +44,7 @@
 - Undo goes back to when the program was started.
 - A map that's no longer right for what she has drawn is removed before anything is saved, even if lawn.json then can't be written. So a map that changes is a new file, and doesn't keep the old one's permissions.
 - A map that's already right isn't written again. If the saved lawn is right too, nothing is written, so read-only files are no failure. Otherwise lawn.json has to be written, even if only the map is missing.
-- A numbered map that's a link is replaced at the next save, and opening the lawn is one. That goes for a hard link too. The notice stays on the screen until she quits, and is then printed to standard error, even after Ctrl-C or a failed save.
+- A numbered map that's a symbolic link is replaced at the next save, and opening the lawn is one. A hard link is replaced, with the same notice, once the map has to change. The notice stays on the screen until she quits, and is then printed to standard error, even after Ctrl-C or a failed save.
 - Only one copy of the program can have a folder open. A damaged lawn.json is reported and left alone. If the lawn can't be saved at exit, it's printed.
 - A change made elsewhere is noticed at the next save. Once she has changed anything, every Ctrl-Z is a save. Lawns are compared by what's in them, so a copy or another layout of the same lawn is no change, and nor is the very lawn that's being saved. A lawn.json that's damaged or gone is a change. If it can't be read, it and its map are left alone too.
 

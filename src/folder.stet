@@ -179,7 +179,7 @@ pub fn save(folder: Path, lawn: Lawn, edit memory: Memory) fails NotSaved {
   // failed.
   claim before Snapshot.replace_if_unchanged(_, _, _) {
     is_map_safe(folder, lawn)
-      or is_map_linked(folder) failed _
+      or map_link(folder) failed _
       or any io.remove(path) failed _ { path == map_path(folder) }
   }
 
@@ -189,7 +189,7 @@ pub fn save(folder: Path, lawn: Lawn, edit memory: Memory) fails NotSaved {
   }
 
   // Nor is it written through a link, or over one.
-  claim before io.save(_, _) { last is_map_linked(folder) returned false }
+  claim before io.save(_, _) { last map_link(folder) returned none }
 
   // A failure warns of the old map just if that may be wrong.
   claim if fails NotSaved(failure) { failure.may_leave_old_map == not is_map_safe(folder, lawn) }
@@ -222,25 +222,25 @@ pub fn save(folder: Path, lawn: Lawn, edit memory: Memory) fails NotSaved {
 
     memory.lawns = Frozen.of([text])
     if is_map_right { return }
-    if is_map_linked(folder) { fail io.error(map_path(folder), :link) }
+    if map_link(folder) is not none { fail io.error(map_path(folder), :link) }
     io.save(map_path(folder), page)
   } catch cause {
     fail NotSaved { cause, may_leave_old_map }
   }
 }
 
-// Returns true if the map is already `page`, and so stays. A link is removed whatever it leads to.
+// Returns true if the map is already `page`, and so stays. A symbolic link is never followed.
 fn Memory.remove_map_unless(edit self, folder: Path, page: Str) -> Bool fails io.Error {
-  was_linked = is_map_linked(folder)
-  if not was_linked and has_map(folder, page) { return true }
+  link = map_link(folder)
+  if link != :symbolic and has_map(folder, page) { return true }
   io.remove(map_path(folder)) catch e {
     // A removal can fail after the name has gone, and she has to be told then too.
-    is_linked = is_map_linked(folder) catch _ { false }
-    if was_linked and not is_linked { @has_replaced_link = true }
+    left = map_link(folder) catch _ { none }
+    if link is not none and left is none { @has_replaced_link = true }
     fail e
   }
 
-  if was_linked { @has_replaced_link = true }
+  if link is not none { @has_replaced_link = true }
   false
 }
 
@@ -253,7 +253,13 @@ fn has_map(folder: Path, page: Str) -> Bool {
 }
 
 // A hard link counts, since a new map leaves its other name out of date in just the same way.
-fn is_map_linked(folder: Path) -> Bool fails io.Error {
-  entry = file_details.metadata(map_path(folder), follow: false) else return false
-  entry.kind is :link or (entry.kind is :file and entry.links > 1)
+type Link = symbolic | hard
+
+fn map_link(folder: Path) -> Link? fails io.Error {
+  entry = try file_details.metadata(map_path(folder), follow: false)
+  match entry.kind {
+    :link => :symbolic
+    :file if entry.links > 1 => :hard
+    else => none
+  }
 }

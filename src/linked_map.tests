@@ -91,3 +91,15 @@ test "however the program ends, and whatever fails, she's told just if the link 
     expect read_file(copy_name) == page
   })
 }
+
+test "a hard link stays for as long as its map is right, even in a read-only folder"
+    with scenarios {
+  scenarios.run(main.main, autostart: false, () => {
+    expect quit_after(open_front_lawn(), "") == 0
+    _ = link_map(:hard)
+    file_details.chmod("front", each(0o755, 0o555))
+    program = open_lawn()
+    expect quit_after(program, "") == 0 and after_screen(program) == ""
+    expect io.is_same_file(map, "helper.txt")
+  })
+}
