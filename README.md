@@ -71,7 +71,7 @@ So a square that's wrongly missing from the list would only be caught when a fin
 - That moving the heap and moving it back gives the same numbered map.
 - That after a reversal each load's printed map has the same squares, and that reversing twice gives the same numbered map. The reason that's given for a refusal, and that only a slope can keep a fitting route's reverse from fitting.
 - Which rectangle and ground your keys pick, keeping and deleting routes, undo, and the reason that's given for a kept route that no longer fits.
-- The screens and their keys, including the warnings that routes moved with the heap or no longer fit, and turning the squares that are out of reach into the list that you see.
+- The screens and their keys, including that labels are whole at 80 by 24, that a ruler's number is whole or left out, the warnings that routes moved with the heap or no longer fit, and turning the squares that are out of reach into the list that you see.
 - Saving within a second, before a suggestion, before Ctrl-Z suspends and while a key is held down, and through crashes, power cuts and a full disk, including which map they leave. That next week's numbered map is the same, word for word.
 - That a linked map is replaced, that you're told, and that its copy is left as it was.
 - That every square that's cut has its arrow or star just once, in its own load's map. That, the overview, the panels, the lists of slopes and the rest of the numbered map's text are read back on generated lawns, and in part on one of 120 by 80. A separate mower follows the directions over a lawn of 150 by 150.

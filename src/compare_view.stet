@@ -17,8 +17,10 @@ pub const keys: List<(Str, Str)> = [
 ]
 
 const max_rows_in_sight = 6
+
+// At 80 columns, these leave room for both of a route's remarks and the list's scroll bar.
 const name_width = 12
-const number_width = 11
+const number_width = 10
 
 pub fn show(edit app: App) {
   page_count = app.page_count()

@@ -148,20 +148,19 @@ pub fn draw(edit frame: Frame, bounds: Area, focus: Square, cell_at: fn(Square) 
   shown = bounds.including(focus)
   left = first_in_sight(shown.left, shown.right, focus.x, columns)
   top = first_in_sight(shown.top, shown.bottom, focus.y, rows)
-  ruler = Style { dim: true }
 
   for column in 0..columns {
     square = Square { x: left + column, y: bounds.top }
     number = bounds.column_of(square)
     if bounds.has(square) and (number == 1 or number % 5 == 0) {
-      frame.put(margin + 2 * column, 0, "{number}", ruler)
+      put_number(edit frame, margin + 2 * column, 0, "{number}")
     }
   }
 
   for row in 0..rows {
     square = Square { x: bounds.left, y: top + row }
     if bounds.has(square) {
-      frame.put(0, row + 1, "{bounds.row_of(square)}".pad_start(margin - 1), ruler)
+      put_number(edit frame, 0, row + 1, "{bounds.row_of(square)}".pad_start(margin - 1))
     }
 
     for column in 0..columns {
@@ -169,6 +168,11 @@ pub fn draw(edit frame: Frame, bounds: Area, focus: Square, cell_at: fn(Square) 
       frame.put(margin + 2 * column, row + 1, cell.marks, cell.style)
     }
   }
+}
+
+// Part of a number would be a wrong one, so one that doesn't fit is left out.
+fn put_number(edit frame: Frame, column: Int, row: Int, number: Str) {
+  if column + number.size <= frame.columns { frame.put(column, row, number, Style { dim: true }) }
 }
 
 // Keeps `focus` in the middle, except that it doesn't scroll past `first` or `last`.
