@@ -103,3 +103,14 @@ test "a hard link stays for as long as its map is right, even in a read-only fol
     expect io.is_same_file(map, "helper.txt")
   })
 }
+
+test "the notice comes after a lawn that's printed, which would scroll it out of sight"
+    with scenarios {
+  scenarios.run(main.main, autostart: false, () => {
+    program = open_front_lawn()
+    _ = link_map(:outside)
+    file_details.chmod("front/lawn.json", 0o444)
+    expect quit_after(program, "+") == 1
+    expect after_screen(program).cut_text(`"bag_size": 9`).1?.contains(notice) == true
+  })
+}

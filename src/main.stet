@@ -8,7 +8,7 @@ import system
 import terminal
 import extra/term_ui as ui
 import ./app { App }
-import ./folder { Memory, NotSaved, Problem }
+import ./folder { Memory, Problem }
 import ./view
 import ./walk_view
 
@@ -108,16 +108,19 @@ fn run(path: Path) -> ui.Ending fails Problem {
 fn save_at_exit(edit state: State, path: Path) fails Problem {
   claim if succeeds { state.is_saved() }
 
-  var failure: NotSaved? = none
   if not state.is_saved() {
-    state.save(path) catch e { failure = e }
+    state.save(path) catch e {
+      Console.print(state.app.lawn.plan.encode())
+      repeat_link_notice(state)
+      fail Problem { message: "can't save, so {folder.plan_file} is printed above: {e}" }
+    }
   }
 
+  repeat_link_notice(state)
+}
+
+fn repeat_link_notice(state: State) {
   if state.memory.has_replaced_link { io.print_error("onepass: {folder.link_notice}") }
-  if failure is some(e) {
-    Console.print(state.app.lawn.plan.encode())
-    fail Problem { message: "can't save, so {folder.plan_file} is printed above: {e}" }
-  }
 }
 
 fn main() -> u8 {
