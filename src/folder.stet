@@ -152,14 +152,13 @@ pub fn save(folder: Path, lawn: Lawn, edit memory: Memory) fails NotSaved {
   }
 
   // Only a lawn that she has seen is replaced, and nothing is done to the map of any other.
+  claim every Memory.check(earlier, checked, wanted) returned _ {
+    identical(earlier, old memory) and checked == folder and wanted == lawn.plan.encode()
+  }
+
   claim before Snapshot.replace_if_unchanged(file, path, _) {
     path == plan_path(folder)
-      and any Memory.check(earlier, checked, wanted) returned (found, _) {
-        identical(earlier, old memory)
-          and checked == folder
-          and wanted == lawn.plan.encode()
-          and identical(found, file)
-      }
+      and any Memory.check returned (checked, _) { identical(checked, file) }
   }
 
   claim before io.remove(path, _) { path == map_path(folder) and Memory.check returned _ }
