@@ -37,7 +37,7 @@ Changes are saved within a second, and always before a suggestion is worked out 
 - `numbered-map.txt` is the best kept route, as plain ASCII pages with form feeds between them. Upright paper holds 60 lines of 80 characters, and sideways paper 40 lines of 120. The whole job comes first, with an overview and the page where each bag load starts. Then each load has its own map, slopes and directions, so the helper can carry just that one. A map that's too large for a page is in panels. The file is replaced whenever it has to change, even if it's read-only, and is left alone if it's already right. No map is better than a wrong one, so after a failed save or a crash it may be missing, until the next save that succeeds. If an old map can't be removed, the failure's message says that it may be out of date. If the map is a link, it's replaced by an ordinary file, and the copy that it pointed to is neither touched nor kept up to date. You're told so on the screen, and again after you quit.
 - `lawn.json` has the grounds and the routes. In its map, `.` is grass, `#` a bed, `=` a path and `H` the heap. A slope is a hexadecimal digit, the sum of the directions that it forbids: north 1, east 2, south 4 and west 8. `under_heap` is the mark of the ground that the heap covers, or a space if that's outside the grounds. If it's left out, the heap stands on grass. `paper` is `upright` or `sideways`, and is upright if it's left out.
 
-If the saved lawn is changed, replaced or removed while you have it open, it and its map are left alone. The screen says that your work isn't saved because the lawn was changed elsewhere. You can carry on, and saving resumes if the old one is put back. Otherwise quitting prints your lawn and exits with 1. Nothing is merged.
+If the saved lawn is changed, replaced or removed while you have it open, it and its map are left alone. At your next change, the screen says that your work isn't saved because the lawn was changed elsewhere. You can carry on, and saving resumes if the old one is put back. Otherwise quitting prints your lawn and exits with 1. Nothing is merged.
 
 Two saves at the same instant can still clash. A save checks the lawn as it begins, and again just before it replaces `lawn.json`, so what another program writes in the instant after that is lost. Two windows of this program take turns there, and don't lose each other's lawns. But if the lawn changes while a save is under way, whoever changes it, the map may be missing or wrong until it's next saved or opened.
 
@@ -56,10 +56,10 @@ No proof says that the program can't crash or hang. The proofs also stop short o
 - **Suggestions.** One that's on show carries on from your present walk, and has the right score and the right squares left out. Taking it all gives you just that route. That it finishes the job is checked each time, as the next section says.
 - **Saving.** What's written for `lawn.json` reads back with the same grounds, ground under the heap, bag, walk, kept routes, measure and paper. A change counts as unsaved until both that and the numbered map have been written, or found to be right already. If both are found right, nothing can fail the save but an error in syncing the folder. Opening a folder starts a new lawn only if it has no `lawn.json`.
 - **The order of a save.** It first tries to remove the old map, unless that's still right, and then it's never written. Next it writes `lawn.json`, and last the new map. If it fails, it knows whether a wrong map may be left. Telling you so, when saves happen, and what the disk does with them, are only tested.
-- **Other lawns.** A save removes and writes nothing until it has read `lawn.json` and found a lawn that this window read or tried to write, or the one that it's saving. After a save that succeeds, it remembers only that lawn. The warning, and that saving resumes, are only tested.
+- **Other lawns.** A save removes and writes nothing until it has read `lawn.json` and found a lawn that this window read or tried to write, or the one that it's saving. After a save that succeeds, it remembers only that lawn. That the window carries this from one save to the next, the warning, and that saving resumes, are only tested.
 
 ## What's checked as it runs
-The planner isn't proved, and nor is the search for grass that's out of reach. Their answers are checked each time, and the checks are proved. A failed check would stop the program. That none fails is only tested, in part against a search of every legal walk on small lawns.
+The planner isn't proved, and nor is the search for grass that's out of reach. Their answers are checked each time, and the checks are proved. A failed check would drop what that key did, and the screen would say that a bug stopped it. On opening a lawn, it would stop the program. That none fails is only tested, in part against a search of every legal walk on small lawns.
 - **On every suggestion:** it keeps the rules and ends at the heap, and the grass that it doesn't cut is exactly the grass that's listed as out of reach.
 - **Whenever the grounds change:** no route that keeps the rules and gets back to the heap could cut anything on that list. Given that, it's proved that each square's reason is the true one: no way in, or else no way back, or else the bag.
 
