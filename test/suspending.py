@@ -21,7 +21,7 @@ class Shell:
         if pid == 0:
             os.execvp("sh", ["sh", "-i"])
         atexit.register(os.close, self.keyboard)
-        self.press(f'stty rows 24 cols 80; "$PROGRAM" {folder}\n')
+        self.press(f'PS1=ready:; stty rows 24 cols 80; "$PROGRAM" {folder}\n')
         self.wait_for("Lawn")
         while not os.path.exists(f"{folder}/numbered-map.txt"):
             time.sleep(0.1)
@@ -45,7 +45,7 @@ class Shell:
 
     def quit(self, code):
         self.press("q")
-        output = self.wait_for("\x1b[?1049l")
+        output = self.wait_for("ready:")
         self.press('echo "code $?"; exit\n')
         return output + self.wait_for(f"code {code}")
 
