@@ -9,8 +9,8 @@ import ./keyboard { press, typed }
 import ./main
 import ./plan { Plan }
 import ./windows {
-  front_lawn, open_front_lawn, open_lawn, quit_after, restored_lawn, saved_files, saved_plan,
-  screen,
+  after_screen, front_lawn, open_front_lawn, open_lawn, quit_after, restored_lawn, saved_files,
+  saved_plan, screen,
 }
 
 fn is_warning(program: HostProcess) -> Bool {
@@ -68,6 +68,29 @@ test "a restored lawn isn't saved over, and saving resumes once the old one is b
     expect not screen(program).contains("Not saved")
     expect saved_plan().grounds.bag_size == 9 and saved_plan().kept.size == 1
     expect quit_after(program, "") == 0
+  })
+}
+
+test "a lawn.json that's gone isn't written again, and its map is left alone" with scenarios {
+  scenarios.run(main.main, autostart: false, () => {
+    program = open_front_lawn()
+    io.remove("front/lawn.json")
+    left = saved_files()
+    program.type_text("+")
+    wait(1s)
+    expect is_warning(program)
+    expect quit_after(program, "") == 1 and after_screen(program).contains(`"bag_size": 9`)
+    expect saved_files() == left and left.0 is none and left.1 is not none
+  })
+}
+
+test "Ctrl-C prints a lawn that can't be saved over junk, and exits with 1" with scenarios {
+  scenarios.run(main.main, autostart: false, () => {
+    program = open_front_lawn()
+    write_file("front/lawn.json", "junk")
+    program.type_text("+\x03")
+    expect program.wait_for_exit(1m) == 1 and after_screen(program).contains(`"bag_size": 9`)
+    expect read_file("front/lawn.json") == "junk"
   })
 }
 

@@ -156,3 +156,28 @@ test "a slope that's out of reach looks different without color" {
   expect press(edit app, "").contains(`1 []""·↔##x↔##`)
   expect press(edit app, "2").contains(`1 @ ""·↔##x↔##`)
 }
+
+// The text to the right of the map, with its wrapped lines joined up.
+fn facts_on(screen: Str) -> Text {
+  var facts = ""
+  for line in screen.lines() {
+    for column, mark in line.char_list() {
+      if column >= 55 { facts.push_char(mark) }
+    }
+
+    facts.push(' ')
+  }
+
+  facts.words().list().join(" ")
+}
+
+test "the square under the cursor is described, even outside the grounds" {
+  var app = App.new(Plan.decode(`{"bag_size": 8, "map": ["H0f.", "...."]}`))
+  expect facts_on(press(edit app, "→")).contains("A slope that forbids nothing")
+  expect facts_on(press(edit app, "→"))
+    .contains("A slope that forbids north, east, south, west Out of reach: no way in")
+
+  outside = facts_on(press(edit app, " →→↓"))
+  expect outside.contains("Marked: 3 by 2") and outside.contains("Outside the grounds")
+  expect not outside.contains("column") and not outside.contains("row")
+}

@@ -16,6 +16,15 @@ test "a suggestion shows its patches, and changes nothing until it's taken" {
   expect app.lawn.plan.walk.value == steps("E")
 }
 
+test "the patches' letters start again after Z" {
+  (path, beds) = ("=".repeat(14), ".#".repeat(7))
+  rows: List<Text> = ["H{"=".repeat(13)}", beds, path, beds, path, beds, path, beds]
+  var app = app_on(drawn(rows.map(row => row[..]), bag_size: 60))
+  screen = press(edit app, "2f")
+  expect shows_fact(screen, "Patches", "28") and shows_fact(screen, "Time", "3:50")
+  expect screen.contains("8 D*##B*##K*##A*##R*##Z*##Y*##")
+}
+
 test "a suggestion can be followed a stretch at a time" {
   var app = app_on(drawn(["H....", "=...."]))
   expect press(edit app, "2f ").contains("Suggested") and app.lawn.plan.walk.value == steps("EEEE")

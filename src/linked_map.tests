@@ -104,6 +104,25 @@ test "a hard link stays for as long as its map is right, even in a read-only fol
   })
 }
 
+test "a hard link outlasts a change that leaves the map as it is, but not a reversal"
+    with scenarios {
+  scenarios.run(main.main, autostart: false, () => {
+    expect quit_after(open_front_lawn(), "") == 0
+    file_details.make_hard_link(map, "copy.txt")
+    program = open_lawn()
+    program.type_text(typed("2→"))
+    wait(1s)
+    expect not screen(program).contains(notice) and io.is_same_file(map, "copy.txt")
+
+    program.type_text("3r")
+    wait(1s)
+    expect screen(program).contains(notice)
+    expect quit_after(program, "") == 0 and after_screen(program).trim() == "onepass: {notice}"
+    expect read_file(map)?.cut_text("Go ").1?.starts_with("south 1") == true
+    expect read_file("copy.txt")?.cut_text("Go ").1?.starts_with("east 1") == true
+  })
+}
+
 test "the notice comes after a lawn that's printed, which would scroll it out of sight"
     with scenarios {
   scenarios.run(main.main, autostart: false, () => {

@@ -1,11 +1,11 @@
 // Whole runs of the real main on a simulated machine, which can be killed or lose its power.
 import io
 import random
-import server/scenarios { HostProcess, read_file, wait, write_file }
+import server/scenarios { HostProcess, read_file, run_command, wait, write_file }
 import ./helpers { drawn, steps }
 import ./keyboard { any_move, app_on, press, typed }
 import ./main
-import ./windows { open_lawn, saved_plan, screen, shows }
+import ./windows { open_lawn, quit_after, saved_plan, screen, shows }
 
 test "a change is saved within a second, with no need to quit" with scenarios {
   scenarios.run(main.main, autostart: false, () => {
@@ -224,5 +224,30 @@ test "she's told if the walk in a file that she has edited doesn't fit" with sce
   scenarios.run(main.main, autostart: false, () => {
     write_file("front/lawn.json", `{"bag_size": 9, "map": ["H.#.."], "walk": "EEEE"}`)
     expect shows(open_lawn(), "cut back")
+  })
+}
+
+test "a walk that's cut back on opening is saved that way, and can't be undone" with scenarios {
+  scenarios.run(main.main, autostart: false, () => {
+    write_file("front/lawn.json", `{"bag_size": 8, "map": ["H.#.", "...."], "walk": "EEESWWWN"}`)
+    program = open_lawn()
+    expect shows(program, "Your walk was cut back to what fits.")
+    program.type_text("u")
+    expect shows(program, "There's nothing to undo.")
+    expect quit_after(program, "") == 0 and saved_plan().walk.value == steps("E")
+  })
+}
+
+test "it needs just one folder, and leaves an ordinary file alone" with scenarios {
+  scenarios.run(main.main, autostart: false, () => {
+    write_file("notes.txt", "shopping list")
+    (arguments, exit_code, message) = each(
+      ("", 2, "too few arguments"),
+      ("front back", 2, "too many arguments"),
+      ("notes.txt", 1, "it isn't a folder"),
+    )
+    ended = run_command(arguments)
+    expect ended.exit_code == exit_code and ended.stderr.contains(message) and ended.stdout == ""
+    expect read_file("notes.txt") == "shopping list"
   })
 }

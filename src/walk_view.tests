@@ -47,6 +47,14 @@ test "space mows on until the grass ends, the bag fills or there'd be no way bac
   expect app.lawn.plan.walk.value == steps("EEE")
 }
 
+test "a full bag is pointed out, and space can't mow on with it" {
+  var app = app_on(drawn(["H...", "...."], bag_size: 2))
+  screen = press(edit app, "2→→")
+  expect shows_fact(screen, "Bag is full", "2 of 2") and shows_fact(screen, "Still to cut", "5")
+  expect shows_fact(screen, "Strips left behind", "1")
+  expect press(edit app, " ").contains("The mower can't go east: the bag is full.")
+}
+
 test "h goes and empties the bag, and can be undone as one move" {
   var app = app_on(drawn(["H..."]))
   screen = press(edit app, "2→→h")
