@@ -28,8 +28,6 @@ pub type App {
   history: List<(Frozen<Plan>, Screen)> = [],
   // Goes up whenever the plan changes.
   pub readonly revision: Int = 0,
-  pub save_problem: Text? = none,
-  pub has_replaced_link: Bool = false,
   // What came of the last key.
   pub notice: Text = "",
   pub cursor: Square,
@@ -67,6 +65,9 @@ pub fn App.new(take plan: Plan) -> App {
   app.warn_if_cut_back(step_count)
   app
 }
+
+// Says whether she has changed anything since opening the lawn, even if she has undone it.
+pub fn App.has_been_changed(self) -> Bool { @revision > 0 }
 
 // Every change to the plan goes through here.
 fn App.set_lawn(edit self, take lawn: Lawn) {

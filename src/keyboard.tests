@@ -4,6 +4,7 @@ import extra/term_ui as ui
 import ./app { App }
 import ./grounds { Grounds }
 import ./plan { Plan }
+import ./saver { Warnings }
 import ./view
 
 pub fn app_on(take drawn: Grounds) -> App { App.new(Plan { grounds: Frozen.of(drawn) }) }
@@ -14,10 +15,18 @@ pub fn typed(keys: Str) -> Text {
 }
 
 // Types the keys, and returns the text on the screen.
-pub fn press(edit app: App, keys: Str, size: (Int, Int) = (80, 24)) -> Text {
+pub fn press(
+  edit app: App,
+  keys: Str,
+  size: (Int, Int) = (80, 24),
+  warnings: Warnings = Warnings {},
+) -> Text {
   var session = ui.Session.new(size)
   session.send_keys(typed(keys), uses_alt: false)
-  frame = session.render((edit provider) => with ui.View = edit provider { view.show(edit app) })
+  frame = session.render((edit provider) => with ui.View = edit provider {
+    view.show(edit app, warnings)
+  })
+
   frame.text().replace("\u{a0}", " ")
 }
 

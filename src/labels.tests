@@ -1,9 +1,11 @@
 // Nothing on a screen is cut short.
 import random
 import extra/tui { Frame }
+import ./folder { NotSaved }
 import ./helpers { any_direction, at, drawn }
 import ./keyboard { any_move, app_on, press }
 import ./map_view { Cell }
+import ./saver { Warnings }
 import ./score { Measure }
 import ./square { Area }
 
@@ -72,8 +74,10 @@ test "at any size, and wherever the map is scrolled to, a ruler's numbers are ri
 test "whatever she does, nothing is cut short at 80 by 24, even above warnings" (seed: u64) {
   var rng = random.new(seed)
   var app = app_on(drawn(["..>.", ".H#.", "..<."], bag_size: 3))
+  var warnings = Warnings {}
   if rng.below(2) == 0 {
-    (app.has_replaced_link, app.save_problem) = (true, "Not saved")
+    warnings.has_replaced_link = true
+    warnings.not_saved = NotSaved { cause: :changed_elsewhere, may_leave_old_map: true }
   }
 
   app.change_measure(rng.below(Measure.all.size))
@@ -85,5 +89,7 @@ test "whatever she does, nothing is cut short at 80 by 24, even above warnings" 
     app.start_over()
   }
 
-  for _ in 0..20 { expect not press(edit app, any_move(edit rng)).contains("…") }
+  for _ in 0..20 {
+    expect not press(edit app, any_move(edit rng), warnings: warnings).contains("…")
+  }
 }

@@ -8,7 +8,8 @@ import system
 import terminal
 import extra/term_ui as ui
 import ./app { App }
-import ./folder { Memory, Problem }
+import ./folder { Problem }
+import ./saver { Saver, Warnings }
 import ./view
 import ./walk_view
 
@@ -23,54 +24,33 @@ Options is cli.Cli { lawn as "FOLDER" }
 const time_to_stop = 5s
 const save_interval = 500ms
 
-type State { app: App, memory: Memory, saved_revision: Int? = none, last_autosave: MonotonicTime }
+type State { app: App, saver: Saver }
 
-fn State.is_saved(self) -> Bool { @saved_revision == @app.revision }
-
-fn State.save(edit self, path: Path) {
-  // Nothing counts as saved until it has been.
-  claim if succeeds {
-    @is_saved() and folder.save(path, @app.lawn) returned _
-  } else {
-    identical(self, State { ..old self, memory: @memory })
-  }
-
-  folder.save(path, @app.lawn, edit @memory)
-  @saved_revision = @app.revision
-}
-
-// After a failure she can carry on, and the save is tried again.
-fn State.try_to_save(edit self, path: Path) {
-  @app.save_problem = none
-  @save(path) catch e { @app.save_problem = "Not saved: {e}" }
-  @app.has_replaced_link = @memory.has_replaced_link
-  @last_autosave = Clock.monotonic()
-}
+fn State.is_saved(self) -> Bool { @saver.has_saved(@app) }
+fn State.save(edit self, path: Path) { @saver.save(path, @app) }
 
 // Returns whether the program may be suspended. She may be about to print the map, so her changes
 // are saved even if they were before, in case the folder has lost them since.
 fn State.save_to_suspend(edit self, path: Path) -> Bool {
   claim result == @is_saved()
-  claim if result and @app.revision > 0 { folder.save(path, @app.lawn) returned _ }
+  claim if result and @app.has_been_changed() { folder.save(path, @app.lawn) returned _ }
 
-  if @app.revision > 0 { @saved_revision = none }
-  if not @is_saved() { @try_to_save(path) }
+  if @app.has_been_changed() or not @is_saved() { @save(path) }
   @is_saved()
 }
 
+// Ctrl-Z suspends the program unless it's taken here.
+fn suspend_only_once_saved(edit state: State, path: Path) {
+  ui.intercept_keys(event => event is :key(:char('z'), :ctrl) and not state.save_to_suspend(path))
+}
+
 fn autosave(edit state: State, path: Path) {
-  if not state.is_saved() and ui.every("save", save_interval) { state.try_to_save(path) }
+  if not state.is_saved() and ui.every("save", save_interval) { state.save(path) }
 
-  // No timer runs while a key is being handled, more keys are waiting or the program is suspended.
+  // No timer runs while a key is being handled, or more keys are waiting.
   ui.intercept_keys(event => {
-    // Ctrl-Z suspends the program unless it's taken here.
-    if event is :key(:char('z'), :ctrl) { return not state.save_to_suspend(path) }
-
-    is_overdue = Clock.monotonic() - state.last_autosave >= save_interval
-    if not state.is_saved() and (is_overdue or walk_view.may_be_slow(event)) {
-      state.try_to_save(path)
-    }
-
+    is_overdue = Clock.monotonic() - state.saver.last_tried >= save_interval
+    if not state.is_saved() and (is_overdue or walk_view.may_be_slow(event)) { state.save(path) }
     false
   })
 }
@@ -80,7 +60,8 @@ fn run_on_screen(edit state: State, path: Path) -> ui.Ending {
   options = ui.Options { uses_mouse: false, uses_alt: false }
   (ending, received) = terminal.full_screen(time_to_stop, screen => with ScreenIo = screen.io() {
     ui.run(edit state, options, (edit draft, edit provider) => with ui.View = edit provider {
-      view.show(edit draft.app)
+      view.show(edit draft.app, draft.saver.warnings())
+      suspend_only_once_saved(edit draft, path)
       autosave(edit draft, path)
     })
   })
@@ -95,9 +76,9 @@ fn run(path: Path) -> ui.Ending fails Problem {
 
   _lock = folder.lock(path)
   (plan, memory) = folder.load(path)
-  var state = State { app: App.new(plan), memory, last_autosave: Clock.monotonic() }
+  var state = State { app: App.new(plan), saver: Saver.new(memory) }
   ending = run_on_screen(edit state, path) catch e {
-    if state.app.revision > 0 { save_at_exit(edit state, path) }
+    if state.app.has_been_changed() { save_at_exit(edit state, path) }
     fail Problem { message: "can't use the terminal: {e}" }
   }
 
@@ -108,19 +89,15 @@ fn run(path: Path) -> ui.Ending fails Problem {
 fn save_at_exit(edit state: State, path: Path) fails Problem {
   claim if succeeds { state.is_saved() }
 
-  if not state.is_saved() {
-    state.save(path) catch e {
-      Console.print(state.app.lawn.plan.encode())
-      repeat_link_notice(state)
-      fail Problem { message: "can't save, so {folder.plan_file} is printed above: {e}" }
-    }
+  if not state.is_saved() { state.save(path) }
+  Warnings { has_replaced_link, not_saved } = state.saver.warnings()
+
+  // The lawn is printed first, or it would scroll the rest out of sight.
+  if not_saved is not none { Console.print(state.app.lawn.plan.encode()) }
+  if has_replaced_link { io.print_error("onepass: {folder.link_notice}") }
+  if not_saved is some(failure) {
+    fail Problem { message: "can't save, so {folder.plan_file} is printed above: {failure}" }
   }
-
-  repeat_link_notice(state)
-}
-
-fn repeat_link_notice(state: State) {
-  if state.memory.has_replaced_link { io.print_error("onepass: {folder.link_notice}") }
 }
 
 fn main() -> u8 {

@@ -6,6 +6,7 @@ import ./compare_view
 import ./draw_view
 import ./finish_view
 import ./folder { link_notice }
+import ./saver { Warnings }
 import ./walk_view
 import ./widgets
 
@@ -13,7 +14,7 @@ const shared_keys: List<(Str, Str)> = [("l", "list out of reach"), ("u", "undo")
 
 // This runs again after every key or timer, so change the state only inside a handler, such as
 // `if ui.is_pressed(…)`.
-pub fn show(edit app: App) {
+pub fn show(edit app: App, warnings: Warnings) {
   ui.intercept_keys(_ => {
     app.notice.clear()
     false
@@ -30,9 +31,9 @@ pub fn show(edit app: App) {
     :compare => compare_view.show(edit app)
   }
 
-  if app.has_replaced_link { ui.text(link_notice, style: Style { color: :yellow }) }
-  if app.save_problem is some(problem) {
-    ui.text(problem, style: Style { color: :red, bold: true })
+  if warnings.has_replaced_link { ui.text(link_notice, style: Style { color: :yellow }) }
+  if warnings.not_saved is some(failure) {
+    ui.text("Not saved: {failure}", style: Style { color: :red, bold: true })
   }
 
   ui.text(if app.notice.is_empty() { " " } else { app.notice }, style: Style { color: :yellow })

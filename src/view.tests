@@ -130,7 +130,8 @@ test "each screen lists every letter that works on it, in 80 by 24" {
   var app = app_on(drawn(["H..", "..."]))
   _ = press(edit app, "2→k" + each("1", "2", "f", "3"))
   var session = ui.Session.new((80, 24))
-  frame = session.render((edit provider) => with ui.View = edit provider { show(edit app) })
+  frame =
+    session.render((edit provider) => with ui.View = edit provider { show(edit app, Warnings {}) })
   letters = session.active_events().filter_map(event => {
     if event is :key(:char(key), _) and key is 'a'..='z' { key } else { none }
   })
