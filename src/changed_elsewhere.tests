@@ -4,11 +4,11 @@ import random
 import sim
 import server/scenarios { HostProcess, read_file, wait, write_file }
 import ./app { App }
-import ./helpers { steps }
-import ./keyboard { press, typed }
 import ./main
 import ./plan { Plan }
-import ./windows {
+import ./test_helpers/keyboard { press, typed }
+import ./test_helpers/lawns { steps }
+import ./test_helpers/windows {
   after_screen, front_lawn, open_front_lawn, open_lawn, quit_after, restored_lawn, saved_files,
   saved_plan, screen,
 }

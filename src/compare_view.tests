@@ -1,5 +1,5 @@
-import ./helpers { drawn, steps }
-import ./keyboard { app_on, press }
+import ./test_helpers/keyboard { app_on, press }
+import ./test_helpers/lawns { drawn, steps }
 
 // Route 1 goes round by the path. Route 2 goes through the heap, which makes one more trip.
 fn with_two_routes() -> App {

@@ -1,10 +1,10 @@
 import json
 import random
 import ./grounds { Ground }
-import ./helpers { at, drawn }
-import ./keyboard { app_on, press, shows_fact }
 import ./plan { Plan }
 import ./square { Area }
+import ./test_helpers/keyboard { app_on, press, shows_fact }
+import ./test_helpers/lawns { at, drawn }
 
 fn grounds_after(rows: [Str], keys: Str) -> Grounds {
   var app = app_on(drawn(rows))

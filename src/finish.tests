@@ -1,7 +1,7 @@
 import random
 import ./grounds { BagSize, Forbidden, Grounds }
-import ./helpers { SmallLawn, any_direction, at, drawn, hilly, steps, walked }
 import ./square { Area, Direction }
+import ./test_helpers/lawns { SmallLawn, any_direction, at, drawn, hilly, steps, walked }
 
 fn finished(route: Route, measure: Measure = :time) -> Finish {
   suggest(route, measure) else panic("it's stranded")
@@ -85,7 +85,7 @@ test "such lawns are finished from part of the way through a long walk" (
   expect finished(route, measure).left_out.size == survey(route.grounds).out_of_reach_count()
 }
 
-// The pictures in ./helpers have only six of the sixteen kinds of slope.
+// The pictures in ./test_helpers/lawns have only six of the sixteen kinds of slope.
 test "lawns with slopes of every kind are finished" (slopes: [Forbidden; 12], seed: u64) {
   var rng = random.new(seed)
   var grounds = hilly(edit rng)

@@ -1,5 +1,5 @@
-import ./helpers { drawn, steps }
-import ./keyboard { app_on, press, shows_fact }
+import ./test_helpers/keyboard { app_on, press, shows_fact }
+import ./test_helpers/lawns { drawn, steps }
 
 test "a suggestion shows its patches, and changes nothing until it's taken" {
   var app = app_on(drawn(["H....", "=...."]))

@@ -1,5 +1,5 @@
 import ./grounds { Forbidden }
-import ./helpers { at, drawn }
+import ./test_helpers/lawns { at, drawn }
 
 type Side = Int where 1 <= it <= 130
 type LabelSize = Int where 2 <= it <= 6

@@ -1,4 +1,4 @@
-import ./helpers { at, drawn }
+import ./test_helpers/lawns { at, drawn }
 
 test "the edge and a bed stop the mower, and a path doesn't" {
   lawn = drawn(["#H=", " . "])

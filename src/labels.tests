@@ -2,12 +2,12 @@
 import random
 import extra/tui { Frame }
 import ./folder { NotSaved }
-import ./helpers { any_direction, at, drawn }
-import ./keyboard { any_move, app_on, press }
 import ./map_view { Cell }
 import ./saver { Warnings }
 import ./score { Measure }
 import ./square { Area }
+import ./test_helpers/keyboard { any_move, app_on, press }
+import ./test_helpers/lawns { any_direction, at, drawn }
 
 test "a route that's both best and partial has both marks" {
   var app = app_on(drawn(["H..", "...", "..."], bag_size: 5))

@@ -1,5 +1,5 @@
-import ./helpers { SmallLawn, at, drawn, steps }
 import ./plan { Steps }
+import ./test_helpers/lawns { SmallLawn, at, drawn, steps }
 
 fn route_of(letters: Str) -> Steps { Frozen.of(steps(letters)) }
 

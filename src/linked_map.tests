@@ -2,9 +2,11 @@
 import file_details
 import io
 import server/scenarios { read_file, wait, write_file }
-import ./keyboard { typed }
 import ./main
-import ./windows { after_screen, open_front_lawn, open_lawn, quit_after, screen, shows }
+import ./test_helpers/keyboard { typed }
+import ./test_helpers/windows {
+  after_screen, open_front_lawn, open_lawn, quit_after, screen, shows,
+}
 
 const map = "front/numbered-map.txt"
 const notice = "The map's link was replaced. The copy it pointed to won't be kept up to date."

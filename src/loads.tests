@@ -1,4 +1,4 @@
-import ./helpers { drawn, hilly_routes, walked }
+import ./test_helpers/lawns { drawn, hilly_routes, walked }
 
 // The squares and seconds of each load, and whether it has a trip.
 fn loads_for(rows: [Str], letters: Str) -> List<(Int, Int, Bool)> {

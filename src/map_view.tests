@@ -1,7 +1,7 @@
 import ./grounds { Ground }
-import ./helpers { at, drawn, steps }
 import ./lawn { Lawn }
 import ./plan { Plan }
+import ./test_helpers/lawns { at, drawn, steps }
 
 // What the Walk screen has in the middle of a lawn, with this ground there.
 fn middle_marks(rows: [Str], ground: Ground?, walk: Str = "") -> Text {

@@ -1,5 +1,5 @@
-import ./helpers { at, drawn, steps, walked }
 import ./reach { survey }
+import ./test_helpers/lawns { at, drawn, steps, walked }
 
 fn after_cutting(take route: Route, target: Square) -> Route {
   reach = survey(route.grounds)

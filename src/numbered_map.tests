@@ -1,10 +1,10 @@
 import random
 import ./finish { suggest }
 import ./grounds { BagSize }
-import ./helpers { SmallLawn, at, drawn, hilly_routes, steps, walked }
-import ./printout { Part, Printout, obey }
 import ./reach { survey }
 import ./square { Direction }
+import ./test_helpers/lawns { SmallLawn, at, drawn, hilly_routes, steps, walked }
+import ./test_helpers/printout { Part, Printout, obey }
 import ./way_back { has_way_back }
 
 fn page_for(route: Route, paper: Paper = :upright) -> Text {

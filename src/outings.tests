@@ -1,5 +1,5 @@
-import ./helpers { drawn, hilly_routes, steps, walked }
 import ./square { Square }
+import ./test_helpers/lawns { drawn, hilly_routes, steps, walked }
 
 fn reversal_of(letters: Str) -> List<Direction> {
   reversed_steps(walked(drawn(["H..", "...", "..."]), letters))

@@ -1,4 +1,4 @@
-import ./helpers { SmallLawn, drawn }
+import ./test_helpers/lawns { SmallLawn, drawn }
 
 fn grass_of(grounds: Grounds) -> Set<Square> {
   Set.of(grounds.squares.keys().filter(square => grounds.is_grass(square)))

@@ -1,4 +1,4 @@
-import ./helpers { drawn, steps }
+import ./test_helpers/lawns { drawn, steps }
 
 test "a file is read as the README describes it" {
   plan =

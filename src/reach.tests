@@ -1,4 +1,4 @@
-import ./helpers { at, drawn }
+import ./test_helpers/lawns { at, drawn }
 
 test "a lawn that's walled off has no way in, unless a path leads there" {
   reach = survey(drawn(["H.#.", ".   ", "===."]))

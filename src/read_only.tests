@@ -3,12 +3,12 @@ import file_details
 import io
 import server/scenarios { read_file, wait, write_file }
 import ./app { App }
-import ./helpers { steps }
-import ./keyboard { press, typed }
 import ./lawn { Lawn }
 import ./main
 import ./plan { Plan }
-import ./windows {
+import ./test_helpers/keyboard { press, typed }
+import ./test_helpers/lawns { steps }
+import ./test_helpers/windows {
   after_screen, front_lawn, open_front_lawn, open_lawn, quit_after, saved_plan, screen,
 }
 

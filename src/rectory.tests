@@ -1,9 +1,9 @@
 // The example lawn, from its suggested finish to the helper's pages.
 import ./app { App }
-import ./helpers { at }
-import ./keyboard { press }
 import ./plan { Plan }
-import ./printout { Printout }
+import ./test_helpers/keyboard { press }
+import ./test_helpers/lawns { at }
+import ./test_helpers/printout { Printout }
 
 const lawn_file: [u8] = embed "../examples/rectory/lawn.json"
 

@@ -2,12 +2,12 @@
 import random
 import ./app { App }
 import ./grounds { Grounds }
-import ./helpers { any_direction, drawn, hilly_routes, steps, walked }
-import ./keyboard { press }
 import ./plan { Plan }
-import ./printout { Printout }
 import ./route { Route }
 import ./square { Square }
+import ./test_helpers/keyboard { press }
+import ./test_helpers/lawns { any_direction, drawn, hilly_routes, steps, walked }
+import ./test_helpers/printout { Printout }
 
 const oblong = drawn(["H...", "...."], bag_size: 8)
 const three_by_three = drawn(["H..", "...", "..."], bag_size: 5)

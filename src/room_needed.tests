@@ -1,5 +1,5 @@
 import random
-import ./helpers { any_direction, at, drawn, hilly, walked }
+import ./test_helpers/lawns { any_direction, at, drawn, hilly, walked }
 import ./way_back { has_way_back }
 
 fn measured(route: Route) -> RoomNeeded {

@@ -1,4 +1,4 @@
-import ./helpers { drawn, steps, walked }
+import ./test_helpers/lawns { drawn, steps, walked }
 
 test "only the first pass over a square adds clippings" {
   route = walked(drawn(["H..."]), "EEWEE")

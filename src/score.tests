@@ -1,7 +1,7 @@
 import random
-import ./helpers { any_direction, at, drawn, hilly, walked }
 import ./reach { survey }
 import ./square { Area }
+import ./test_helpers/lawns { any_direction, at, drawn, hilly, walked }
 import ./way_back { has_way_back }
 
 const plain = Score { uncut: 0, ends_at_heap: true, seconds: 100, turns: 10, repeats: 10, trips: 2 }

@@ -1,4 +1,4 @@
-import ./helpers { at, drawn, steps, walked }
+import ./test_helpers/lawns { at, drawn, steps, walked }
 
 test "the way to the heap keeps to cut ground, even if that's longer" {
   route = walked(drawn(["H..", "...", "..."]), "EESSWW")

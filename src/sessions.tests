@@ -2,10 +2,10 @@
 import io
 import random
 import server/scenarios { HostProcess, read_file, run_command, wait, write_file }
-import ./helpers { drawn, steps }
-import ./keyboard { any_move, app_on, press, typed }
 import ./main
-import ./windows { open_lawn, quit_after, saved_plan, screen, shows }
+import ./test_helpers/keyboard { any_move, app_on, press, typed }
+import ./test_helpers/lawns { drawn, steps }
+import ./test_helpers/windows { open_lawn, quit_after, saved_plan, screen, shows }
 
 test "a change is saved within a second, with no need to quit" with scenarios {
   scenarios.run(main.main, autostart: false, () => {

@@ -3,10 +3,10 @@ import io
 import random
 import server/scenarios { HostProcess, wait, write_file }
 import ./app { App }
-import ./keyboard { any_move, press, typed }
 import ./main
 import ./plan { Plan }
-import ./windows {
+import ./test_helpers/keyboard { any_move, press, typed }
+import ./test_helpers/windows {
   front_lawn, open_front_lawn, open_lawn, quit_after, restored_lawn, saved_files, screen, shows,
 }
 

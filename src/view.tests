@@ -1,9 +1,9 @@
 import random
-import ./helpers { SmallLawn, any_direction, drawn }
-import ./keyboard { any_move, app_on, press }
 import ./lawn { Lawn }
 import ./plan { Plan, Steps }
 import ./square { Direction }
+import ./test_helpers/keyboard { any_move, app_on, press }
+import ./test_helpers/lawns { SmallLawn, any_direction, drawn }
 
 const every_key = "↑↓←→↑↓←→123 \r\x1bgbspxh+-<>ufknldr".char_list()
 

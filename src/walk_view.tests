@@ -1,5 +1,5 @@
-import ./helpers { drawn, steps }
-import ./keyboard { app_on, press, shows_fact }
+import ./test_helpers/keyboard { app_on, press, shows_fact }
+import ./test_helpers/lawns { drawn, steps }
 
 test "walking cuts the grass, fills the bag and counts the turns" {
   var app = app_on(drawn(["H...", "....", "...."], bag_size: 9))

@@ -1,7 +1,7 @@
 import random
-import ./helpers { any_direction, drawn, hilly, walked }
 import ./mower { Mower }
 import ./search
+import ./test_helpers/lawns { any_direction, drawn, hilly, walked }
 
 test "there's a way back from the heap, and over cut ground with a full bag" {
   expect has_way_back(walked(drawn(["H"])))

@@ -1,9 +1,9 @@
 // Ways for tests to make grounds and routes.
 import random
-import ./finish { suggest }
-import ./grounds { BagSize, Forbidden, Ground, Grounds }
-import ./route { Route }
-import ./square { Area, Direction, Square }
+import ../finish { suggest }
+import ../grounds { BagSize, Forbidden, Ground, Grounds }
+import ../route { Route }
+import ../square { Area, Direction, Square }
 
 // `-` and `|` are slopes that can only be crossed along that line. An arrowhead is a slope that
 // can't be crossed against it.

@@ -1,8 +1,8 @@
 // Reads a numbered map back, as a helper would who had nothing else. Squares are given by their
 // column and row.
-import ./helpers { at }
-import ./paper { Paper }
-import ./square { Direction, Square }
+import ../paper { Paper }
+import ../square { Direction, Square }
+import ./lawns { at }
 
 // The whole job, or one load.
 pub data Part {

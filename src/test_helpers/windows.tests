@@ -2,8 +2,8 @@
 import io
 import extra/tui
 import server/scenarios { HostProcess, becomes_true, read_file, start_command, wait, write_file }
+import ../plan { Plan }
 import ./keyboard { typed }
-import ./plan { Plan }
 
 pub fn screen(program: HostProcess) -> Text {
   var pane = tui.Pane.new(80, 24, 0)

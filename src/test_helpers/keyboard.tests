@@ -1,11 +1,11 @@
 // Types at the view, with no terminal.
 import random
 import extra/term_ui as ui
-import ./app { App }
-import ./grounds { Grounds }
-import ./plan { Plan }
-import ./saver { Warnings }
-import ./view
+import ../app { App }
+import ../grounds { Grounds }
+import ../plan { Plan }
+import ../saver { Warnings }
+import ../view
 
 pub fn app_on(take drawn: Grounds) -> App { App.new(Plan { grounds: Frozen.of(drawn) }) }
 
