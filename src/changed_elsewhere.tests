@@ -6,11 +6,13 @@ import server/scenarios { HostProcess, read_file, wait, write_file }
 import ./app { App }
 import ./main
 import ./plan { Plan }
-import ./test_helpers/keyboard { press, typed }
+import ./test_helpers/front { front_json, restored_json, saved_map_path, saved_plan_path }
+import ./test_helpers/keyboard { typed }
 import ./test_helpers/lawns { steps }
+import ./test_helpers/obstacles { put_up }
 import ./test_helpers/windows {
-  after_screen, front_lawn, open_front_lawn, open_lawn, quit_after, restored_lawn, saved_files,
-  saved_plan, screen,
+  after_screen, files_of, open_front_lawn, open_lawn, quit_after, saved_files, saved_plan, screen,
+  type_into_both,
 }
 
 fn is_warning(program: HostProcess) -> Bool {
@@ -56,14 +58,14 @@ test "a restored lawn isn't saved over, and saving resumes once the old one is b
     with scenarios {
   scenarios.run(main.main, autostart: false, () => {
     program = open_front_lawn()
-    set_aside = read_file("front/lawn.json") else panic("it was opened")
-    write_file("front/lawn.json", restored_lawn)
+    set_aside = read_file(saved_plan_path) else panic("it was opened")
+    write_file(saved_plan_path, restored_json)
     restored = saved_files()
     program.type_text("+")
     wait(1s)
     expect saved_files() == restored and is_warning(program)
 
-    write_file("front/lawn.json", set_aside)
+    write_file(saved_plan_path, set_aside)
     wait(1s)
     expect not screen(program).contains("Not saved")
     expect saved_plan().grounds.bag_size == 9 and saved_plan().kept.size == 1
@@ -74,7 +76,7 @@ test "a restored lawn isn't saved over, and saving resumes once the old one is b
 test "a lawn.json that's gone isn't written again, and its map is left alone" with scenarios {
   scenarios.run(main.main, autostart: false, () => {
     program = open_front_lawn()
-    io.remove("front/lawn.json")
+    io.remove(saved_plan_path)
     left = saved_files()
     program.type_text("+")
     wait(1s)
@@ -87,10 +89,10 @@ test "a lawn.json that's gone isn't written again, and its map is left alone" wi
 test "Ctrl-C prints a lawn that can't be saved over junk, and exits with 1" with scenarios {
   scenarios.run(main.main, autostart: false, () => {
     program = open_front_lawn()
-    write_file("front/lawn.json", "junk")
+    write_file(saved_plan_path, "junk")
     program.type_text("+\x03")
     expect program.wait_for_exit(1m) == 1 and after_screen(program).contains(`"bag_size": 9`)
-    expect read_file("front/lawn.json") == "junk"
+    expect read_file(saved_plan_path) == "junk"
   })
 }
 
@@ -98,24 +100,24 @@ type Takeover = overwritten | one_letter_edited | renamed_over | damaged | remov
 
 // Leaves something in `front` that the window hasn't seen, and the window's lawn in `old`.
 fn take_over(how: Takeover) {
-  saved = read_file("front/lawn.json") else panic("it was opened")
+  saved = read_file(saved_plan_path) else panic("it was opened")
   write_file("old/lawn.json", saved)
   match how {
-    :overwritten => write_file("front/lawn.json", restored_lawn)
-    :one_letter_edited => write_file("front/lawn.json", saved.replace(`"...."`, `"..=."`))
-    :renamed_over => io.save("front/lawn.json", restored_lawn)
-    :damaged => write_file("front/lawn.json", saved.first_bytes(saved.size / 2))
-    :removed => io.remove("front/lawn.json")
+    :overwritten => put_up(:overwritten)
+    :one_letter_edited => write_file(saved_plan_path, saved.replace(`"...."`, `"..=."`))
+    :renamed_over => io.save(saved_plan_path, restored_json)
+    :damaged => write_file(saved_plan_path, saved.first_bytes(saved.size / 2))
+    :removed => io.remove(saved_plan_path)
     :new_folder => {
       io.remove_tree("old")
       io.rename("front", "old")
-      write_file("front/lawn.json", restored_lawn)
-      write_file("front/numbered-map.txt", "The other lawn's map")
+      write_file(saved_plan_path, restored_json)
+      write_file(saved_map_path, "The other lawn's map")
     }
   }
 }
 
-fn put_back() { io.copy_file("old/lawn.json", "front/lawn.json") }
+fn put_back() { io.copy_file("old/lawn.json", saved_plan_path) }
 
 // Each of these changes the lawn. Some change the map too, and the last saves before its timer.
 const changes: List<Text> = ["1+", "3p", "3→", "1+2f\x1b"]
@@ -123,13 +125,12 @@ const changes: List<Text> = ["1+", "3p", "3→", "1+2f\x1b"]
 test "whatever takes its lawn's place, a window saves only over its own" (seed: u64)
     with scenarios {
   scenarios.run(main.main, autostart: false, () => {
-    var rng = random.new(seed), model = App.new(Plan.decode(front_lawn))
+    var rng = random.new(seed), model = App.new(Plan.decode(front_json))
     program = open_front_lawn()
     var theirs: (Text?, Text?)? = none
     for _ in 0..6 {
       keys = changes[rng.below(changes.size)]
-      _ = press(edit model, keys)
-      program.type_text(typed(keys))
+      type_into_both(edit model, program, keys)
 
       // This is before or after the timer's save. The next test has two saves at the same instant.
       wait([200ms, 800ms][rng.below(2)])
@@ -141,11 +142,9 @@ test "whatever takes its lawn's place, a window saves only over its own" (seed: 
         theirs = none
       }
 
-      _ = press(edit model, "1>")
-      program.type_text("1>")
+      type_into_both(edit model, program, "1>")
       wait(1s)
-      hers: (Text?, Text?) = (model.lawn.plan.encode(), model.lawn.numbered_map())
-      expect saved_files() == (theirs else hers)
+      expect saved_files() == (theirs else files_of(model))
       expect is_warning(program) == (theirs is not none)
     }
 

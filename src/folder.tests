@@ -1,4 +1,5 @@
 import system { FakeDisk }
+import ./test_helpers/front { saved_map_path, saved_plan_path }
 
 with Fs, Disk, FileInfo, FileControl = FakeDisk.new()
 
@@ -23,14 +24,14 @@ fn save_last_week() -> Memory {
   memory
 }
 
-fn has_no_map() -> Bool { not Fs.files.has("front/numbered-map.txt") }
+fn has_no_map() -> Bool { not Fs.files.has(saved_map_path) }
 
 fn has_map_of(lawn: Lawn) -> Bool {
-  not has_no_map() and Fs.files["front/numbered-map.txt"] == lawn.numbered_map()
+  not has_no_map() and Fs.files[saved_map_path] == lawn.numbered_map()
 }
 
 fn has_no_wrong_map() -> Bool {
-  has_no_map() or has_map_of(lawn_in(Fs.files["front/lawn.json"]))
+  has_no_map() or has_map_of(lawn_in(Fs.files[saved_plan_path]))
 }
 
 test "after a crash at any moment, the map is right for lawn.json, or there's none" {
@@ -88,17 +89,17 @@ test "a write that fails, but may have gone through, isn't taken for a change ma
 test "only the lawn that was last read or written may be saved over, however it's laid out" {
   var memory = save_last_week()
   save("front", lawn_in(changes[0]), edit memory)
-  Fs.write_file("front/lawn.json", last_week)
+  Fs.write_file(saved_plan_path, last_week)
   expect save("front", lawn_in(changes[1]), edit memory) fails _
-  expect Fs.files["front/lawn.json"] == last_week
+  expect Fs.files[saved_plan_path] == last_week
 
-  Fs.write_file("front/lawn.json", changes[0])
+  Fs.write_file(saved_plan_path, changes[0])
   save("front", lawn_in(changes[1]), edit memory)
 }
 
 test "it's no failure if the very same change was made elsewhere" {
   var memory = save_last_week()
-  Fs.write_file("front/lawn.json", changes[0])
+  Fs.write_file(saved_plan_path, changes[0])
   save("front", lawn_in(changes[0]), edit memory)
   expect has_map_of(lawn_in(changes[0]))
 }
@@ -106,14 +107,14 @@ test "it's no failure if the very same change was made elsewhere" {
 test "a new lawn isn't saved over one that has appeared since it was started" {
   io.make_folders("front")
   var memory = load("front").1
-  Fs.write_file("front/lawn.json", last_week)
+  Fs.write_file(saved_plan_path, last_week)
   expect save("front", lawn_in(changes[0]), edit memory) fails _
-  expect Fs.files["front/lawn.json"] == last_week and has_no_map()
+  expect Fs.files[saved_plan_path] == last_week and has_no_map()
 }
 
 test "a lawn that can't be read is left alone, and so is its map" {
   var memory = save_last_week()
-  Fs.denied = ["front/lawn.json"]
+  Fs.denied = [saved_plan_path]
   expect save("front", lawn_in(changes[0]), edit memory) fails NotSaved {
     may_leave_old_map: true,
     ..,
@@ -128,5 +129,5 @@ test "once a save that failed has been tried again, it survives a power cut" {
   Fs.failing_changes = [each(0..disk_changes)]
   save("front", lawn, edit memory) catch _ { save("front", lawn, edit memory) }
   Disk.restart(each(0..10))
-  expect Fs.files["front/lawn.json"] == lawn.plan.encode() and has_map_of(lawn)
+  expect Fs.files[saved_plan_path] == lawn.plan.encode() and has_map_of(lawn)
 }

@@ -3,19 +3,20 @@ import file_details
 import io
 import server/scenarios { read_file, wait, write_file }
 import ./main
+import ./test_helpers/front { saved_map_path }
 import ./test_helpers/keyboard { typed }
+import ./test_helpers/obstacles { put_up }
 import ./test_helpers/windows {
-  after_screen, open_front_lawn, open_lawn, quit_after, screen, shows,
+  after_screen, open_front_lawn, open_lawn, quit_after, saved_map, screen, shows,
 }
 
-const map = "front/numbered-map.txt"
 const notice = "The map's link was replaced. The copy it pointed to won't be kept up to date."
 
 test "she's told that a linked map was replaced, on the screen and after quitting" with scenarios {
   scenarios.run(main.main, autostart: false, () => {
     expect quit_after(open_front_lawn(), "") == 0
-    io.rename(map, "helper.txt")
-    file_details.make_symlink("../helper.txt", map)
+    io.rename(saved_map_path, "helper.txt")
+    file_details.make_symlink("../helper.txt", saved_map_path)
     helpers_copy = read_file("helper.txt")
 
     program = open_lawn()
@@ -23,8 +24,8 @@ test "she's told that a linked map was replaced, on the screen and after quittin
     expect screen(program).contains(notice) and not screen(program).contains("Not saved")
     expect quit_after(program, "→b") == 0
     expect after_screen(program).trim() == "onepass: {notice}"
-    expect io.stat_no_follow(map)?.kind == :file
-    expect read_file(map) == "There's no kept route that fits the grounds.\n"
+    expect io.stat_no_follow(saved_map_path)?.kind == :file
+    expect saved_map() == "There's no kept route that fits the grounds.\n"
     expect read_file("helper.txt") == helpers_copy
 
     again = open_lawn()
@@ -38,15 +39,15 @@ type Link = outside | inside | to_nothing | to_itself | to_folder | hard
 // Puts a link in the map's place, and returns the name of the copy, which has the map as it was.
 fn link_map(link: Link) -> Text {
   name = if link is :inside { "front/helper.txt" } else { "helper.txt" }
-  write_file(name, read_file(map) else panic("the lawn was opened"))
-  io.remove(map)
+  write_file(name, saved_map() else panic("the lawn was opened"))
+  io.remove(saved_map_path)
   match link {
-    :outside => file_details.make_symlink("../helper.txt", map)
-    :inside => file_details.make_symlink("helper.txt", map)
-    :to_nothing => file_details.make_symlink("nothing.txt", map)
-    :to_itself => file_details.make_symlink("numbered-map.txt", map)
-    :to_folder => file_details.make_symlink("..", map)
-    :hard => file_details.make_hard_link("helper.txt", map)
+    :outside => file_details.make_symlink("../helper.txt", saved_map_path)
+    :inside => file_details.make_symlink("helper.txt", saved_map_path)
+    :to_nothing => file_details.make_symlink("nothing.txt", saved_map_path)
+    :to_itself => file_details.make_symlink("numbered-map.txt", saved_map_path)
+    :to_folder => file_details.make_symlink("..", saved_map_path)
+    :hard => file_details.make_hard_link("helper.txt", saved_map_path)
   }
 
   name
@@ -55,7 +56,7 @@ fn link_map(link: Link) -> Text {
 test "any link is replaced, she's told, and its copy is left as it was" with scenarios {
   scenarios.run(main.main, autostart: false, () => {
     var program = open_front_lawn()
-    page = read_file(map)
+    page = saved_map()
     copy_name = link_map(each(Link.all))
     if each(false, true) {
       expect quit_after(program, "") == 0
@@ -69,7 +70,7 @@ test "any link is replaced, she's told, and its copy is left as it was" with sce
     expect shows(program, "[2 Walk]") and screen(program).contains(notice)
     expect quit_after(program, "") == 0 and after_screen(program).trim() == "onepass: {notice}"
     expect not program.terminal_output().contains("Not saved")
-    expect read_file(map) == "There's no kept route that fits the grounds.\n"
+    expect saved_map() == "There's no kept route that fits the grounds.\n"
     expect read_file(copy_name) == page and not io.exists("front/nothing.txt")
   })
 }
@@ -78,7 +79,7 @@ test "however the program ends, and whatever fails, she's told just if the link 
     with scenarios {
   scenarios.run(main.main, autostart: false, () => {
     program = open_front_lawn()
-    page = read_file(map)
+    page = saved_map()
     copy_name = link_map(each(Link.outside, :inside, :hard))
     failing_change = each(0..20)
     scenarios.main_host().edit_disk(disk => disk.failing_changes = [failing_change])
@@ -87,7 +88,7 @@ test "however the program ends, and whatever fails, she's told just if the link 
     if each(false, true) { program.signal(:term) } else { program.type_text("\x03") }
 
     _ = program.wait_for_exit(1m)
-    entry = file_details.metadata(map, follow: false)
+    entry = file_details.metadata(saved_map_path, follow: false)
     is_gone = entry is none or (entry?.kind == :file and entry?.links == 1)
     expect after_screen(program).contains(notice) == is_gone
     expect read_file(copy_name) == page
@@ -102,7 +103,7 @@ test "a hard link stays for as long as its map is right, even in a read-only fol
     file_details.chmod("front", each(0o755, 0o555))
     program = open_lawn()
     expect quit_after(program, "") == 0 and after_screen(program) == ""
-    expect io.is_same_file(map, "helper.txt")
+    expect io.is_same_file(saved_map_path, "helper.txt")
   })
 }
 
@@ -110,17 +111,17 @@ test "a hard link outlasts a change that leaves the map as it is, but not a reve
     with scenarios {
   scenarios.run(main.main, autostart: false, () => {
     expect quit_after(open_front_lawn(), "") == 0
-    file_details.make_hard_link(map, "copy.txt")
+    file_details.make_hard_link(saved_map_path, "copy.txt")
     program = open_lawn()
     program.type_text(typed("2→"))
     wait(1s)
-    expect not screen(program).contains(notice) and io.is_same_file(map, "copy.txt")
+    expect not screen(program).contains(notice) and io.is_same_file(saved_map_path, "copy.txt")
 
     program.type_text("3r")
     wait(1s)
     expect screen(program).contains(notice)
     expect quit_after(program, "") == 0 and after_screen(program).trim() == "onepass: {notice}"
-    expect read_file(map)?.cut_text("Go ").1?.starts_with("south 1") == true
+    expect saved_map()?.cut_text("Go ").1?.starts_with("south 1") == true
     expect read_file("copy.txt")?.cut_text("Go ").1?.starts_with("east 1") == true
   })
 }
@@ -130,7 +131,7 @@ test "the notice comes after a lawn that's printed, which would scroll it out of
   scenarios.run(main.main, autostart: false, () => {
     program = open_front_lawn()
     _ = link_map(:outside)
-    file_details.chmod("front/lawn.json", 0o444)
+    put_up(:read_only_lawn)
     expect quit_after(program, "+") == 1
     expect after_screen(program).cut_text(`"bag_size": 9`).1?.contains(notice) == true
   })

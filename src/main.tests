@@ -2,6 +2,7 @@
 import sockets { FakeSignals }
 import system { FakeDisk, FakeEnv, FakeLog, FakeStdin, FakeStdout }
 import unix { FakeTerminal }
+import ./test_helpers/front { saved_plan_path }
 
 with Env = FakeEnv { vars: Map(), arguments: ["front"] },
   Fs, Disk, FileInfo, FileControl = FakeDisk.new(),
@@ -42,9 +43,9 @@ test "it says so if there's no terminal" {
 }
 
 test "a damaged lawn is left alone" {
-  Fs.files["front/lawn.json"] = copy "shopping list".bytes
+  Fs.files[saved_plan_path] = copy "shopping list".bytes
   Stdin.after(1s, "q")
-  expect main() == 1 and Fs.files["front/lawn.json"] == "shopping list"
+  expect main() == 1 and Fs.files[saved_plan_path] == "shopping list"
   expect Log.lines.any(line => line.contains("lawn.json is damaged"))
 }
 

@@ -5,12 +5,13 @@ import server/scenarios { HostProcess, wait, write_file }
 import ./app { App }
 import ./main
 import ./plan { Plan }
-import ./test_helpers/keyboard { any_move, press, typed }
+import ./test_helpers/front { front_json, saved_map_path }
+import ./test_helpers/keyboard { any_move }
+import ./test_helpers/obstacles { Obstacle, put_up }
 import ./test_helpers/windows {
-  front_lawn, open_front_lawn, open_lawn, quit_after, restored_lawn, saved_files, screen, shows,
+  files_of, leave_screen, open_front_lawn, open_lawn_with, quit_after, saved_files, screen, shows,
+  type_into_both,
 }
-
-const leave_screen = "\x1b[?1049l"
 
 // Presses Ctrl-Z, and says whether that gave her the shell. If it did, this returns at once, before
 // a timer could save.
@@ -34,49 +35,39 @@ test "whatever she has done, and however lately, it's saved when Ctrl-Z gives he
   seed: u64,
 ) with scenarios {
   scenarios.run(main.main, autostart: false, () => {
-    var rng = random.new(seed), model = App.new(Plan.decode(front_lawn))
-    write_file("front/lawn.json", front_lawn)
-    program = open_lawn()
+    var rng = random.new(seed), model = App.new(Plan.decode(front_json))
+    program = open_lawn_with(front_json)
     wait(10ms)
     for _ in 0..6 {
       for _ in 0..rng.below(4) {
         keys = any_move(edit rng)
-        _ = press(edit model, keys)
-        program.type_text(typed(keys))
+        type_into_both(edit model, program, keys)
         wait(Duration.from_ms(rng.below(300)))
       }
 
       expect suspends(program)
-      expect saved_files().0 == model.lawn.plan.encode()
-      expect saved_files().1 == model.lawn.numbered_map()
+      expect saved_files() == files_of(model)
       resume(program)
     }
   })
 }
 
-table Trouble | reason: Str {
-  size_limit  | "large"
-  denied_map  | "the numbered map may be out of date"
-  overwritten | "changed elsewhere"
-}
-
-fn cause(trouble: Trouble) {
-  match trouble {
-    :size_limit => scenarios.main_host().edit_disk(disk => disk.max_file_size = 0)
-    :denied_map => scenarios.main_host().edit_disk(disk => disk.denied = ["front/numbered-map.txt"])
-    :overwritten => write_file("front/lawn.json", restored_lawn)
-  }
-}
+// Each of these fails a save, and the screen then gives this reason.
+const failures: List<(Obstacle, Text)> = [
+  (:size_limit, "large"),
+  (:denied_map, "the numbered map may be out of date"),
+  (:overwritten, "changed elsewhere"),
+]
 
 test "if a change can't be saved, Ctrl-Z shows why and doesn't suspend, even in a dialog"
     with scenarios {
   scenarios.run(main.main, autostart: false, () => {
     program = open_front_lawn()
-    trouble = each(Trouble.all)
-    cause(trouble)
+    (obstacle, reason) = each(failures)
+    put_up(obstacle)
     program.type_text(each("+", "+s", "3r"))
     expect not suspends(program)
-    expect screen(program).contains("Not saved") and screen(program).contains(trouble.reason)
+    expect screen(program).contains("Not saved") and screen(program).contains(reason)
   })
 }
 
@@ -87,11 +78,11 @@ test "a change that was saved, and has been lost from the folder since, isn't ta
     program.type_text("+")
     wait(1s)
     hers = saved_files()
-    io.remove("front/numbered-map.txt")
+    io.remove(saved_map_path)
     expect suspends(program) and saved_files() == hers
     resume(program)
 
-    cause(:overwritten)
+    put_up(:overwritten)
     expect not suspends(program) and screen(program).contains("changed elsewhere")
     expect quit_after(program, "") == 1
   })
@@ -100,7 +91,7 @@ test "a change that was saved, and has been lost from the folder since, isn't ta
 test "if she has changed nothing, no trouble keeps her from the shell" with scenarios {
   scenarios.run(main.main, autostart: false, () => {
     program = open_front_lawn()
-    cause(each(Trouble.all))
+    put_up(each(failures).0)
     expect suspends(program)
     resume(program)
     expect not screen(program).contains("Not saved")

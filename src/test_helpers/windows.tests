@@ -2,8 +2,10 @@
 import io
 import extra/tui
 import server/scenarios { HostProcess, becomes_true, read_file, start_command, wait, write_file }
+import ../app { App }
 import ../plan { Plan }
-import ./keyboard { typed }
+import ./front { front_json, saved_map_path, saved_plan_path }
+import ./keyboard { press, typed }
 
 pub fn screen(program: HostProcess) -> Text {
   var pane = tui.Pane.new(80, 24, 0)
@@ -17,32 +19,46 @@ pub fn shows(program: HostProcess, text: Str) -> Bool {
 
 pub fn open_lawn() -> HostProcess { start_command("front", has_terminal: true) }
 
-pub fn saved_plan() -> Plan { Plan.decode(io.read("front/lawn.json")) }
+// Puts this in lawn.json, and opens it.
+pub fn open_lawn_with(json: Str) -> HostProcess {
+  write_file(saved_plan_path, json)
+  open_lawn()
+}
 
-pub const front_lawn = `{"bag_size": 8, "map": ["H...", "...."], "routes": ["EEESWWWN"]}`
-
-pub const restored_lawn =
-  `{"bag_size": 8, "map": ["H...", "...."], "routes": ["EEESWWWN", "ESWN", "EESWWN"]}`
-
-// Opens `front_lawn`, and waits until its map has been written.
-pub fn open_front_lawn() -> HostProcess {
-  write_file("front/lawn.json", front_lawn)
-  program = open_lawn()
+// Opens a lawn whose first route is the best, and waits until its map has been written.
+pub fn open_front_lawn(json: Str = front_json) -> HostProcess {
+  program = open_lawn_with(json)
   wait(1s)
+  expect saved_map()?.starts_with("Route 1") == true
   program
 }
 
-pub fn quit_after(program: HostProcess, keys: Str) -> Int? {
+// Returns the exit code, or none if the program is still running after `patience`.
+pub fn quit_after(program: HostProcess, keys: Str, patience: Duration = 1m) -> Int? {
   program.type_text("{typed(keys)}q")
-  program.wait_for_exit(1m)
+  program.wait_for_exit(patience)
 }
 
-// What lawn.json and the numbered map hold.
-pub fn saved_files() -> (Text?, Text?) {
-  (read_file("front/lawn.json"), read_file("front/numbered-map.txt"))
+// The model has no folder, so it shows what the program ought to save.
+pub fn type_into_both(edit model: App, program: HostProcess, keys: Str) {
+  _ = press(edit model, keys)
+  program.type_text(typed(keys))
 }
+
+pub fn saved_plan() -> Plan { Plan.decode(io.read(saved_plan_path)) }
+pub fn saved_map() -> Text? { read_file(saved_map_path) }
+
+// What lawn.json and the numbered map hold.
+pub fn saved_files() -> (Text?, Text?) { (read_file(saved_plan_path), saved_map()) }
+
+// What they ought to hold for this model.
+pub fn files_of(model: App) -> (Text?, Text?) {
+  (model.lawn.plan.encode(), model.lawn.numbered_map())
+}
+
+pub const leave_screen = "\x1b[?1049l"
 
 // What was printed after the program's screen had gone.
 pub fn after_screen(program: HostProcess) -> Text {
-  program.terminal_output().split_text("\x1b[?1049l").last() else panic("a split has a part")
+  program.terminal_output().split_text(leave_screen).last() else panic("a split has a part")
 }
