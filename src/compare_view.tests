@@ -1,4 +1,4 @@
-import ./test_helpers/keyboard { app_on, press }
+import ./test_helpers/keyboard { app_on, line_with, press }
 import ./test_helpers/lawns { drawn, steps }
 
 // Route 1 goes round by the path. Route 2 goes through the heap, which makes one more trip.
@@ -6,11 +6,6 @@ fn with_two_routes() -> App {
   var app = app_on(drawn([".H.", "==="]))
   _ = press(edit app, "2←↓→→↑←k" + "n←→→←k")
   app
-}
-
-fn line_with(screen: Str, text: Str) -> Text {
-  line = screen.lines().first_where(line => line.contains(text)) else panic("no line has {text}")
-  line.words().list().join(" ")
 }
 
 test "kept routes are compared, and the measure decides which is best" {

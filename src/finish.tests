@@ -1,7 +1,7 @@
 import random
 import ./grounds { BagSize, Forbidden, Grounds }
 import ./square { Area, Direction }
-import ./test_helpers/lawns { SmallLawn, any_direction, at, drawn, hilly, steps, walked }
+import ./test_helpers/lawns { SmallLawn, at, drawn, hilly, steps, walked, wander }
 
 fn finished(route: Route, measure: Measure = :time) -> Finish {
   suggest(route, measure) else panic("it's stranded")
@@ -75,13 +75,9 @@ test "such lawns are finished from part of the way through a long walk" (
   measure: Measure,
 ) {
   var rng = random.new(seed)
-  var route = walked(hilly(edit rng))
-  for _ in 0..rng.below(200) {
-    var further = route
-    further.step(any_direction(edit rng)) catch _ { continue }
-    if has_way_back(further) { route = further }
-  }
-
+  start = walked(hilly(edit rng))
+  count = rng.below(200)
+  (route, _) = wander(edit rng, start, count)
   expect finished(route, measure).left_out.size == survey(route.grounds).out_of_reach_count()
 }
 

@@ -1,11 +1,4 @@
-import ./plan { Steps }
-import ./test_helpers/lawns { SmallLawn, at, drawn, steps }
-
-fn route_of(letters: Str) -> Steps { Frozen.of(steps(letters)) }
-
-fn lawn_with(take grounds: Grounds, walk: Str = "", kept: [Str] = []) -> Lawn {
-  Lawn.new(Plan { grounds: Frozen.of(grounds), walk: route_of(walk), kept: kept.map(route_of) })
-}
+import ./test_helpers/lawns { SmallLawn, at, drawn, lawn_with, route_of }
 
 test "a step is stopped if the rules refuse it, or if the mower couldn't come back" {
   expect lawn_with(drawn(["H#"])).stop_for(:east) == :refused(:blocked(:bed))
@@ -47,7 +40,7 @@ test "the track shows where the mower came and went" {
   expect Direction.all.filter(side => marks.has_side(side)) == [:south, :west]
 }
 
-fn Lawn.reversal(take self, position: Size) -> Steps {
+fn Lawn.reversal(take self, position: Size) -> plan.Steps {
   @reverse(position)
   expect self == Lawn.new(@plan)
   @plan.kept[position]

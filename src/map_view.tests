@@ -1,13 +1,11 @@
 import ./grounds { Ground }
-import ./lawn { Lawn }
-import ./plan { Plan }
-import ./test_helpers/lawns { at, drawn, steps }
+import ./test_helpers/lawns { at, drawn, lawn_with }
 
 // What the Walk screen has in the middle of a lawn, with this ground there.
 fn middle_marks(rows: [Str], ground: Ground?, walk: Str = "") -> Text {
   var grounds = drawn(rows)
   grounds.paint(Area.between(at(1, 1), at(1, 1)), ground)
-  lawn = Lawn.new(Plan { grounds: Frozen.of(grounds), walk: Frozen.of(steps(walk)) })
+  lawn = lawn_with(grounds, walk: walk)
   walk_cell(lawn.walk, lawn.reach, at(1, 1)).marks
 }
 

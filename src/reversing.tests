@@ -5,8 +5,8 @@ import ./grounds { Grounds }
 import ./plan { Plan }
 import ./route { Route }
 import ./square { Square }
-import ./test_helpers/keyboard { press }
-import ./test_helpers/lawns { any_direction, drawn, hilly_routes, steps, walked }
+import ./test_helpers/keyboard { line_with, press }
+import ./test_helpers/lawns { any_direction, drawn, hilly_routes, plan_with, steps, walked }
 import ./test_helpers/printout { Printout }
 
 const oblong = drawn(["H...", "...."], bag_size: 8)
@@ -14,23 +14,13 @@ const three_by_three = drawn(["H..", "...", "..."], bag_size: 5)
 
 // Opens the Compare screen, with Route 1 selected.
 fn comparing(take grounds: Grounds, routes: [Str], walk: Str = "") -> App {
-  var app = App.new(Plan {
-    grounds: Frozen.of(grounds),
-    walk: Frozen.of(steps(walk)),
-    kept: routes.map(letters => Frozen.of(steps(letters))),
-  })
-
+  var app = App.new(plan_with(grounds, routes, walk))
   _ = press(edit app, "3")
   app
 }
 
 fn routes_in(app: App) -> List<Text> {
   app.lawn.plan.kept.map(kept => kept.map(direction => "{direction.letter}").join(""))
-}
-
-fn selected_row(screen: Str) -> Text {
-  row = screen.lines().first_where(line => line.starts_with("> ")) else panic("none is selected")
-  row.words().list().join(" ")
 }
 
 fn load_headings(app: App) -> List<Text> {
@@ -46,11 +36,12 @@ fn expect_refusal(take app: App, reason: Str) {
 test "r reverses the route and its numbered map, and r again puts both back" {
   var app = comparing(oblong, ["EEESWWWN"])
   map = app.lawn.numbered_map()
-  expect selected_row(press(edit app, "")).starts_with("> Route 1 1:02 ")
+  expect line_with(press(edit app, ""), "> Route").starts_with("> Route 1 1:02 ")
 
   screen = press(edit app, "r")
   expect screen.contains("Reversed Route 1. Route 1 is best, and is the one in numbered-map.txt.")
-  expect routes_in(app) == ["SEEENWWW"] and selected_row(screen).starts_with("> Route 1 1:02 ")
+  expect routes_in(app) == ["SEEENWWW"]
+    and line_with(screen, "> Route").starts_with("> Route 1 1:02 ")
   expect Printout.of(app.lawn.numbered_map()).directions()[0]
     == "1. Go south 1 to column 1, row 2, and cut east 3."
 
@@ -72,8 +63,8 @@ test "the loads stay in their order" {
 
 test "a reversed route has its own scores" {
   var app = comparing(three_by_three, ["ESWNEWSSEENNWW"])
-  expect selected_row(press(edit app, "")).starts_with("> Route 1 2:14 ")
-  expect selected_row(press(edit app, "r")).starts_with("> Route 1 2:20 12 ")
+  expect line_with(press(edit app, ""), "> Route").starts_with("> Route 1 2:14 ")
+  expect line_with(press(edit app, "r"), "> Route").starts_with("> Route 1 2:20 12 ")
   expect routes_in(app) == ["SENWEWEESSWWNN"]
   _ = press(edit app, "r")
   expect routes_in(app) == ["ESWNEWSSEENNWW"]
@@ -86,7 +77,7 @@ test "reversing can change which route is best, and one u undoes it" {
 
   screen = press(edit app, "r")
   expect routes_in(app) == ["SENWEESS", "SENWSSEE"]
-  expect selected_row(screen).starts_with("> Route 1 1:11 ")
+  expect line_with(screen, "> Route").starts_with("> Route 1 1:11 ")
   expect screen.contains("Reversed Route 1. Route 2 is best")
   expect app.lawn.numbered_map().starts_with("Route 2, page 1")
   expect app.lawn.plan.walk.value == steps("ESWNEESS")
@@ -99,7 +90,7 @@ test "r reverses whichever route is selected, and the screen still fits in 80 by
   var app = comparing(oblong, ["E", "EE", "EEE", "S", "SE", "SEE", "ESWN", "SEEE"])
   screen = press(edit app, "↓↓↓↓↓↓r")
   expect routes_in(app) == ["E", "EE", "EEE", "S", "SE", "SEE", "SENW", "SEEE"]
-  expect selected_row(screen).starts_with("> Route 7 ")
+  expect line_with(screen, "> Route").starts_with("> Route 7 ")
   for text in ["[3 Compare]", "Reversed Route 7. Route 8 is best", "r reverse", "q quit"] {
     expect screen.contains(text)
   }
@@ -145,10 +136,10 @@ test "she's told if the route is kept twice" {
 
 test "a new lawn's suggestion has the same overview when it's reversed" {
   var app = App.new(Plan.starter())
-  expect selected_row(press(edit app, "2f\rk3")).starts_with("> Route 1 7:12 ")
+  expect line_with(press(edit app, "2f\rk3"), "> Route").starts_with("> Route 1 7:12 ")
   overview = Printout.of(app.lawn.numbered_map()).whole_job.cells
 
-  expect selected_row(press(edit app, "r")).starts_with("> Route 1 7:18 ")
+  expect line_with(press(edit app, "r"), "> Route").starts_with("> Route 1 7:18 ")
   expect load_headings(app) == [
     "Load 1 of 3: cuts 60 squares, time 2:15",
     "Load 2 of 3: cuts 60 squares, time 2:48",

@@ -1,6 +1,5 @@
 import random
-import ./test_helpers/lawns { any_direction, at, drawn, hilly, walked }
-import ./way_back { has_way_back }
+import ./test_helpers/lawns { Attempt, at, drawn, hilly, walked, wander }
 
 fn measured(route: Route) -> RoomNeeded {
   var needed = RoomNeeded.new()
@@ -24,17 +23,12 @@ test "a square is left out until a whole bag is enough" {
 
 test "mended answers are those of a fresh search, and agree with the proved one" (seed: u64) {
   var rng = random.new(seed)
-  var route = walked(hilly(edit rng)), needed = RoomNeeded.new()
-  for _ in 0..150 {
-    var further = copy route
-    further.step(any_direction(edit rng)) catch _ { continue }
-    is_safe = has_way_back(further)
-    if rng.below(3) == 0 {
-      needed.catch_up(route)
-      expect needed == measured(route)
-      expect (needed.to_enter(further.at) is some(room) and room <= route.room()) == is_safe
-    }
-
-    if is_safe { route = further }
+  start = walked(hilly(edit rng))
+  var needed = RoomNeeded.new()
+  for Attempt { before, after, is_safe, .. } in wander(edit rng, start, 150).1 {
+    if rng.below(3) != 0 { continue }
+    needed.catch_up(before)
+    expect needed == measured(before)
+    expect (needed.to_enter(after.at) is some(room) and room <= before.room()) == is_safe
   }
 }

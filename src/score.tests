@@ -1,8 +1,7 @@
 import random
 import ./reach { survey }
 import ./square { Area }
-import ./test_helpers/lawns { any_direction, at, drawn, hilly, walked }
-import ./way_back { has_way_back }
+import ./test_helpers/lawns { Attempt, at, drawn, hilly, walked, wander }
 
 const plain = Score { uncut: 0, ends_at_heap: true, seconds: 100, turns: 10, repeats: 10, trips: 2 }
 
@@ -81,13 +80,9 @@ test "grass that's out of reach leaves just the strips that a bed in its place w
     if reach.reason(square) is not none { with_beds.paint(Area.between(square, square), :bed) }
   }
 
-  var route = walked(grounds), among_beds = walked(with_beds)
-  for _ in 0..100 {
-    direction = any_direction(edit rng)
-    var further = copy route
-    further.step(direction) catch _ { continue }
-    if not has_way_back(further) { continue }
-    route = further
+  var among_beds = walked(with_beds)
+  for Attempt { direction, after: route, is_safe, .. } in wander(edit rng, walked(grounds), 100).1 {
+    if not is_safe { continue }
     among_beds.step(direction)
     expect strips_left_behind(route, reach) == strips_left_behind(among_beds, reach)
     expect grounds.squares.all((square, _) => {

@@ -1,7 +1,7 @@
 import random
 import ./mower { Mower }
 import ./search
-import ./test_helpers/lawns { any_direction, drawn, hilly, walked }
+import ./test_helpers/lawns { Attempt, drawn, hilly, steps, walked, wander }
 
 test "there's a way back from the heap, and over cut ground with a full bag" {
   expect has_way_back(walked(drawn(["H"])))
@@ -25,17 +25,14 @@ test "a long way back by the path counts when the short one over grass doesn't f
 test "the quick searches find a way back just when there is one" {
   var rng = random.new(2), stranded = 0, safe = 0
   for _ in 0..150 {
-    var route = walked(hilly(edit rng))
-    for _ in 0..100 {
-      var further = copy route
-      further.step(any_direction(edit rng)) catch _ { continue }
-      is_safe = has_way_back(further)
-      way = search.way_to_heap(further)
-      expect (way is not none) == is_safe and (Mower.take_over(further) is not none) == is_safe
+    start = walked(hilly(edit rng))
+    for Attempt { after, is_safe, .. } in wander(edit rng, start, 100).1 {
+      way = search.way_to_heap(after)
+      expect (way is not none) == is_safe and (Mower.take_over(after) is not none) == is_safe
       if way is some(steps) {
-        route = further
-        further.follow(steps)
-        expect further.is_at_heap()
+        var home = copy after
+        home.follow(steps)
+        expect home.is_at_heap()
         safe += 1
       } else {
         stranded += 1

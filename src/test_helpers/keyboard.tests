@@ -3,11 +3,11 @@ import random
 import extra/term_ui as ui
 import ../app { App }
 import ../grounds { Grounds }
-import ../plan { Plan }
 import ../saver { Warnings }
 import ../view
+import ./lawns { plan_with }
 
-pub fn app_on(take drawn: Grounds) -> App { App.new(Plan { grounds: Frozen.of(drawn) }) }
+pub fn app_on(take grounds: Grounds) -> App { App.new(plan_with(grounds)) }
 
 // What a terminal sends for these keys. An arrow stands for its arrow key.
 pub fn typed(keys: Str) -> Text {
@@ -28,6 +28,12 @@ pub fn press(
   })
 
   frame.text().replace("\u{a0}", " ")
+}
+
+// The first line that has this text, with one space between its words.
+pub fn line_with(screen: Str, text: Str) -> Text {
+  line = screen.lines().first_where(line => line.contains(text)) else panic("no line has {text}")
+  line.words().list().join(" ")
 }
 
 // Says whether one line of the screen has this name and then this value.

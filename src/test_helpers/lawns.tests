@@ -1,9 +1,12 @@
-// Ways for tests to make grounds and routes.
+// Ways for tests to make grounds, routes and plans.
 import random
 import ../finish { suggest }
 import ../grounds { BagSize, Forbidden, Ground, Grounds }
+import ../lawn { Lawn }
+import ../plan { Plan, Steps }
 import ../route { Route }
 import ../square { Area, Direction, Square }
+import ../way_back { has_way_back }
 
 // `-` and `|` are slopes that can only be crossed along that line. An arrowhead is a slope that
 // can't be crossed against it.
@@ -48,6 +51,16 @@ pub fn walked(grounds: Grounds, letters: Str = "") -> Route {
   route
 }
 
+pub fn route_of(letters: Str) -> Steps { Frozen.of(steps(letters)) }
+
+pub fn plan_with(take grounds: Grounds, kept: [Str] = [], walk: Str = "") -> Plan {
+  Plan { grounds: Frozen.of(grounds), walk: route_of(walk), kept: kept.map(route_of) }
+}
+
+pub fn lawn_with(take grounds: Grounds, kept: [Str] = [], walk: Str = "") -> Lawn {
+  Lawn.new(plan_with(grounds, kept, walk))
+}
+
 // Generated grounds of up to 6 by 6. Half of the marks are plain grass, so that most of it
 // connects.
 pub data SmallLawn {
@@ -86,6 +99,25 @@ pub fn hilly(edit rng: random.Rng) -> Grounds {
 }
 
 pub fn any_direction(edit rng: random.Rng) -> Direction { Direction.all[rng.below(4)] }
+
+// A step that the rules allowed, and whether there was a way back to the heap after it.
+pub data Attempt { before: Route, direction: Direction, after: Route, is_safe: Bool }
+
+// Tries `count` random steps, and takes those that keep a way back. Returns where that got to, and
+// each step that the rules allowed, whether or not it was taken.
+pub fn wander(edit rng: random.Rng, take route: Route, count: Int) -> (Route, List<Attempt>) {
+  var attempts = List<Attempt>()
+  for _ in 0..count {
+    direction = any_direction(edit rng)
+    var after = copy route
+    after.step(direction) catch _ { continue }
+    is_safe = has_way_back(after)
+    attempts.push(Attempt { before: route, direction, after, is_safe })
+    if is_safe { route = after }
+  }
+
+  (route, attempts)
+}
 
 // A wandering start, and its finish if it has one, on grounds that begin left of and above 0, 0.
 pub fn hilly_routes(seed: u64) -> List<Route> {
