@@ -69,41 +69,36 @@ pub fn App.new(take plan: Plan) -> App {
 // Says whether she has changed anything since opening the lawn, even if she has undone it.
 pub fn App.has_been_changed(self) -> Bool { @revision > 0 }
 
-// Every change to the plan goes through here.
-fn App.set_lawn(edit self, take lawn: Lawn) {
+// Every change that she makes goes through here, and is one step to undo. If a caller has already
+// worked out the plan's lawn, it passes that too, so that no route is walked twice.
+fn App.change_to(edit self, take plan: Plan, take worked_out: Lawn? = none) {
+  claim keeps_all_of(@lawn.plan, old plan)
+
+  proof lemmas.fewer_steps_fit(@lawn.plan.grounds, @lawn.plan.walk)
+  if plan == @lawn.plan { return }
+  @history.push((Frozen.of(@lawn.plan), @screen))
+  @set_plan(plan, worked_out else @lawn)
+}
+
+// This is the part of a change that undo shares. What `lawn` has worked out is used again.
+fn App.set_plan(edit self, take plan: Plan, take lawn: Lawn) {
+  has_routes = not plan.walk.is_empty() or not plan.kept.is_empty()
+  if has_routes and plan.grounds.heap != @lawn.plan.grounds.heap {
+    @tell("Routes moved with the heap. ")
+  }
+
+  lawn.change_to(plan)
   @lawn = lawn
   @suggestion = none
   @counted_pages = none
   @revision += 1
 }
 
-fn App.set_plan(edit self, take plan: Plan) {
-  has_routes = not plan.walk.is_empty() or not plan.kept.is_empty()
-  if has_routes and plan.grounds.heap != @lawn.plan.grounds.heap {
-    @tell("Routes moved with the heap. ")
-  }
-
-  var lawn = @lawn
-  lawn.change_to(plan)
-  @set_lawn(lawn)
-}
-
-fn App.remember_for_undo(edit self) { @history.push((Frozen.of(@lawn.plan), @screen)) }
-
-fn App.change_to(edit self, take plan: Plan) {
-  claim keeps_all_of(@lawn.plan, old plan)
-
-  proof lemmas.fewer_steps_fit(@lawn.plan.grounds, @lawn.plan.walk)
-  if plan == @lawn.plan { return }
-  @remember_for_undo()
-  @set_plan(plan)
-}
-
 // Goes back to the screen of the change, so that nothing is undone out of sight.
 pub fn App.undo(edit self) {
   (earlier, screen) = @history.pop() else return @tell("There's nothing to undo.")
   @screen = screen
-  @set_plan(earlier.into_owned())
+  @set_plan(earlier.into_owned(), @lawn)
 }
 
 fn App.tell(edit self, notice: Str) { @notice = notice }
@@ -338,8 +333,10 @@ pub fn App.reverse_selected(edit self) {
   name = route_name(@selected)
   var lawn = @lawn
   lawn.reverse(@selected) catch reason { return @tell(why_not_reversed(name, reason)) }
-  @remember_for_undo()
-  @set_lawn(lawn)
+
+  // So this is a change, and there's something to undo.
+  prove lawn.plan.kept[@selected] != @lawn.plan.kept[@selected]
+  @change_to(lawn.plan, worked_out: lawn)
   @tell("Reversed {name}. {@verdict()}")
 }
 
