@@ -28,8 +28,8 @@ pub type App {
   history: List<(Frozen<Plan>, Screen)> = [],
   // Goes up whenever the plan changes.
   pub readonly revision: Int = 0,
-  // What came of the last key.
-  pub notice: Text = "",
+  // What came of the last key, in the order that it happened. The next key clears them.
+  pub notices: List<Text> = [],
   pub cursor: Square,
   // The other corner of the rectangle that's being marked.
   pub corner: Square? = none,
@@ -84,7 +84,7 @@ fn App.change_to(edit self, take plan: Plan, take worked_out: Lawn? = none) {
 fn App.set_plan(edit self, take plan: Plan, take lawn: Lawn) {
   has_routes = not plan.walk.is_empty() or not plan.kept.is_empty()
   if has_routes and plan.grounds.heap != @lawn.plan.grounds.heap {
-    @tell("Routes moved with the heap. ")
+    @tell("Routes moved with the heap.")
   }
 
   lawn.change_to(plan)
@@ -101,10 +101,10 @@ pub fn App.undo(edit self) {
   @set_plan(earlier.into_owned(), @lawn)
 }
 
-fn App.tell(edit self, notice: Str) { @notice = notice }
+fn App.tell(edit self, notice: Str) { @notices.push(notice) }
 
 fn App.warn_if_cut_back(edit self, steps_wanted: Size) {
-  if @lawn.plan.walk.size < steps_wanted { @notice.add("Your walk was cut back to what fits.") }
+  if @lawn.plan.walk.size < steps_wanted { @tell("Your walk was cut back to what fits.") }
 }
 
 // ## Drawing
@@ -162,7 +162,7 @@ fn App.redraw(edit self, change: fn(edit Grounds)) {
   @change_to(plan)
   for position, kept in @lawn.kept {
     if fitted_before[position] and kept is :stops(_) {
-      @notice.add("A kept route no longer fits. ")
+      @tell("A kept route no longer fits.")
       break
     }
   }

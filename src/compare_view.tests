@@ -66,9 +66,12 @@ test "she's told that a route has moved with the heap, even though it still fits
 test "she's told that routes moved with the heap, along with the other warnings" {
   var app = app_on(drawn(["H."]))
   screen = press(edit app, "2→k1→h")
-  for warning in ["Routes moved with the heap.", "no longer fits", "cut back"] {
-    expect screen.contains(warning)
-  }
+  expect screen.words()
+    .list()
+    .join(" ")
+    .contains(
+      "Routes moved with the heap. A kept route no longer fits. Your walk was cut back to what fits."
+    )
 }
 
 test "she's told if only part of a route can be opened" {

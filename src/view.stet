@@ -16,7 +16,7 @@ const shared_keys: List<(Str, Str)> = [("l", "list out of reach"), ("u", "undo")
 // `if ui.is_pressed(…)`.
 pub fn show(edit app: App, warnings: Warnings) {
   ui.intercept_keys(_ => {
-    app.notice.clear()
+    app.notices.clear()
     false
   })
 
@@ -36,7 +36,9 @@ pub fn show(edit app: App, warnings: Warnings) {
     ui.text("Not saved: {failure}", style: Style { color: :red, bold: true })
   }
 
-  ui.text(if app.notice.is_empty() { " " } else { app.notice }, style: Style { color: :yellow })
+  // With no notice the line is still there, so that the screen doesn't jump.
+  notices = app.notices.join(" ")
+  ui.text(if notices.is_empty() { " " } else { notices }, style: Style { color: :yellow })
   widgets.key_list(keys(app) + shared_keys)
 
   for screen in Screen.all {
