@@ -5,7 +5,6 @@ import ./lawn {
   Irreversible, Lawn, can_reverse, explain, has_reversed, is_longest_fit, keeps_all_of, route_name,
 }
 import ./lemmas
-import ./numbered_map
 import ./pages
 import ./paper { turned }
 import ./plan { Plan }
@@ -13,6 +12,7 @@ import ./rules
 import ./score { Measure }
 import ./search
 import ./square { Area, Direction, Square }
+import ./square_list { list_squares }
 import ./suggestion { Suggestion }
 
 pub table Screen | title: Str | key: Char {
@@ -261,7 +261,7 @@ pub fn App.take_next_stretch(edit self) {
 }
 
 pub fn App.list_out_of_reach(edit self) {
-  lines = numbered_map.list_squares(
+  lines = list_squares(
     @lawn.plan.grounds.bounds(),
     @lawn.plan.grounds.squares.keys(),
     square => @lawn.reach.reason(square)?.text,

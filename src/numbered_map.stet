@@ -9,6 +9,7 @@ import ./reach { Reach }
 import ./route { Route }
 import ./score { Measure, Score, clock_time }
 import ./square { Area, Square }
+import ./square_list { list_squares }
 import ./stretches { Stretch, arrow, stretches_of }
 
 const key: List<Text> = [
@@ -211,7 +212,7 @@ fn area_around(squares: [Square], bounds: Area) -> Area? {
   }
 }
 
-// ## Lists of squares
+// ## Slopes
 
 // The directions keep to the slopes' rules, but a helper who strays from them needs to know.
 fn Job.slope_list(self, squares: [Square]) -> List<Block> {
@@ -222,31 +223,4 @@ fn slope_warning(route: Route, square: Square) -> Text? {
   some(:slope(forbidden)) = route.grounds.squares.get(square) else return none
   names = forbidden.directions().map(direction => direction.name)
   if names.is_empty() { none } else { "never go {names.join(" or ")}" }
-}
-
-// A line for each run of squares in a row that have the same remark. `squares` may be in any order,
-// and may have repeats.
-pub fn list_squares(
-  bounds: Area,
-  squares: [Square],
-  remark_for: fn(Square) -> Text?,
-) -> List<Text> {
-  var remarks = squares.filter_map(square => remark_for(square).map(remark => (square, remark)))
-  remarks.sort_by(((square, _)) => (square.y, square.x))
-  remarks.dedup()
-
-  var lines = List<Text>(), start: Size = 0
-  for i, (last, remark) in remarks {
-    if remarks.get(i + 1) is some(next) and next.0 == last.next(:east) and next.1 == remark {
-      continue
-    }
-
-    from = bounds.column_of(remarks[start].0)
-    to = bounds.column_of(last)
-    columns = if from == to { "column {from}" } else { "columns {from} to {to}" }
-    lines.push("Row {bounds.row_of(last)}, {columns}: {remark}")
-    start = i + 1
-  }
-
-  lines
 }
