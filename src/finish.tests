@@ -1,7 +1,7 @@
 import random
 import ./grounds { BagSize, Forbidden, Grounds }
 import ./square { Area, Direction }
-import ./test_helpers/lawns { SmallLawn, at, drawn, hilly, steps, walked, wander }
+import ./test_helpers/lawns { SmallGrounds, at, drawn, hilly, steps, walked, wander }
 
 fn finished(route: Route, measure: Measure = :time) -> Finish {
   suggest(route, measure) else panic("it's stranded")
@@ -120,17 +120,18 @@ fn cut_by_any_walk(grounds: Grounds) -> Set<Square> {
   found
 }
 
-test "a finish cuts just what some legal walk could" (lawn: SmallLawn) {
-  grounds = SmallLawn { ..lawn, columns: min(lawn.columns, 4), rows: min(lawn.rows, 3) }.grounds()
+test "a finish cuts just what some legal walk could" (small: SmallGrounds) {
+  grounds =
+    SmallGrounds { ..small, columns: min(small.columns, 4), rows: min(small.rows, 3) }.grounds()
   expect finished(walked(grounds)).route.cut == cut_by_any_walk(grounds)
 }
 
 test "any walk that has a way back can be finished" (
-  lawn: SmallLawn,
+  small: SmallGrounds,
   walk: List<Direction>,
   measure: Measure,
 ) {
-  var route = walked(lawn.grounds())
+  var route = walked(small.grounds())
   for direction in walk {
     route.step(direction) catch _ {}
   }

@@ -257,7 +257,7 @@ pub fn Lawn.best(self) -> Size? {
   find_best(scores, @plan.best_by)
 }
 
-const no_route_page = "There's no kept route that fits the grounds.\n"
+const no_route_text = "There's no kept route that fits the grounds.\n"
 
 // What the numbered map's file should hold. With no route it says so, since an old map may be
 // unsafe.
@@ -274,10 +274,10 @@ pub fn Lawn.numbered_map(self) -> Text {
         @plan.paper,
       )
   } else {
-    none_fits(@plan) and result == no_route_page
+    none_fits(@plan) and result == no_route_text
   }
 
-  best = @best() else return no_route_page
+  best = @best() else return no_route_text
   :fits(walk) = @kept[best] else panic("only a route that fits can be the best")
   numbered_map.text(route_name(best), @plan.best_by, walk.route, @reach, @plan.paper)
 }

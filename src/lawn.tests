@@ -1,4 +1,4 @@
-import ./test_helpers/lawns { SmallLawn, at, drawn, lawn_with, route_of }
+import ./test_helpers/lawns { SmallGrounds, at, drawn, lawn_with, route_of }
 
 test "a step is stopped if the rules refuse it, or if the mower couldn't come back" {
   expect lawn_with(drawn(["H#"])).stop_for(:east) == :refused(:blocked(:bed))
@@ -70,7 +70,7 @@ test "a route that's kept twice isn't reversed, since it couldn't be reversed ba
   expect lawn.reversal(1) fails :kept_twice(0)
 }
 
-type Change = redraw(SmallLawn) | walk(List<Direction>) | keep | drop_first
+type Change = redraw(SmallGrounds) | walk(List<Direction>) | keep | drop_first
 
 test "a lawn that's changed is the same as one made afresh" (changes: List<Change>) {
   var lawn = lawn_with(drawn(["...", ".H.", "..."], bag_size: 3))

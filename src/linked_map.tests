@@ -56,7 +56,7 @@ fn link_map(link: Link) -> Text {
 test "any link is replaced, she's told, and its copy is left as it was" with scenarios {
   scenarios.run(main.main, autostart: false, () => {
     var program = open_front_lawn()
-    page = saved_map()
+    map_text = saved_map()
     copy_name = link_map(each(Link.all))
     if each(false, true) {
       expect quit_after(program, "") == 0
@@ -71,7 +71,7 @@ test "any link is replaced, she's told, and its copy is left as it was" with sce
     expect quit_after(program, "") == 0 and after_screen(program).trim() == "onepass: {notice}"
     expect not program.terminal_output().contains("Not saved")
     expect saved_map() == "There's no kept route that fits the grounds.\n"
-    expect read_file(copy_name) == page and not io.exists("front/nothing.txt")
+    expect read_file(copy_name) == map_text and not io.exists("front/nothing.txt")
   })
 }
 
@@ -79,7 +79,7 @@ test "however the program ends, and whatever fails, she's told just if the link 
     with scenarios {
   scenarios.run(main.main, autostart: false, () => {
     program = open_front_lawn()
-    page = saved_map()
+    map_text = saved_map()
     copy_name = link_map(each(Link.outside, :inside, :hard))
     failing_change = each(0..20)
     scenarios.main_host().edit_disk(disk => disk.failing_changes = [failing_change])
@@ -91,7 +91,7 @@ test "however the program ends, and whatever fails, she's told just if the link 
     entry = file_details.metadata(saved_map_path, follow: false)
     is_gone = entry is none or (entry?.kind == :file and entry?.links == 1)
     expect after_screen(program).contains(notice) == is_gone
-    expect read_file(copy_name) == page
+    expect read_file(copy_name) == map_text
   })
 }
 

@@ -15,8 +15,8 @@ test "a far square takes several trips" {
 }
 
 test "the bag is emptied before a one-way loop that needs all of it" {
-  lawn = drawn([".H>.", " =#.", " =<."], bag_size: 5)
-  expect after_cutting(walked(lawn, "W"), at(2, 0)).steps() == steps("WEEESSWWNN")
+  grounds = drawn([".H>.", " =#.", " =<."], bag_size: 5)
+  expect after_cutting(walked(grounds, "W"), at(2, 0)).steps() == steps("WEEESSWWNN")
 }
 
 test "the way back is cut first if it's too long for the bag" {

@@ -3,17 +3,17 @@ import ./finish { suggest }
 import ./grounds { BagSize }
 import ./reach { survey }
 import ./square { Direction }
-import ./test_helpers/lawns { SmallLawn, at, drawn, hilly_routes, steps, walked }
+import ./test_helpers/lawns { SmallGrounds, at, drawn, hilly_routes, steps, walked }
 import ./test_helpers/printout { Part, Printout, obey }
 import ./way_back { has_way_back }
 
-fn page_for(route: Route, paper: Paper = :upright) -> Text {
+fn map_text_for(route: Route, paper: Paper = :upright) -> Text {
   text("Route 1", :time, route, survey(route.grounds), paper)
 }
 
-test "a page has the map, the directions and what isn't cut" {
+test "the numbered map has its maps, the directions and what isn't cut" {
   route = walked(drawn(["H...#..", "=.<<#", " .  #"], bag_size: 6), "EEESWWWNSESNWN")
-  expect page_for(route) == """
+  expect map_text_for(route) == """
     Route 1, page 1 of 1
 
     Route 1, chosen for the shortest time
@@ -71,13 +71,13 @@ test "a page has the map, the directions and what isn't cut" {
 }
 
 test "a route that stops short says so" {
-  page = page_for(walked(drawn(["H..."]), "EEW"))
-  expect page.contains("   Go west 1 to column 2, row 1.\n")
-  expect page.contains("Not cut:\nRow 1, column 4: not on this route\n\n")
+  map_text = map_text_for(walked(drawn(["H..."]), "EEW"))
+  expect map_text.contains("   Go west 1 to column 2, row 1.\n")
+  expect map_text.contains("Not cut:\nRow 1, column 4: not on this route\n\n")
 }
 
 fn printout_for(rows: [Str], letters: Str, bag_size: BagSize = 4) -> Printout {
-  Printout.of(page_for(walked(drawn(rows, bag_size), letters)))
+  Printout.of(map_text_for(walked(drawn(rows, bag_size), letters)))
 }
 
 fn Printout.headings(self) -> List<Text> { @loads.map(load => copy load.heading) }
@@ -138,21 +138,21 @@ test "long lines of directions wrap, and no number is parted from its word" {
   rows[0] = "H{"=".repeat(20)}"
   rows[20] = "{"=".repeat(20)}."
   letters = "ES".repeat(20) + "NW".repeat(20)
-  page = page_for(walked(drawn(rows.map(row => row[..]), bag_size: 10), letters))
-  directions = Printout.of(page).directions()
+  map_text = map_text_for(walked(drawn(rows.map(row => row[..]), bag_size: 10), letters))
+  directions = Printout.of(map_text).directions()
   expect obey(directions.join(" ")) == steps(letters)
   expect directions[0].size > 80 and directions[1].size > 80
   for word in ["north", "east", "south", "west", "row", "column"] {
-    expect not page.contains("{word}\n")
+    expect not map_text.contains("{word}\n")
   }
 }
 
 test "a line of directions moves whole to the next page, unless no page could hold it" {
   for (wanders, is_whole) in [(220, true), (300, false)] {
     letters = "WE".repeat(wanders) + "EW"
-    page = page_for(walked(drawn(["=H."]), letters))
-    expect obey(Printout.of(page).directions().join(" ")) == steps(letters)
-    expect page.split('\x0c').filter(each => each.contains("west 1, east 1")).size
+    map_text = map_text_for(walked(drawn(["=H."]), letters))
+    expect obey(Printout.of(map_text).directions().join(" ")) == steps(letters)
+    expect map_text.split('\x0c').filter(each => each.contains("west 1, east 1")).size
       == if is_whole { 1 } else { 2 }
   }
 }
@@ -160,9 +160,11 @@ test "a line of directions moves whole to the next page, unless no page could ho
 test "a map is split just when it can't go on a page under its heading" {
   for (height, panel_count) in [(55, 1), (56, 2), (110, 2)] {
     rows = "H{" .".repeat(height - 1)}"
-    page = page_for(walked(drawn(rows.words().list(), bag_size: 200), "S".repeat(height - 1)))
-    expect Printout.of(page).loads[0].panels.size == panel_count
-    expect page.split('\x0c').any(each => each.contains("Load 1 of 1: ") and each.contains(" 1v"))
+    map_text =
+      map_text_for(walked(drawn(rows.words().list(), bag_size: 200), "S".repeat(height - 1)))
+    expect Printout.of(map_text).loads[0].panels.size == panel_count
+    expect map_text.split('\x0c')
+      .any(each => each.contains("Load 1 of 1: ") and each.contains(" 1v"))
   }
 }
 
@@ -206,23 +208,23 @@ test "a load that cuts nothing has directions but no map" {
 }
 
 test "the directions give the route step for step, with every trip" (
-  lawn: SmallLawn,
+  small: SmallGrounds,
   walk: List<Direction>,
 ) {
-  var route = walked(lawn.grounds())
+  var route = walked(small.grounds())
   for direction in walk {
     route.step(direction) catch _ {}
   }
 
   for shown in [route, suggest(route, :time)?.route else route] {
-    directions = Printout.of(page_for(shown)).directions().join(" ")
+    directions = Printout.of(map_text_for(shown)).directions().join(" ")
     expect obey(directions) == shown.steps()
     expect directions.count("and empty the bag") == shown.trips
   }
 }
 
-test "every cut square is in one stretch" (lawn: SmallLawn) {
-  route = suggest(walked(lawn.grounds()), :time)?.route else panic("it's at the heap")
+test "every cut square is in one stretch" (small: SmallGrounds) {
+  route = suggest(walked(small.grounds()), :time)?.route else panic("it's at the heap")
   squares = stretches_of(route).flat_map(stretch => copy route.trail[stretch.first..=stretch.last])
   expect squares.size == route.cut.size and Set.of(squares) == route.cut
 }
@@ -230,7 +232,7 @@ test "every cut square is in one stretch" (lawn: SmallLawn) {
 test "each load's heading has the squares and the time of its directions" (seed: u64) {
   for route in hilly_routes(seed) {
     var mower = Route.new(route.grounds)
-    loads = Printout.of(page_for(route)).loads
+    loads = Printout.of(map_text_for(route)).loads
     for index, load in loads {
       before = Score.of(mower)
       mower.follow(obey(load.directions.join(" ")))
@@ -362,7 +364,7 @@ test "each load's map and slopes, and the overview, agree with the directions" (
   paper: Paper,
 ) {
   for route in hilly_routes(seed) {
-    check_maps(route, Printout.of(page_for(route, paper), paper))
+    check_maps(route, Printout.of(map_text_for(route, paper), paper))
   }
 }
 
@@ -377,12 +379,14 @@ test "they agree on a lawn that needs many panels and pages" (seed: u64, paper: 
   rows[30] = "H{rows[30]}"
   grounds = drawn(rows.map(row => row[..]), bag_size: 15 + rng.below(30))
   route = suggest(walked(grounds), :time)?.route else panic("it's at the heap")
-  check_maps(route, Printout.of(page_for(route, paper), paper))
+  check_maps(route, Printout.of(map_text_for(route, paper), paper))
 }
 
-test "the page marks and lists just the grass that isn't cut, and every slope's rule" (seed: u64) {
+test "the whole job marks and lists just the grass that isn't cut, and every slope's rule" (
+  seed: u64,
+) {
   for route in hilly_routes(seed) {
-    Part { cells, slopes, not_cut, .. } = Printout.of(page_for(route)).whole_job
+    Part { cells, slopes, not_cut, .. } = Printout.of(map_text_for(route)).whole_job
     reach = survey(route.grounds)
     for place, cell in cells {
       square = at(place.x - 3, place.y - 2)

@@ -35,18 +35,20 @@ fn Lane.span(self) -> (Int, Int) {
 // Lanes that lie side by side, in order.
 pub data Patch { lanes: List<Lane> }
 
+// Which ways the slopes have to let the mower go, from each square of a lane to the next.
+type Passable = both_ways | either_way
+
 pub fn divide(grounds: Grounds, take grass: Set<Square>, grain: Grain) -> List<Patch> {
   var lanes = List<Lane>()
   favored: Axis = if grain is :north_south { :north_south } else { :east_west }
-  is_two_way_only = true
   if grain is not :longest {
-    lanes.append(take_lanes(grounds, edit grass, [favored], is_two_way_only))
+    lanes.append(take_lanes(grounds, edit grass, [favored], :both_ways))
   }
 
-  lanes.append(take_lanes(grounds, edit grass, Axis.all, is_two_way_only))
+  lanes.append(take_lanes(grounds, edit grass, Axis.all, :both_ways))
 
   // After a one-way lane, the mower has to come around again, so those are a last resort.
-  lanes.append(take_lanes(grounds, edit grass, Axis.all, not is_two_way_only))
+  lanes.append(take_lanes(grounds, edit grass, Axis.all, :either_way))
   for square in grass { lanes.push(Lane { axis: favored, first: square, length: 1 }) }
 
   stack(lanes)
@@ -61,12 +63,12 @@ fn take_lanes(
   grounds: Grounds,
   edit grass: Set<Square>,
   axes: [Axis],
-  is_two_way_only: Bool,
+  passable: Passable,
 ) -> List<Lane> {
   var candidates = Heap<Lane>(), taken = List<Lane>()
   for axis in axes {
     for square in grass {
-      if lane_from(grounds, grass, square, axis, is_two_way_only) is some(lane) {
+      if lane_from(grounds, grass, square, axis, passable) is some(lane) {
         candidates.push(lane, comes_first)
       }
     }
@@ -82,7 +84,7 @@ fn take_lanes(
 
     // A longer lane has crossed this one, so its pieces have to wait their turn.
     for square in squares {
-      if lane_from(grounds, grass, square, lane.axis, is_two_way_only) is some(piece) {
+      if lane_from(grounds, grass, square, lane.axis, passable) is some(piece) {
         candidates.push(piece, comes_first)
       }
     }
@@ -97,14 +99,12 @@ fn lane_from(
   grass: Set<Square>,
   first: Square,
   axis: Axis,
-  is_two_way_only: Bool,
+  passable: Passable,
 ) -> Lane? {
-  if is_joined(grounds, grass, first.next(opposite(axis.along)), axis, is_two_way_only) {
-    return none
-  }
+  if is_joined(grounds, grass, first.next(opposite(axis.along)), axis, passable) { return none }
 
   var lane = Lane { axis, first, length: 1 }
-  while is_joined(grounds, grass, lane.last(), axis, is_two_way_only) { lane.length += 1 }
+  while is_joined(grounds, grass, lane.last(), axis, passable) { lane.length += 1 }
   if lane.length > 1 { lane } else { none }
 }
 
@@ -114,13 +114,16 @@ fn is_joined(
   grass: Set<Square>,
   square: Square,
   axis: Axis,
-  is_two_way_only: Bool,
+  passable: Passable,
 ) -> Bool {
   next = square.next(axis.along)
   if not grass.has(square) or not grass.has(next) { return false }
   forward = grounds.allows(square, axis.along)
   backward = grounds.allows(next, opposite(axis.along))
-  if is_two_way_only { forward and backward } else { forward or backward }
+  match passable {
+    :both_ways => forward and backward
+    :either_way => forward or backward
+  }
 }
 
 // A patch's edge may slant or curve by this many squares from one lane to the next.

@@ -1,4 +1,4 @@
-import ./test_helpers/lawns { SmallLawn, drawn }
+import ./test_helpers/lawns { SmallGrounds, drawn }
 
 fn grass_of(grounds: Grounds) -> Set<Square> {
   Set.of(grounds.squares.keys().filter(square => grounds.is_grass(square)))
@@ -34,8 +34,8 @@ test "lanes on a slope run the way that it allows, and one-way only if they must
   expect shapes(["H>>>"], each(Grain.all)) == [(:east_west, [3])]
 }
 
-test "every square is in exactly one lane" (lawn: SmallLawn, grain: Grain) {
-  grounds = lawn.grounds()
+test "every square is in exactly one lane" (small: SmallGrounds, grain: Grain) {
+  grounds = small.grounds()
   grass = grass_of(grounds)
   lanes = divide(grounds, grass, grain).flat_map(patch => patch.lanes)
   squares = lanes.flat_map(lane => lane.squares())

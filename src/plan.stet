@@ -23,9 +23,9 @@ pub data Plan {
 // A plain lawn to start drawing from.
 pub fn Plan.starter() -> Plan {
   heap = Square { x: 0, y: 0 }
-  var lawn = Grounds.new(Map(), heap, bag_size: 60)
-  lawn.paint(Area.between(heap, Square { x: 15, y: 9 }), :grass)
-  Plan { grounds: Frozen.of(lawn) }
+  var grounds = Grounds.new(Map(), heap, bag_size: 60)
+  grounds.paint(Area.between(heap, Square { x: 15, y: 9 }), :grass)
+  Plan { grounds: Frozen.of(grounds) }
 }
 
 // The map is rows of characters, and steps are the letters N, E, S and W, so a person can read it.
@@ -165,31 +165,31 @@ fn ground_for(mark: Char) -> Ground? {
   :slope(forbidden_by(try mark.to_digit(16)))
 }
 
-fn rows_of(lawn: Grounds) -> List<Text> {
-  claim is_picture_of(result, lawn, lawn.bounds().left, lawn.bounds().top)
-  claim is_no_larger(result, lawn.bounds())
+fn rows_of(grounds: Grounds) -> List<Text> {
+  claim is_picture_of(result, grounds, grounds.bounds().left, grounds.bounds().top)
+  claim is_no_larger(result, grounds.bounds())
 
-  bounds = lawn.bounds()
+  bounds = grounds.bounds()
   var rows = List<Text>()
   for y in bounds.top..=bounds.bottom {
     invariant rows.size == y - bounds.top
     invariant every square: Square {
       if square.y < y {
-        stands_for(mark_at(rows, square.x - bounds.left, square.y - bounds.top), lawn, square)
+        stands_for(mark_at(rows, square.x - bounds.left, square.y - bounds.top), grounds, square)
       }
     }
 
-    rows.push(row_of(lawn, bounds, y))
+    rows.push(row_of(grounds, bounds, y))
   }
 
   rows
 }
 
-fn row_of(lawn: Grounds, bounds: Area, y: Int) -> Text {
-  proved require every square, _ in lawn.squares { bounds.has(square) }
+fn row_of(grounds: Grounds, bounds: Area, y: Int) -> Text {
+  proved require every square, _ in grounds.squares { bounds.has(square) }
   claim every square: Square {
     if square.y == y {
-      stands_for(mark_in(result, square.x - bounds.left), lawn, square)
+      stands_for(mark_in(result, square.x - bounds.left), grounds, square)
     }
   }
 
@@ -200,12 +200,12 @@ fn row_of(lawn: Grounds, bounds: Area, y: Int) -> Text {
     invariant marks.size == x - bounds.left
     invariant every square: Square {
       if square.y == y and square.x < x {
-        stands_for(marks.get(square.x - bounds.left) else ' ', lawn, square)
+        stands_for(marks.get(square.x - bounds.left) else ' ', grounds, square)
       }
     }
 
     square = Square { x, y }
-    marks.push(if square == lawn.heap { 'H' } else { mark_for(lawn.squares.get(square)) })
+    marks.push(if square == grounds.heap { 'H' } else { mark_for(grounds.squares.get(square)) })
   }
 
   end = (marks.find_last_where(mark => mark != ' ') else -1) + 1

@@ -45,14 +45,14 @@ test "a plan reads back the same" (
   best_by: Measure,
   paper: Paper,
 ) {
-  var lawn = Grounds.new(Map(), Square { x: 0, y: 0 }, bag_size)
+  var grounds = Grounds.new(Map(), Square { x: 0, y: 0 }, bag_size)
   for i, ground in squares {
     square = Square { x: i % 4, y: i / 4 }
-    lawn.paint(Area.between(square, square), ground)
+    grounds.paint(Area.between(square, square), ground)
   }
 
   plan = Plan {
-    grounds: Frozen.of(lawn),
+    grounds: Frozen.of(grounds),
     walk: Frozen.of(walk),
     kept: kept.map(route => Frozen.of(route)),
     best_by,
@@ -63,9 +63,9 @@ test "a plan reads back the same" (
 }
 
 test "a map that has grown north and west is saved from its new corner" {
-  var lawn = drawn(["H."])
-  lawn.paint(Area { left: -2, top: -1, right: -2, bottom: -1 }, :bed)
-  expect Plan.decode(Plan { grounds: Frozen.of(lawn) }.encode()).grounds.value
+  var grounds = drawn(["H."])
+  grounds.paint(Area { left: -2, top: -1, right: -2, bottom: -1 }, :bed)
+  expect Plan.decode(Plan { grounds: Frozen.of(grounds) }.encode()).grounds.value
     == drawn(["#", "  H."])
 }
 

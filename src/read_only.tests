@@ -17,14 +17,14 @@ test "a read-only map doesn't fail a save, and is replaced if it has to change" 
   scenarios.run(main.main, autostart: false, () => {
     expect quit_after(open_front_lawn(), "") == 0
     put_up(:read_only_map)
-    page = saved_map()
+    map_text = saved_map()
 
     program = open_lawn()
     program.type_text(typed("2→"))
     wait(1s)
     expect quit_after(program, "") == 0 and after_screen(program) == ""
     expect not program.terminal_output().contains("saved")
-    expect saved_plan().walk.value == steps("E") and saved_map() == page
+    expect saved_plan().walk.value == steps("E") and saved_map() == map_text
 
     expect quit_after(open_lawn(), "3r") == 0
     expect saved_map()?.cut_text("Go ").1?.starts_with("south 1") == true

@@ -14,10 +14,10 @@ test "a step needs room for itself and for the way back" {
 }
 
 test "a square is left out until a whole bag is enough" {
-  lawn = drawn(["H..."], bag_size: 2)
-  var needed = measured(walked(lawn))
+  grounds = drawn(["H..."], bag_size: 2)
+  var needed = measured(walked(grounds))
   expect needed.to_enter(at(2, 0)) == 2 and needed.to_enter(at(3, 0)) is none
-  needed.catch_up(walked(lawn, "E"))
+  needed.catch_up(walked(grounds, "E"))
   expect needed.to_enter(at(2, 0)) == 1 and needed.to_enter(at(3, 0)) == 2
 }
 

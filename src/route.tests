@@ -11,10 +11,10 @@ test "a path adds no clippings, and isn't repeated ground" {
 }
 
 test "a corner is one turn, an about-turn is two, and setting off is none" {
-  lawn = drawn(["H..", "..."])
-  expect walked(lawn, "EE").turns == 0
-  expect walked(lawn, "EES").turns == 1
-  expect walked(lawn, "EEW").turns == 2
+  grounds = drawn(["H..", "..."])
+  expect walked(grounds, "EE").turns == 0
+  expect walked(grounds, "EES").turns == 1
+  expect walked(grounds, "EEW").turns == 2
 }
 
 test "the heap empties the bag, and it's a trip only if there was something in it" {

@@ -51,12 +51,12 @@ expect clock_time(0) == "0:00" and clock_time(3725) == "62:05"
 fn strips(route: Route) -> Size { strips_left_behind(route, survey(route.grounds)) }
 
 test "a row that's skipped is one strip left behind" {
-  lawn = drawn(["H...", "....", "....", "....", "...."])
-  expect strips(walked(lawn, "EEE")) == 0
-  route = walked(lawn, "EEESSWW")
+  grounds = drawn(["H...", "....", "....", "....", "...."])
+  expect strips(walked(grounds, "EEE")) == 0
+  route = walked(grounds, "EEESSWW")
   expect strips(route) == 1
-  expect is_left_behind(route, survey(lawn), at(1, 1))
-    and not is_left_behind(route, survey(lawn), at(1, 3))
+  expect is_left_behind(route, survey(grounds), at(1, 1))
+    and not is_left_behind(route, survey(grounds), at(1, 3))
 }
 
 test "strips against the edge and against a bed are counted separately" {

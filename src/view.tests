@@ -3,15 +3,15 @@ import ./lawn { Lawn }
 import ./plan { Plan, Steps }
 import ./square { Direction }
 import ./test_helpers/keyboard { any_move, app_on, press }
-import ./test_helpers/lawns { SmallLawn, any_direction, drawn }
+import ./test_helpers/lawns { SmallGrounds, any_direction, drawn }
 
 const every_key = "↑↓←→↑↓←→123 \r\x1bgbspxh+-<>ufknldr".char_list()
 
 test "no keys break the program, and undo takes them all back" (
-  lawn: SmallLawn,
+  small: SmallGrounds,
   choices: List<u8>,
 ) {
-  var app = app_on(lawn.grounds()), keys = "2"
+  var app = app_on(small.grounds()), keys = "2"
   original = app.lawn
   for choice in choices { keys.push_char(every_key[choice % every_key.size]) }
 
@@ -21,8 +21,8 @@ test "no keys break the program, and undo takes them all back" (
   expect app.lawn == original
 }
 
-test "every screen can be drawn at any size" (lawn: SmallLawn, columns: u8, rows: u8) {
-  var app = app_on(lawn.grounds())
+test "every screen can be drawn at any size" (small: SmallGrounds, columns: u8, rows: u8) {
+  var app = app_on(small.grounds())
   for keys in ["", "s", "\x1b2", "f", "\r\rk3"] {
     _ = press(edit app, keys, (Int(columns) / 2, Int(rows) / 4))
   }
@@ -53,10 +53,10 @@ test "whatever she does, the Compare screen counts the pages that are printed" (
 }
 
 test "moving the heap anywhere and back gives the same grounds and numbered map" (
-  lawn: SmallLawn,
+  small: SmallGrounds,
   wandering: List<Direction>,
 ) {
-  var app = app_on(lawn.grounds())
+  var app = app_on(small.grounds())
   _ = press(edit app, "2f\r\rk1")
   before = app.lawn
   app.cursor = before.plan.grounds.heap

@@ -5,23 +5,23 @@ import ./rules { Trail }
 import ./square { Direction, Square }
 
 // For each square that the mower can get to, the least that's in the bag when it does.
-type Loads = Map<Square, Size>
+type LeastInBag = Map<Square, Size>
 
 // A breadth-first search from the mower, in which steps that add no clippings go first.
 pub fn has_way_back(route: Route) -> Bool {
   claim result == rules.can_get_back(route.grounds, route.trail)
 
-  var loads: Loads = Map(), waiting = Deque<Square>()
-  loads[route.at] = route.load
+  var leanest: LeastInBag = Map(), waiting = Deque<Square>()
+  leanest[route.at] = route.load
   waiting.push_back(route.at)
   while waiting.pop_front() is some(from) {
-    invariant is_in_order(route, loads, waiting.items(), none)
+    invariant is_in_order(route, leanest, waiting.items(), none)
 
     if from == route.grounds.heap { return true }
-    try_step(route, from, :north, edit loads, edit waiting)
-    try_step(route, from, :east, edit loads, edit waiting)
-    try_step(route, from, :south, edit loads, edit waiting)
-    try_step(route, from, :west, edit loads, edit waiting)
+    try_step(route, from, :north, edit leanest, edit waiting)
+    try_step(route, from, :east, edit leanest, edit waiting)
+    try_step(route, from, :south, edit leanest, edit waiting)
+    try_step(route, from, :west, edit leanest, edit waiting)
   }
 
   prove every whole: Trail {
@@ -29,7 +29,7 @@ pub fn has_way_back(route: Route) -> Bool {
       and rules.is_legal(route.grounds, whole.squares)
       and whole.squares.last() == route.grounds.heap)
   } by {
-    no_escape(route, loads, whole.squares)
+    no_escape(route, leanest, whole.squares)
   }
 
   false
@@ -41,33 +41,38 @@ fn try_step(
   route: Route,
   from: Square,
   direction: Direction,
-  edit loads: Loads,
+  edit leanest: LeastInBag,
   edit waiting: Deque<Square>,
 ) {
-  proved require loads.has(from) and is_in_order(route, loads, waiting.items(), from)
-  claim loads.has(from) and is_in_order(route, loads, waiting.items(), from)
-  claim is_tried(route, loads, from, rules.neighbor(from, direction))
+  proved require leanest.has(from) and is_in_order(route, leanest, waiting.items(), from)
+  claim leanest.has(from) and is_in_order(route, leanest, waiting.items(), from)
+  claim is_tried(route, leanest, from, rules.neighbor(from, direction))
   claim every to: Square {
-    if is_tried(route, old loads, from, to) { is_tried(route, loads, from, to) }
+    if is_tried(route, old leanest, from, to) { is_tried(route, leanest, from, to) }
   }
 
   if not route.grounds.allows(from, direction) { return }
   to = from.next(direction)
   is_uncut = route.is_uncut(to)
-  load = loads[from] + if is_uncut { 1 } else { 0 }
-  if load > route.grounds.bag_size or (loads.get(to) is some(known) and known <= load) { return }
-  proof one_more_step(route, from, loads[from], to)
-  loads[to] = load
+  load = leanest[from] + if is_uncut { 1 } else { 0 }
+  if load > route.grounds.bag_size or (leanest.get(to) is some(known) and known <= load) { return }
+  proof one_more_step(route, from, leanest[from], to)
+  leanest[to] = load
   if is_uncut { waiting.push_back(to) } else { waiting.push_front(to) }
 }
 
 // What the search keeps true. `current` is the square whose steps are being tried.
-spec fn is_in_order(route: Route, loads: Loads, waiting: [Square], current: Square?) -> Bool {
-  (loads.get(route.at) is some(load) and load <= route.load)
-    and (every square in waiting { loads.has(square) })
-    and (every square, least in loads { can_arrive(route, square, least) })
-    and every square, _ in loads {
-      square == current or waiting.has(square) or is_settled(route, loads, square)
+spec fn is_in_order(
+  route: Route,
+  leanest: LeastInBag,
+  waiting: [Square],
+  current: Square?,
+) -> Bool {
+  (leanest.get(route.at) is some(load) and load <= route.load)
+    and (every square in waiting { leanest.has(square) })
+    and (every square, least in leanest { can_arrive(route, square, least) })
+    and every square, _ in leanest {
+      square == current or waiting.has(square) or is_settled(route, leanest, square)
     }
 }
 
@@ -87,23 +92,23 @@ spec fn can_arrive(route: Route, square: Square, load: Int) -> Bool {
   any trail: Trail { is_arrival(route, trail.squares, square, load) }
 }
 
-spec fn is_tried(route: Route, loads: Loads, from: Square, to: Square) -> Bool {
-  load_before = loads.get(from) else return false
+spec fn is_tried(route: Route, leanest: LeastInBag, from: Square, to: Square) -> Bool {
+  load_before = leanest.get(from) else return false
   load = load_before + added_by(route, to)
   if rules.is_safe_step(route.grounds, from, to) and load <= route.grounds.bag_size {
-    loads.get(to) is some(known) and known <= load
+    leanest.get(to) is some(known) and known <= load
   } else {
     true
   }
 }
 
 // Says whether `from` isn't the heap, and every step from it has been tried.
-spec fn is_settled(route: Route, loads: Loads, from: Square) -> Bool {
+spec fn is_settled(route: Route, leanest: LeastInBag, from: Square) -> Bool {
   from != route.grounds.heap
-    and is_tried(route, loads, from, rules.neighbor(from, :north))
-    and is_tried(route, loads, from, rules.neighbor(from, :east))
-    and is_tried(route, loads, from, rules.neighbor(from, :south))
-    and is_tried(route, loads, from, rules.neighbor(from, :west))
+    and is_tried(route, leanest, from, rules.neighbor(from, :north))
+    and is_tried(route, leanest, from, rules.neighbor(from, :east))
+    and is_tried(route, leanest, from, rules.neighbor(from, :south))
+    and is_tried(route, leanest, from, rules.neighbor(from, :west))
 }
 
 proof fn arrives_by(route: Route, trail: Trail, square: Square, load: Int) {
@@ -126,15 +131,15 @@ proof fn one_more_step(route: Route, from: Square, load: Int, to: Square) {
 }
 
 // Once every square is settled, a trail that carries on from the route never leaves them, and its
-// bag is at least as full as `loads` says.
-proof fn no_escape(route: Route, loads: Loads, trail: [Square]) {
-  require loads.get(route.at) is some(load) and load <= route.load
-  require every square, _ in loads { is_settled(route, loads, square) }
+// bag is at least as full as `leanest` says.
+proof fn no_escape(route: Route, leanest: LeastInBag, trail: [Square]) {
+  require leanest.get(route.at) is some(load) and load <= route.load
+  require every square, _ in leanest { is_settled(route, leanest, square) }
   claim if route.trail.is_prefix_of(trail) and rules.is_legal(route.grounds, trail) {
     every i in route.trail.size - 1..trail.size {
-      loads.get(trail[i]) is some(load) and load <= rules.clippings(route.grounds, trail)
+      leanest.get(trail[i]) is some(load) and load <= rules.clippings(route.grounds, trail)
     }
   }
 
-  if trail.size > route.trail.size { no_escape(route, loads, trail[..trail.size - 1]) }
+  if trail.size > route.trail.size { no_escape(route, leanest, trail[..trail.size - 1]) }
 }

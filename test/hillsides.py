@@ -19,8 +19,8 @@ def check(folder, slope, margins, bag_size):
     lawn = Session(folder, rows, bag_size)
     lawn.type(b"2f\r\rkq")
     seconds = lawn.wait_for_exit()
-    page = lawn.read("numbered-map.txt")
-    assert page.startswith("Route 1") and "not on this route" not in page
+    map_text = lawn.read("numbered-map.txt")
+    assert map_text.startswith("Route 1") and "not on this route" not in map_text
     assert seconds < MAX_SECONDS, f"{seconds:.1f} s for slope {slope}, {margins}, bag {bag_size}"
 
 

@@ -25,11 +25,11 @@ def make_rows():
     return ["".join(row) for row in rows]
 
 
-def mow(rows, page):
+def mow(rows, map_text):
     """Returns the squares that the directions cut."""
     x = y = load = 0
     cut = set()
-    for name, count in re.findall(r"(north|east|south|west) (\d+)", page):
+    for name, count in re.findall(r"(north|east|south|west) (\d+)", map_text):
         dx, dy, bit = MOVES[name]
         for _ in range(int(count)):
             assert 0 <= x + dx < SIDE and 0 <= y + dy < SIDE, "off the grounds"
@@ -53,7 +53,7 @@ park = Session("park", rows, BAG)
 park.type(b"2f\r\rkq")
 park.wait_for_exit()
 
-page = park.read("numbered-map.txt")
+map_text = park.read("numbered-map.txt")
 grass = {(x, y) for y, row in enumerate(rows) for x, mark in enumerate(row) if mark not in "#H"}
-assert grass - mow(rows, page) == {(4, 4)}
-assert re.search(r"Not cut:\nRow 5, column 5: no way in\n(\f.*\n)?\nLoad 1 ", page)
+assert grass - mow(rows, map_text) == {(4, 4)}
+assert re.search(r"Not cut:\nRow 5, column 5: no way in\n(\f.*\n)?\nLoad 1 ", map_text)

@@ -8,7 +8,7 @@ from session import Session
 first = Session("front", ["H...", "...."], 8)
 first.type(b"2f\rkq")
 first.wait_for_exit()
-page = first.read("numbered-map.txt")
+map_text = first.read("numbered-map.txt")
 os.rename("front/numbered-map.txt", "helper.txt")
 os.symlink("../helper.txt", "front/numbered-map.txt")
 
@@ -20,4 +20,4 @@ assert printed == (
     "onepass: The map's link was replaced. The copy it pointed to won't be kept up to date.\n"
 ), printed
 assert linked.read("numbered-map.txt") == "There's no kept route that fits the grounds.\n"
-assert linked.read("../helper.txt") == page
+assert linked.read("../helper.txt") == map_text

@@ -54,16 +54,18 @@ class Shell:
             json.dump(lawn, file)
 
     def saved(self):
-        with open(f"{self.folder}/lawn.json") as lawn, open(f"{self.folder}/numbered-map.txt") as page:
-            return json.load(lawn), page.read()
+        with open(f"{self.folder}/lawn.json") as lawn:
+            with open(f"{self.folder}/numbered-map.txt") as numbered_map:
+                return json.load(lawn), numbered_map.read()
 
 
 shell = Shell("reversed")
 shell.press("3", "p", "r", CTRL_Z)
 shell.wait_for("Stopped")
-lawn, page = shell.saved()
+lawn, map_text = shell.saved()
 assert lawn["paper"] == "sideways" and lawn["routes"] == ["SEEENWWW"], lawn
-assert page[page.index("Go ") :].startswith("Go south 1 to column 1, row 2, and cut east 3."), page
+directions = map_text[map_text.index("Go ") :]
+assert directions.startswith("Go south 1 to column 1, row 2, and cut east 3."), map_text
 shell.resume()
 shell.press("u")
 shell.quit(0)
@@ -73,9 +75,9 @@ assert lawn["paper"] == "sideways" and lawn["routes"] == ["EEESWWWN"], lawn
 shell = Shell("bed")
 shell.press("+", RIGHT, "b", CTRL_Z)
 shell.wait_for("Stopped")
-lawn, page = shell.saved()
+lawn, map_text = shell.saved()
 assert lawn["bag_size"] == 9 and lawn["map"][0] == "H#..", lawn
-assert page == "There's no kept route that fits the grounds.\n", page
+assert map_text == "There's no kept route that fits the grounds.\n", map_text
 shell.resume()
 shell.quit(0)
 

@@ -8,17 +8,17 @@ spec fn mark_at(rows: [Text], x: Int, y: Int) -> Char {
   if 0 <= y < rows.size { mark_in(rows[y], x) } else { ' ' }
 }
 
-spec fn stands_for(mark: Char, lawn: Grounds, square: Square) -> Bool {
-  if square == lawn.heap { return mark == 'H' }
+spec fn stands_for(mark: Char, grounds: Grounds, square: Square) -> Bool {
+  if square == grounds.heap { return mark == 'H' }
   mark != 'H'
-    and ground_for(mark) == lawn.squares.get(square)
-    and (mark == ' ') == not lawn.squares.has(square)
+    and ground_for(mark) == grounds.squares.get(square)
+    and (mark == ' ') == not grounds.squares.has(square)
 }
 
 // Says whether `rows` are a picture of the grounds, which starts at `left` and `top`.
-spec fn is_picture_of(rows: [Text], lawn: Grounds, left: Int, top: Int) -> Bool {
+spec fn is_picture_of(rows: [Text], grounds: Grounds, left: Int, top: Int) -> Bool {
   every square: Square {
-    stands_for(mark_at(rows, square.x - left, square.y - top), lawn, square)
+    stands_for(mark_at(rows, square.x - left, square.y - top), grounds, square)
   }
 }
 
@@ -59,27 +59,27 @@ spec fn is_no_larger(rows: [Text], bounds: Area) -> Bool {
 }
 
 // Whatever grounds a picture is read as, they are the ones that were drawn.
-proof fn picture_reads_back(rows: [Text], lawn: Grounds, bounds: Area) {
-  require is_picture_of(rows, lawn, bounds.left, bounds.top), is_no_larger(rows, bounds)
+proof fn picture_reads_back(rows: [Text], grounds: Grounds, bounds: Area) {
+  require is_picture_of(rows, grounds, bounds.left, bounds.top), is_no_larger(rows, bounds)
   claim is_readable(rows)
   claim every loaded: Grounds {
-    if is_picture_of(rows, loaded, 0, 0) { are_drawn_alike(loaded, lawn) }
+    if is_picture_of(rows, loaded, 0, 0) { are_drawn_alike(loaded, grounds) }
   }
 
   // The picture has its H where the heap was drawn.
   prove stands_for(
-    mark_at(rows, lawn.heap.x - bounds.left, lawn.heap.y - bounds.top),
-    lawn,
-    lawn.heap,
+    mark_at(rows, grounds.heap.x - bounds.left, grounds.heap.y - bounds.top),
+    grounds,
+    grounds.heap,
   )
 
-  heap = Square { x: lawn.heap.x - bounds.left, y: lawn.heap.y - bounds.top }
+  heap = Square { x: grounds.heap.x - bounds.left, y: grounds.heap.y - bounds.top }
 
   // This names the one heap that `is_readable` asks for.
   prove mark_at(rows, heap.x, heap.y) == 'H'
   prove every square: Square {
     if mark_at(rows, square.x, square.y) != ' ' {
-      stands_for(mark_at(rows, square.x, square.y), lawn, Square {
+      stands_for(mark_at(rows, square.x, square.y), grounds, Square {
         x: square.x + bounds.left,
         y: square.y + bounds.top,
       })

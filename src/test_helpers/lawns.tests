@@ -63,7 +63,7 @@ pub fn lawn_with(take grounds: Grounds, kept: [Str] = [], walk: Str = "") -> Law
 
 // Generated grounds of up to 6 by 6. Half of the marks are plain grass, so that most of it
 // connects.
-pub data SmallLawn {
+pub data SmallGrounds {
   marks: [u8; 36],
   columns: Side,
   rows: Side,
@@ -74,7 +74,7 @@ pub data SmallLawn {
 type Side = Int where 1 <= it <= 6
 type SmallBag = Int where 1 <= it <= 8
 
-pub fn SmallLawn.grounds(self) -> Grounds {
+pub fn SmallGrounds.grounds(self) -> Grounds {
   marks = "..>.v.#.<.^.=.-.|. ".char_list()
   var squares = Map<Square, Ground>()
   for i in 0..@columns * @rows {
