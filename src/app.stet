@@ -1,9 +1,8 @@
 // The state of the interface, and what the groundskeeper can do to it. There are no ports here.
+import ./fit { explain, is_longest_fit }
 import ./folder { map_file }
 import ./grounds { BagSize, Forbidden, Ground, Grounds, ground_at }
-import ./lawn {
-  Irreversible, Lawn, can_reverse, explain, has_reversed, is_longest_fit, keeps_all_of, route_name,
-}
+import ./lawn { Irreversible, Lawn, can_reverse, has_reversed, keeps_all_of, route_name }
 import ./lemmas
 import ./pages
 import ./paper { turned }

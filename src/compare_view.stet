@@ -2,7 +2,8 @@
 import extra/term_ui as ui
 import extra/tui { Style }
 import ./app { App }
-import ./lawn { Lawn, Walk, explain, route_name }
+import ./fit { Walk, explain }
+import ./lawn { Lawn, route_name }
 import ./map_view
 import ./score { Measure, clock_time }
 import ./widgets { blank_line }

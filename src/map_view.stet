@@ -1,8 +1,8 @@
 // Draws the grounds. A square is two characters wide, which makes it look about square, and every
 // kind has marks of its own, so the map can be read without color.
 import extra/tui { Frame, Style }
+import ./fit { Walk }
 import ./grounds { Forbidden, Grounds }
-import ./lawn { Walk }
 import ./reach { Reach }
 import ./score
 import ./square { Area, Direction, Square }
