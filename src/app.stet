@@ -2,11 +2,12 @@
 import ./fit { explain, is_longest_fit }
 import ./folder { map_file }
 import ./grounds { BagSize, Forbidden, Ground, Grounds, ground_at }
-import ./lawn { Irreversible, Lawn, can_reverse, has_reversed, keeps_all_of, route_name }
+import ./lawn { Lawn, keeps_all_of, route_name }
 import ./lemmas
 import ./pages
 import ./paper { turned }
 import ./plan { Plan }
+import ./reversing { Irreversible, can_reverse, has_reversed, reverse_kept }
 import ./rules
 import ./score { Measure }
 import ./search
@@ -331,7 +332,7 @@ pub fn App.reverse_selected(edit self) {
   if @selected >= @lawn.kept.size { return }
   name = route_name(@selected)
   var lawn = @lawn
-  lawn.reverse(@selected) catch reason { return @tell(why_not_reversed(name, reason)) }
+  reverse_kept(edit lawn, @selected) catch reason { return @tell(why_not_reversed(name, reason)) }
 
   // So this is a change, and there's something to undo.
   prove lawn.plan.kept[@selected] != @lawn.plan.kept[@selected]

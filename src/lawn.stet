@@ -3,22 +3,13 @@
 import ./fit { Fit, Stop, Walk, fit, is_fit_of, is_longest_fit, is_walk_of, longest_walk }
 import ./lemmas
 import ./numbered_map
-import ./outings { cut_alike, reversed_steps, reversed_trail }
-import ./plan { Plan }
+import ./plan { Plan, Steps }
 import ./reach { Reach, survey }
 import ./route { is_true_of }
 import ./rules
 import ./score { Score, beats, find_best, is_score_of }
 import ./square { Direction }
 import ./way_back { has_way_back }
-
-// Why a kept route can't be reversed. The positions are those of other kept routes.
-pub type Irreversible =
-  | does_not_fit
-  | no_difference
-  | already_kept(Size)
-  | would_not_fit(Stop)
-  | kept_twice(Size)
 
 pub type Lawn {
   pub readonly plan: Plan,
@@ -84,6 +75,14 @@ pub fn Lawn.change_to(edit self, take plan: Plan) {
   @plan = plan
 }
 
+// Changes one kept route, for a caller that has already found how the new one fits.
+pub fn Lawn.replace_kept(edit self, position: Size, take steps: Steps, take kept: Fit) {
+  proved require position < @kept.size and is_fit_of(kept, @plan.grounds, steps)
+
+  @plan.kept[position] = steps
+  @kept[position] = kept
+}
+
 pub fn Lawn.stop_for(self, direction: Direction) -> Stop? {
   // A step is stopped just if it would break a rule or strand the mower, and the reason is true.
   spec trail = rules.trail_of(@plan.grounds, @plan.walk)
@@ -100,89 +99,7 @@ pub fn Lawn.stop_for(self, direction: Direction) -> Stop? {
   if has_way_back(trial) { none } else { :no_way_back }
 }
 
-// Says whether this kept route and its reverse both fit, and it's the only one that's either.
-pub spec fn can_reverse(plan: Plan, position: Int) -> Bool {
-  steps = plan.kept.get(position) else return false
-  trail = rules.trail_of(plan.grounds, steps)
-  reversed = reversed_trail(plan.grounds.heap, trail)
-  rules.fits(plan.grounds, trail)
-    and rules.fits(plan.grounds, reversed)
-    and every i, other in plan.kept {
-      rules.trail_of(plan.grounds, other) != reversed and (i == position or other != steps)
-    }
-}
-
-// Says whether `after` is `before` with this kept route reversed, and no other change.
-pub spec fn has_reversed(after: Plan, before: Plan, position: Int) -> Bool {
-  0 <= position < before.kept.size
-    and after.kept.size == before.kept.size
-    and identical(after, Plan { ..before, kept: after.kept })
-    and (every i, steps in before.kept { i == position or after.kept[i] == steps })
-    and rules.trail_of(before.grounds, after.kept[position])
-      == reversed_trail(before.grounds.heap, rules.trail_of(before.grounds, before.kept[position]))
-}
-
-// Puts a kept route's reverse in its place.
-pub fn Lawn.reverse(edit self, position: Size) fails Irreversible {
-  require position < @kept.size
-  claim succeeds == can_reverse(old @plan, position)
-  claim if succeeds { has_reversed(@plan, old @plan, position) } else { identical(self, old self) }
-
-  // The harm that must never happen: a route that's spoiled, or grass that moves to another load.
-  claim {
-    before = rules.trail_of(@plan.grounds, old @plan.kept[position])
-    after = rules.trail_of(@plan.grounds, @plan.kept[position])
-    rules.fits(@plan.grounds, after) == rules.fits(@plan.grounds, before)
-      and cut_alike(@plan.grounds.heap, before, after)
-  }
-
-  steps = @plan.kept[position]
-  proof outings.reversing_cuts_alike(@plan.grounds.heap, rules.trail_of(@plan.grounds, steps))
-  :fits(walk) = @kept[position] else fail Irreversible.does_not_fit
-  reversed = Frozen.of(reversed_steps(walk.route))
-  prove every other in @plan.kept {
-    if rules.trail_of(@plan.grounds, other) == rules.trail_of(@plan.grounds, reversed) {
-      other == reversed
-    }
-  } by {
-    lemmas.same_start(@plan.grounds, other, reversed)
-  }
-
-  if reversed == steps { fail Irreversible.no_difference }
-  if @plan.kept.find(reversed) is some(other) { fail Irreversible.already_kept(other) }
-
-  // A slope may allow a step and forbid the step back.
-  kept = fit(@plan.grounds, @reach, reversed)
-  if kept is :stops(stop) { fail Irreversible.would_not_fit(stop) }
-
-  // Only an edited lawn.json has a route twice. The twin would stop her from reversing it back.
-  for other, twin in @plan.kept {
-    if other != position and twin == steps { fail Irreversible.kept_twice(other) }
-  }
-
-  @plan.kept[position] = reversed
-  @kept[position] = kept
-}
-
-// Nothing calls this. It's here for its claim, that reversing twice leaves the plan as it was.
-pub fn reverses_back(take lawn: Lawn, position: Size) -> Bool {
-  require position < lawn.kept.size
-  claim result
-
-  before = lawn.plan
-  spec trail = rules.trail_of(before.grounds, before.kept[position])
-  proof outings.reversing_twice(before.grounds.heap, trail)
-  prove every other in before.kept {
-    if rules.trail_of(before.grounds, other) == trail { other == before.kept[position] }
-  } by {
-    lemmas.same_start(before.grounds, other, before.kept[position])
-  }
-
-  lawn.reverse(position) catch _ {}
-  lawn.reverse(position) catch _ {}
-  proof lemmas.same_start(before.grounds, lawn.plan.kept[position], before.kept[position])
-  lawn.plan == before
-}
+// ## The best route
 
 spec fn none_fits(plan: Plan) -> Bool {
   every steps in plan.kept {

@@ -40,36 +40,6 @@ test "the track shows where the mower came and went" {
   expect Direction.all.filter(side => marks.has_side(side)) == [:south, :west]
 }
 
-fn Lawn.reversal(take self, position: Size) -> plan.Steps {
-  @reverse(position)
-  expect self == Lawn.new(@plan)
-  @plan.kept[position]
-}
-
-test "a route isn't reversed if it doesn't fit, or if that would add nothing" {
-  lawn = lawn_with(drawn(["H.#", "..."]), kept: ["EE", "EW", "ESWN", "SENW", "ESWNE"])
-  expect lawn.reversal(0) fails :does_not_fit
-  expect lawn.reversal(1) fails :no_difference
-  expect lawn.reversal(2) fails :already_kept(3)
-  expect lawn.reversal(4) == route_of("SENWE")
-}
-
-test "a route isn't reversed against a one-way slope" {
-  expect lawn_with(drawn(["H>.", "..."]), kept: ["EESWWN"]).reversal(0) fails :would_not_fit(
-    :refused(:blocked(:slope))
-  )
-
-  // Neither a slope that's crossed both ways nor one after the last outing is in the way.
-  expect lawn_with(drawn(["H-.", "..."]), kept: ["EESWWN"]).reversal(0) == route_of("SEENWW")
-  expect lawn_with(drawn(["H.>.", "...."]), kept: ["ESWNEEE"]).reversal(0) == route_of("SENWEEE")
-}
-
-test "a route that's kept twice isn't reversed, since it couldn't be reversed back" {
-  lawn = lawn_with(drawn(["H.", ".."]), kept: ["ESWN", "ESWN"])
-  expect lawn.reversal(0) fails :kept_twice(1)
-  expect lawn.reversal(1) fails :kept_twice(0)
-}
-
 type Change = redraw(SmallGrounds) | walk(List<Direction>) | keep | drop_first
 
 test "a lawn that's changed is the same as one made afresh" (changes: List<Change>) {

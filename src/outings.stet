@@ -1,5 +1,5 @@
-// Reverses a route, an outing at a time. An outing is the steps from leaving the heap to next
-// arriving there, whether or not it cuts anything.
+// Works out the steps that walk each of a route's outings backwards. An outing is the steps from
+// leaving the heap to next arriving there, whether or not it cuts anything.
 import ./lemmas
 import ./route { Route }
 import ./rules

@@ -1,16 +1,50 @@
-// Reversing a route with r, from the key to the helper's pages.
+// Reversing a kept route, from the lawn alone to the key and the helper's pages.
 import random
 import ./app { App }
 import ./grounds { Grounds }
-import ./plan { Plan }
+import ./plan { Steps }
 import ./route { Route }
 import ./square { Square }
 import ./test_helpers/keyboard { line_with, press }
-import ./test_helpers/lawns { any_direction, drawn, hilly_routes, plan_with, steps, walked }
+import ./test_helpers/lawns {
+  any_direction, drawn, hilly_routes, lawn_with, plan_with, route_of, steps, walked,
+}
 import ./test_helpers/printout { Printout }
 
 const oblong = drawn(["H...", "...."], bag_size: 8)
 const three_by_three = drawn(["H..", "...", "..."], bag_size: 5)
+
+fn reversal(take lawn: Lawn, position: Size) -> Steps {
+  reverse_kept(edit lawn, position)
+  expect lawn == Lawn.new(lawn.plan)
+  lawn.plan.kept[position]
+}
+
+test "a route isn't reversed if it doesn't fit, or if that would add nothing" {
+  lawn = lawn_with(drawn(["H.#", "..."]), kept: ["EE", "EW", "ESWN", "SENW", "ESWNE"])
+  expect reversal(lawn, 0) fails :does_not_fit
+  expect reversal(lawn, 1) fails :no_difference
+  expect reversal(lawn, 2) fails :already_kept(3)
+  expect reversal(lawn, 4) == route_of("SENWE")
+}
+
+test "a route isn't reversed against a one-way slope" {
+  expect reversal(lawn_with(drawn(["H>.", "..."]), kept: ["EESWWN"]), 0) fails :would_not_fit(
+    :refused(:blocked(:slope))
+  )
+
+  // Neither a slope that's crossed both ways nor one after the last outing is in the way.
+  expect reversal(lawn_with(drawn(["H-.", "..."]), kept: ["EESWWN"]), 0) == route_of("SEENWW")
+  expect reversal(lawn_with(drawn(["H.>.", "...."]), kept: ["ESWNEEE"]), 0) == route_of("SENWEEE")
+}
+
+test "a route that's kept twice isn't reversed, since it couldn't be reversed back" {
+  lawn = lawn_with(drawn(["H.", ".."]), kept: ["ESWN", "ESWN"])
+  expect reversal(lawn, 0) fails :kept_twice(1)
+  expect reversal(lawn, 1) fails :kept_twice(0)
+}
+
+// ## With the r key
 
 // Opens the Compare screen, with Route 1 selected.
 fn comparing(take grounds: Grounds, routes: [Str], walk: Str = "") -> App {
