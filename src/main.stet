@@ -7,6 +7,7 @@ import screen_io { ScreenIo }
 import system
 import terminal
 import extra/term_ui as ui
+import extra/tui { Event }
 import ./app { App }
 import ./folder { Problem }
 import ./saver { Saver, Warnings }
@@ -39,20 +40,22 @@ fn State.save_to_suspend(edit self, path: Path) -> Bool {
   @is_saved()
 }
 
-// Ctrl-Z suspends the program unless it's taken here.
-fn suspend_only_once_saved(edit state: State, path: Path) {
-  ui.intercept_keys(event => event is :key(:char('z'), :ctrl) and not state.save_to_suspend(path))
+fn autosave_on_timer(edit state: State, path: Path) {
+  if not state.is_saved() and ui.every("save", save_interval) { state.save(path) }
 }
 
-fn autosave(edit state: State, path: Path) {
-  if not state.is_saved() and ui.every("save", save_interval) { state.save(path) }
+// No timer runs while a key is being handled, or more keys are waiting.
+fn autosave_before_key(edit state: State, path: Path, event: Event) {
+  is_overdue = Clock.monotonic() - state.saver.last_tried >= save_interval
+  if not state.is_saved() and (is_overdue or walk_view.may_be_slow(event)) { state.save(path) }
+}
 
-  // No timer runs while a key is being handled, or more keys are waiting.
-  ui.intercept_keys(event => {
-    is_overdue = Clock.monotonic() - state.saver.last_tried >= save_interval
-    if not state.is_saved() and (is_overdue or walk_view.may_be_slow(event)) { state.save(path) }
-    false
-  })
+// Returns true to take the key. Ctrl-Z suspends the program unless it's taken. Both jobs share one
+// handler, because a second one slows every key down.
+fn intercept_key(edit state: State, path: Path, event: Event) -> Bool {
+  if event is :key(:char('z'), :ctrl) { return not state.save_to_suspend(path) }
+  autosave_before_key(edit state, path, event)
+  false
 }
 
 // Takes over the terminal, runs the view until it ends, and then puts the terminal back.
@@ -61,8 +64,8 @@ fn run_on_screen(edit state: State, path: Path) -> ui.Ending {
   (ending, received) = terminal.full_screen(time_to_stop, screen => with ScreenIo = screen.io() {
     ui.run(edit state, options, (edit draft, edit provider) => with ui.View = edit provider {
       view.show(edit draft.app, draft.saver.warnings())
-      suspend_only_once_saved(edit draft, path)
-      autosave(edit draft, path)
+      autosave_on_timer(edit draft, path)
+      ui.intercept_keys(event => intercept_key(edit draft, path, event))
     })
   })
 
