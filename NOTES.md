@@ -23,7 +23,6 @@ These are the ones that neither SPEC.md nor README.md gives.
 - There's one heap. Its square forbids nothing and has nothing to cut while the heap is there. A rectangle that takes it in paints or erases the ground beneath, but painting its square alone is refused. In a new lawn it stands on grass.
 - A route is its steps from the heap, so moving the heap moves every route with it. If there's a walk or a kept route she's told so, even when it's undo that moves the heap.
 - A walk that doesn't fit is cut back to the part that does, whether she has redrawn the grounds, opened a kept route or opened the lawn. A kept route that no longer fits stays in the list, and can't be the best. She's warned whenever a walk is cut back, or redrawing spoils a kept route.
-- Undo goes back to when the program was started.
 
 ### Walking and scoring
 - Reachable means there and back: the mower can get to the square, and back to the heap, within the rules.
@@ -38,12 +37,13 @@ These are the ones that neither SPEC.md nor README.md gives.
 - An outing that cuts nothing is reversed like any other. A reversed route takes the old one's place and number, stays selected, and is scored afresh. She's told that it's reversed, and which route is best. It's one change to undo.
 - A refusal to reverse gives the first of these reasons that applies: the route doesn't fit now; it would give the very same steps; the result is already kept, as a route that's named; the result would cross a slope in a forbidden direction; the route is itself kept twice. With no kept route, `r` does nothing.
 
-### Saving
-- Only one copy of the program can have a folder open. A damaged lawn.json is reported on opening, and left alone. If the lawn can't be saved at exit, it's printed.
-- A change made elsewhere is noticed at the next save. Once she has changed anything, every Ctrl-Z is a save.
+### Undo and saving
+- Undo goes back to when the program was started. It covers every change to the lawn, including the choice of paper.
+- Only one copy of the program can have a folder open. A damaged lawn.json is reported on opening, and left alone.
+- A change made elsewhere is noticed at the next save, and the screen then says that the lawn isn't saved because it was changed elsewhere. Once she has changed anything, every Ctrl-Z is a save.
 - A lawn.json that's damaged or gone has been changed elsewhere. Lawns are compared by what's in them, so a copy or another layout of the same lawn is no change, and nor is the very lawn that's being saved. If lawn.json can't be read, it and its map are left alone too.
-- A map that's no longer right for what she has drawn is removed before anything is saved, even if lawn.json then can't be written. So a map that changes is a new file, and doesn't keep the old one's permissions.
-- If the map and the saved lawn are both right, nothing is written, so read-only files are no failure. Otherwise lawn.json has to be written, even if only the map is missing.
+- A map that's no longer right for what she has drawn is removed before anything is saved, even if lawn.json then can't be written. So a map that changes is a new file, and doesn't keep the old one's permissions. If it can't be removed, the failure's message says that it may be out of date.
+- A map that's already right isn't written again. If the saved lawn is right too, nothing is written, so read-only files are no failure. Otherwise lawn.json has to be written, even if only the map is missing.
 - A map that's a symbolic link is replaced at the next save, and opening the lawn is one. A hard link is replaced once the map has to change. The notice of either stays on the screen until she quits, and is then printed to standard error, even after Ctrl-C or a failed save.
 
 ### The numbered map's pages

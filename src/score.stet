@@ -67,7 +67,7 @@ pub fn Score.rank(self, measure: Measure) -> (Int, Bool, Int, Int) {
   (@uncut, not @ends_at_heap, @by(measure), @seconds)
 }
 
-// The order of routes, as NOTES.md gives it. It doesn't call `rank` or `by`, which it judges.
+// The order of routes, as README.md gives it. It doesn't call `rank` or `by`, which it judges.
 pub spec fn beats(a: Score, b: Score, measure: Measure) -> Bool {
   if a.uncut != b.uncut { return a.uncut < b.uncut }
   if a.ends_at_heap != b.ends_at_heap { return a.ends_at_heap }
