@@ -67,12 +67,23 @@ pub fn App.new(take plan: Plan) -> App {
 }
 
 // Says whether she has changed anything since opening the lawn, even if she has undone it.
-pub fn App.has_been_changed(self) -> Bool { @revision > 0 }
+pub fn App.has_been_changed(self) -> Bool {
+  // Ctrl-Z's claim relies on this.
+  claim if @revision > 0 { result }
+
+  @revision > 0
+}
 
 // Every change that she makes goes through here, and is one step to undo. If a caller has already
 // worked out the plan's lawn, it passes that too, so that no route is walked twice.
 fn App.change_to(edit self, take plan: Plan, take worked_out: Lawn? = none) {
   claim keeps_all_of(@lawn.plan, old plan)
+  claim if old plan != old @lawn.plan {
+    @history.size == old @history.size + 1
+      and if old worked_out is some(lawn) and identical(lawn.plan, old plan) {
+        identical(@lawn.plan, old plan)
+      }
+  }
 
   proof lemmas.fewer_steps_fit(@lawn.plan.grounds, @lawn.plan.walk)
   if plan == @lawn.plan { return }
