@@ -94,7 +94,7 @@ If something else changes, replaces or removes `lawn.json` while you have it ope
 `stet prove` proves the following. It doesn't prove that the program can't crash or hang.
 
 **Routes**
-- No route that's walked, suggested, read from a file or chosen as the best overfills the bag, crosses a slope in a forbidden direction, or goes over a bed or off the grounds. Only the first pass over a square adds clippings.
+- No route that's walked, suggested or chosen as the best overfills the bag, crosses a slope in a forbidden direction, or goes over a bed or off the grounds, even if it came from a file. Only the first pass over a square adds clippings.
 - Your step is refused just if it would break one of those rules or leave no way back to the heap, and the reason is a true one. So you're never stranded.
 - A route's turns, repeats, trips, time and uncut grass are those of the squares that it went over.
 - The best route is chosen as described above, from the kept routes that fit the grounds as they're drawn now. If any route fits, there's a best one.
